@@ -1,0 +1,90 @@
+// Where a guest has slept, and how long each day's walk took them.
+import json { Json }
+import time { Date }
+import ./limits { thin_air }
+import ./pace { Timing }
+import ./trail { Place }
+import ./walks { Walk }
+
+// The diary looks back over this many nights.
+const nights_kept = 21
+
+// This many nights are enough to plan from, even if none of them was low or a rest.
+const plenty_of_nights = 7
+
+pub type Lodge = Place where it.is_lodge()
+pub type Minutes = Int where 1 <= it <= 24 * 60
+
+// The minutes are those of the walk that ended at this lodge.
+pub data Night { lodge: Lodge, minutes: Minutes? = none }
+
+pub type Diary { nights: Map<Date, Night> = Map() }
+
+pub Diary is Json
+
+pub fn Diary.new() -> Diary { Diary {} }
+
+pub fn days_after(date: Date, days: Int) -> Date { Date.from_day_number(date.day_number() + days) }
+
+pub fn Diary.lodge_on(self, date: Date) -> Place? {
+  night = try @nights.get(date)
+  night.lodge
+}
+
+pub fn Diary.minutes_on(self, date: Date) -> Minutes? { @nights.get(date)?.minutes }
+
+pub fn Diary.walk_on(self, date: Date) -> Walk? {
+  walks.between(try @lodge_on(days_after(date, -1)), try @lodge_on(date))
+}
+
+// The walks to and from that night become other walks, so their times are forgotten.
+pub fn Diary.set_lodge(edit self, date: Date, lodge: Place?) {
+  if lodge == @lodge_on(date) { return }
+  @set_minutes(days_after(date, 1), none)
+  match lodge {
+    some(place) => @nights[date] = Night { lodge: place }
+    none => _ = @nights.swap_remove(date)
+  }
+}
+
+pub fn Diary.set_minutes(edit self, date: Date, minutes: Minutes?) {
+  if edit @nights.get(date) is some(night) { night.minutes = minutes }
+}
+
+fn recent_dates(today: Date) -> List<Date> {
+  List.filled_by(nights_kept, nights_ago => days_after(today, -nights_ago))
+}
+
+// The nights to ask about, newest first. They go one further back than has been answered.
+pub fn Diary.dates_to_ask(self, today: Date) -> List<Date> {
+  var dates = recent_dates(today)
+  oldest = dates.find_last_where(date => @nights.has(date)) else -1
+  dates.truncate(oldest + 2)
+  dates
+}
+
+// The beds of the unbroken run of nights that ends tonight, oldest first.
+pub fn Diary.beds(self, today: Date) -> List<Place> {
+  claim result.last() == @lodge_on(today)
+
+  tonight = @lodge_on(today) else return []
+  var earlier = List<Place>()
+  for nights_ago in 1..nights_kept {
+    earlier.push(@lodge_on(days_after(today, -nights_ago)) else break)
+  }
+
+  earlier.reversed() + [tonight]
+}
+
+pub fn Diary.timings(self, today: Date) -> List<Timing> {
+  recent_dates(today).filter_map(date => {
+    walk = try @walk_on(date)
+    some(Timing { minutes: try @minutes_on(date), family_minutes: walk.family_minutes })
+  })
+}
+
+// To know whether a rest is due, we need the nights back to a low one or to a rest day.
+pub fn goes_back_far_enough(beds: [Place]) -> Bool {
+  has_rest = any night in 1..beds.size { beds[night] == beds[night - 1] }
+  has_rest or beds.any(bed => bed.height <= thin_air) or beds.size >= plenty_of_nights
+}
