@@ -1,4 +1,4 @@
-fn march(day: Int) -> Date { Date.of(2027, 3, day) else panic("not a day in March") }
+import ./fixtures { march }
 
 fn three_nights() -> Diary {
   var diary = Diary()

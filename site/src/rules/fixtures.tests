@@ -1,0 +1,18 @@
+import time { Date }
+import ./diary { days_after }
+import ./limits { Limits }
+import ./pace { Pace }
+import ./trail { Place }
+import ./trip { Trip }
+
+pub fn march(day: Int) -> Date { Date.of(2027, 3, day) else panic("not a day in March") }
+
+// A trip on the evening of March 10.
+pub fn trip_from(
+  beds: [Place],
+  days_left: Int,
+  pace: Pace = 100,
+  limits: Limits = Limits {},
+) -> Trip {
+  Trip { today: march(10), flight: days_after(march(11), days_left), beds, pace, limits }
+}

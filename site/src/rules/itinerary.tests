@@ -1,0 +1,64 @@
+import ./fixtures { march, trip_from }
+import ./limits { Limits }
+
+fn through(trip: Trip, stops: [Place]) -> Itinerary? {
+  var route = List<Walk>(), bed = trip.tonight()
+  for stop in stops {
+    route.push(walks.between(bed, stop) else Walk.staying_at(stop))
+    bed = stop
+  }
+
+  Itinerary.of(trip, route)
+}
+
+const rested: List<Place> = [:phedi, :phedi]
+const crossing: List<Place> = [:chiso_pani, :syaubari, :hawa_tar]
+
+test "the days run from tomorrow to the spare day before the flight" {
+  itinerary = through(trip_from(rested, 6), [:phedi] + crossing) else panic("refused")
+  expect itinerary.trip.flight == march(17)
+  expect itinerary.days.map(day => (Int(day.date.day), day.kind, day.minutes)) == [
+    (11, :rest, 0), (12, :walking, 480), (13, :walking, 360), (14, :walking, 150),
+    (15, :in_hand, 0), (16, :spare, 0),
+  ]
+}
+
+test "the spare day can't be walked on" {
+  expect through(trip_from(rested, 4), crossing) is not none
+  expect through(trip_from(rested, 3), crossing) is none
+  expect through(trip_from(rested, -5), crossing) is none
+}
+
+test "a route has to start from tonight's bed, and end at the airstrip" {
+  expect through(trip_from(rested, 9), [:chiso_pani, :syaubari]) is none
+  from_marpo = walks.between(:marpo, :hawa_tar) else panic("no walk")
+  expect Itinerary.of(trip_from(rested, 9), [from_marpo]) is none
+}
+
+test "the nightly gain may be reached but not passed" {
+  for (nightly_gain, fits) in [(460, true), (459, false)] {
+    trip = trip_from([:nilo_tal, :nilo_tal], 9, limits: Limits { nightly_gain })
+    expect (through(trip, [:phedi] + crossing) is not none) == fits
+  }
+}
+
+test "the pass isn't crossed while a rest is due, though the next bed is lower" {
+  trip = trip_from([:nak_kharka, :nak_kharka, :dhunga_odar, :high_camp], 9)
+  expect through(trip, crossing) is none
+  expect through(trip, [:high_camp] + crossing) is not none
+}
+
+test "someone who is due a rest may go down instead" {
+  trip = trip_from([:dobhan, :seto_gompa, :nak_kharka], 9)
+  expect through(trip, [:dobhan, :mahabhir, :hawa_tar]) is not none
+}
+
+test "the pass day may take two hours more than the others, at the guest's own pace" {
+  expect through(trip_from(rested, 9, pace: 112), crossing) is not none
+  expect through(trip_from(rested, 9, pace: 113), crossing) is none
+}
+
+test "even a fast walker doesn't cross from below Phedi" {
+  trip = trip_from([:dhunga_odar, :dhunga_odar], 9, pace: 80)
+  expect through(trip, crossing) is none
+}

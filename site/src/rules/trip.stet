@@ -1,0 +1,40 @@
+// What we know of a guest's trek, and which walks the family would let them make.
+import time { Date }
+import ./limits { Limits, day_climb, early_start_hours }
+import ./pace { Pace, minutes_at }
+import ./rest { Strain }
+import ./trail { Place }
+import ./walks { Walk }
+
+// The beds are those of consecutive nights, and the last is tonight's.
+pub data Trip { today: Date, flight: Date, beds: List<Place>, pace: Pace, limits: Limits }
+  where not @beds.is_empty()
+
+pub fn Trip.tonight(self) -> Place { @beds[@beds.size - 1] }
+
+pub fn Trip.strain(self) -> Strain { rest.strain_of(@beds, @limits) }
+
+// Today is over, and the plane leaves at dawn, so neither of those days counts.
+pub fn Trip.days_left(self) -> Int { @flight.day_number() - @today.day_number() - 1 }
+
+pub fn Trip.minutes_for(self, walk: Walk) -> Int { minutes_at(@pace, walk.family_minutes) }
+
+pub fn Trip.hours_allowed(self, walk: Walk) -> Int {
+  @limits.day_hours + if walk.crosses_pass() { early_start_hours } else { 0 }
+}
+
+pub type Objection = sleeps_too_high | climbs_too_far | takes_too_long
+
+// What the family would say against a walk, however well rested the guest is.
+pub fn Trip.objection_to(self, walk: Walk) -> Objection? {
+  if walk.gain() > @limits.nightly_gain { return some(:sleeps_too_high) }
+  if not walk.stays_within(walk.from.height + day_climb) { return some(:climbs_too_far) }
+  if @minutes_for(walk) > 60 * @hours_allowed(walk) { return some(:takes_too_long) }
+  none
+}
+
+// Someone who is due a rest may stay where they are or go down, and nothing else.
+pub fn Trip.allows(self, walk: Walk, strain: Strain) -> Bool {
+  if walk.from != strain.bed or @objection_to(walk) is not none { return false }
+  not strain.needs_rest(@limits) or walk.stays_within(walk.from.height)
+}
