@@ -24,7 +24,7 @@ pub table Place | title: Str     | height: Int | stretch: Stretch | has_health_p
   syaubari      | "Syaubari"     | 3120        | :far_side        | false
   hawa_tar      | "Hawa Tar"     | 2560        | :far_side        | true
   gurans_danda  | "Gurans Danda" | 3150        | :foothills       | false
-  mahabhir      | "Mahabhir"     | 2830        | :foothills       | false
+  mahabhir      | "Mahabhir"     | 2870        | :foothills       | false
   kodobari      | "Kodobari"     | 2640        | :foothills       | false
 }
 
