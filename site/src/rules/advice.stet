@@ -1,0 +1,92 @@
+// From a guest's answers to the family's advice. The page shows nothing else as advice.
+import json { Json }
+import time { Date }
+import ./diary { Diary }
+import ./health { Health }
+import ./itinerary { Itinerary }
+import ./limits { Limits }
+import ./pace { pace_of }
+import ./search { Prospect }
+import ./trail { Way }
+import ./trip { Trip }
+import ./walks { Walk }
+
+// A flight that is further off than this is more likely a slip in the month or the year.
+pub const furthest_flight = 90
+
+pub data Answers { health: Health = Health(), diary: Diary = Diary(), flight: Date? = none }
+
+pub Answers is Json
+
+pub type Question = health | tonight | earlier_nights | flight | flight_gone | flight_too_far
+
+// There's no way down to give until we know where they are.
+pub type Advice = get_help(way_down: Walk?) | ask(Question) | arrived | plan(Outlook)
+
+pub fn advise(answers: Answers, limits: Limits, today: Date) -> Advice {
+  // Whoever is ill is sent to help and gets no plan, whatever else they have said.
+  claim (result is :get_help(_)) == answers.health.is_ill()
+  claim if result is :get_help(some(walk)) {
+    answers.diary.lodge_on(today) == walk.from
+      and every i in 1..walk.path.size { walk.path[i].height < walk.path[i - 1].height }
+  }
+
+  // A plan is for someone who felt well today, and is made from their answers and these limits.
+  claim if result is :plan(outlook) {
+    answers.health.is_well_on(today)
+      and outlook.trip.today == today
+      and answers.flight == outlook.trip.flight
+      and outlook.trip.beds == answers.diary.beds(today)
+      and outlook.trip.limits == limits
+  }
+
+  tonight = answers.diary.lodge_on(today)
+  if answers.health.is_ill() { return :get_help(tonight.map(health.way_to_help)) }
+  if not answers.health.is_well_on(today) { return :ask(:health) }
+  if tonight is none { return :ask(:tonight) }
+  if tonight == trail.airstrip { return :arrived }
+
+  beds = answers.diary.beds(today)
+  if not diary.goes_back_far_enough(beds) { return :ask(:earlier_nights) }
+
+  flight = answers.flight else return :ask(:flight)
+  if flight <= today { return :ask(:flight_gone) }
+  if flight > diary.days_after(today, furthest_flight) { return :ask(:flight_too_far) }
+
+  pace = pace_of(answers.diary.timings(today))
+  :plan(Outlook.of(Trip { today, flight, beds, pace, limits }))
+}
+
+pub type Outlook {
+  pub readonly trip: Trip,
+  pub readonly pass: Prospect,
+  pub readonly lower: Prospect,
+}
+  claim if @pass is :fits(itinerary, _) { itinerary.trip == @trip }
+  claim if @lower is :fits(itinerary, _) { itinerary.trip == @trip }
+
+fn Outlook.of(trip: Trip) -> Outlook {
+  Outlook {
+    trip,
+    pass: search.prospect(trip, :over_pass),
+    lower: search.prospect(trip, :lower_loop),
+  }
+}
+
+pub fn Outlook.prospect(self, way: Way) -> read Prospect {
+  if way == :over_pass { @pass } else { @lower }
+}
+
+pub fn Outlook.is_over_pass(self) -> Bool { @trip.tonight().stretch == :far_side }
+
+pub type Verdict = go_on | rest | lower_loop | walk_down | move_flight | find_a_pony
+
+pub fn Outlook.verdict(self) -> Verdict {
+  if @pass is :fits(itinerary, _) {
+    if itinerary.tomorrow().kind == :rest { return :rest }
+    return if @is_over_pass() { :walk_down } else { :go_on }
+  }
+
+  if @lower is :fits(_, _) { return :lower_loop }
+  if @pass is :too_hard(_) and @lower is :too_hard(_) { :find_a_pony } else { :move_flight }
+}

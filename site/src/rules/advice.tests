@@ -1,0 +1,67 @@
+import ./diary { days_after }
+import ./fixtures { march }
+import ./trail { Place }
+
+// The answers of someone who feels well on March 10, and whose last bed is that night's.
+fn answers_of(beds: [Place], flight: Date?) -> Answers {
+  var answers = Answers { flight }
+  answers.health.report_well(march(10))
+  for i, bed in beds {
+    answers.diary.set_lodge(days_after(march(10), i + 1 - beds.size), bed)
+  }
+
+  answers
+}
+
+fn advice_for(beds: [Place], flight: Date?) -> Advice {
+  advise(answers_of(beds, flight), Limits {}, march(10))
+}
+
+fn verdict_of(advice: Advice) -> Verdict? {
+  :plan(outlook) = advice else return none
+  outlook.verdict()
+}
+
+test "the verdict follows the days that are left" {
+  beds: List<Place> = [:dobhan, :seto_gompa, :nak_kharka]
+  expect verdict_of(advice_for(beds, march(18))) == :rest
+  expect verdict_of(advice_for(beds, march(17))) == :lower_loop
+  expect verdict_of(advice_for(beds, march(15))) == :lower_loop
+  expect verdict_of(advice_for(beds, march(14))) == :move_flight
+  expect verdict_of(advice_for(beds, march(11))) == :move_flight
+  expect verdict_of(advice_for(beds + [:nak_kharka], march(17))) == :go_on
+}
+
+test "beyond the pass, all that's left is to walk down" {
+  beds: List<Place> = [:phedi, :phedi, :chiso_pani]
+  expect verdict_of(advice_for(beds, march(14))) == :walk_down
+  expect verdict_of(advice_for(beds, march(13))) == :move_flight
+  expect advice_for([:hawa_tar], march(11)) == :arrived
+}
+
+test "someone who can't reach the next lodge in a day gets no itinerary" {
+  var answers = answers_of([:okharbot, :dobhan], march(30))
+  answers.diary.set_minutes(march(10), 600)
+  expect verdict_of(advise(answers, Limits {}, march(10))) == :find_a_pony
+}
+
+test "each answer that's missing or can't be right is asked for" {
+  expect advise(Answers {}, Limits {}, march(10)) == :ask(:health)
+  expect advice_for([], march(20)) == :ask(:tonight)
+  expect advice_for([:seto_gompa, :bhojpatra], march(20)) == :ask(:earlier_nights)
+  expect advice_for([:dobhan], none) == :ask(:flight)
+  expect advice_for([:dobhan], march(10)) == :ask(:flight_gone)
+  expect advice_for([:dobhan], Date.of(9999, 12, 31)) == :ask(:flight_too_far)
+  expect advice_for([:dobhan], days_after(march(10), 91)) == :ask(:flight_too_far)
+  expect verdict_of(advice_for([:dobhan], days_after(march(10), 90))) == :go_on
+}
+
+test "feeling well yesterday doesn't count today, but feeling ill does" {
+  var answers = answers_of([:dobhan], march(30))
+  expect advise(answers, Limits {}, march(11)) == :ask(:health)
+  answers.health.report_ill()
+  answers.health.report_well(march(11))
+
+  // Yesterday's lodge says nothing about which way is down from today's.
+  expect advise(answers, Limits {}, march(11)) == :get_help(none)
+}

@@ -1,0 +1,92 @@
+// How the party feels, and where help is.
+import json { Json }
+import time { Date }
+import ./trail { Place }
+import ./walks { Walk }
+
+// The dangerous ones are signs of fluid on the lungs or the brain.
+pub table Symptom | title: Str                      | is_dangerous: Bool {
+  headache        | "Headache"                      | false
+  nausea          | "Nausea or no appetite"         | false
+  dizziness       | "Dizziness"                     | false
+  exhaustion      | "Unusual tiredness"             | false
+  breathless      | "Breathless while resting"      | true
+  unsteady        | "Can't walk in a straight line" | true
+  confused        | "Confused or hard to wake"      | true
+  wet_cough       | "Wet cough or blue lips"        | true
+}
+
+type Report = unasked | well(on: Date) | ill(symptoms: List<Symptom>)
+
+// Feeling well only counts on the day that it's said. A report of illness stands until it is
+// withdrawn, and it needs no symptom.
+pub type Health { report: Report = :unasked }
+
+pub Health is Json
+
+pub fn Health.new() -> Health { Health {} }
+
+pub fn Health.is_ill(self) -> Bool { @report is :ill(_) }
+
+pub fn Health.is_well_on(self, date: Date) -> Bool { @report == :well(date) }
+
+pub fn Health.symptoms(self) -> List<Symptom> {
+  :ill(symptoms) = @report else return []
+  symptoms
+}
+
+pub fn Health.is_emergency(self) -> Bool { @symptoms().any(symptom => symptom.is_dangerous) }
+
+// Another tab may have reported illness a moment ago, and this doesn't overrule it.
+pub fn Health.report_well(edit self, today: Date) {
+  claim if old @is_ill() { @is_ill() } else { @is_well_on(today) }
+
+  if not @is_ill() { @report = :well(today) }
+}
+
+pub fn Health.report_ill(edit self) {
+  claim @is_ill()
+
+  @report = :ill(@symptoms())
+}
+
+pub fn Health.set_symptom(edit self, symptom: Symptom, is_felt: Bool) {
+  claim @is_ill() and @symptoms().has(symptom) == is_felt
+
+  var symptoms = @symptoms().filter(other => other != symptom)
+  if is_felt { symptoms.push(symptom) }
+  @report = :ill(symptoms)
+}
+
+// The walk down to a health post. It goes nowhere if there is a post at this lodge.
+pub fn way_to_help(from: Place) -> Walk {
+  claim result.from == from
+  claim every i in 1..result.path.size { result.path[i].height < result.path[i - 1].height }
+
+  var walk = Walk.staying_at(from)
+  while not walk.to.has_health_post {
+    downhill = trail.steps_from(walk.to).first_where(step => step.to.height < walk.to.height)
+    walk.extend(downhill else break)
+  }
+
+  walk
+}
+
+test "there is a health post at or below every lodge" {
+  for place in Place.all { expect way_to_help(place).to.has_health_post }
+}
+
+test "help is never over the pass or up the valley, even where that is nearer" {
+  expect way_to_help(:high_camp).path == [:high_camp, :phedi, :dhunga_odar, :nilo_tal]
+  expect way_to_help(:nak_kharka).to == :seto_gompa
+  expect way_to_help(:chiso_pani).to == :marpo
+  expect way_to_help(:mahabhir).to == :hawa_tar
+}
+
+test "unticking the last symptom doesn't withdraw the report" {
+  var health = Health()
+  health.set_symptom(:unsteady, true)
+  expect health.is_emergency()
+  health.set_symptom(:unsteady, false)
+  expect health.is_ill() and not health.is_emergency()
+}
