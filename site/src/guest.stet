@@ -1,0 +1,41 @@
+// What the page remembers: today's date, the guest's answers and the family's limits.
+import locale
+import storage
+import time { Date }
+import ./rules/advice { Answers, advise }
+import ./rules/health { Health, Symptom }
+import ./rules/limits { Limits }
+import ./rules/trail { Place }
+
+live saved_answers = storage.slot("answers", Answers {})
+
+pub var today = local_date()
+pub live answers = @saved_answers.value
+pub live advice = advise(@answers, Limits {}, @today)
+
+fn local_date() -> Date { locale.local_date(Clock.now()) else time.date(Clock.now()) }
+
+// A page that is left open overnight has to stop giving yesterday's advice.
+task follow_the_date {
+  loop {
+    await sleep(10s)
+    @today = local_date()
+  }
+}
+
+pub fn report_well() {
+  date = @today
+  @saved_answers.change(it => it.health.report_well(date))
+}
+
+pub fn report_ill() { @saved_answers.change(it => it.health.report_ill()) }
+
+pub fn set_symptom(symptom: Symptom, is_felt: Bool) {
+  @saved_answers.change(it => it.health.set_symptom(symptom, is_felt))
+}
+
+pub fn withdraw_report() { @saved_answers.change(it => it.health = Health()) }
+
+pub fn set_lodge(date: Date, lodge: Place?) {
+  @saved_answers.change(it => it.diary.set_lodge(date, lodge))
+}

@@ -1,0 +1,16 @@
+.help { --tone: var(--alarm); border: 2px solid var(--alarm) }
+.help h2 { color: var(--alarm) }
+
+.steps { display: grid; gap: 0.5rem; margin: 0; font-size: 1.1rem }
+
+.health-post {
+  display: flex;
+  flex-wrap: wrap;
+  align-items: center;
+  gap: 0.75rem 1.5rem;
+  padding: 1rem;
+  border-radius: var(--radius);
+  background: color-mix(in srgb, var(--alarm) 9%, transparent);
+}
+
+.health-post p { flex: 1 1 16rem; font-weight: 600 }

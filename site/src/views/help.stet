@@ -1,0 +1,91 @@
+// What takes the place of the questions and the plan once someone is ill.
+import icons { Icon }
+import widgets/dialog
+import ../guest
+import ../rules/health { Symptom }
+import ../rules/walks { Walk }
+import ./lodge_select { LodgeSelect }
+import ./words { duration, metres }
+
+pub view Help(way_down: Walk?) {
+  live is_emergency = guest.answers.health.is_emergency()
+
+  <section class="help panel" aria-labelledby="help-title">
+    <div class="stack" role="alert">
+      <p class="eyebrow"><Icon name={icons.heart_pulse}/>"Planning has stopped"</p>
+      <h2 id="help-title" tabindex="-1" autofocus>
+        if @is_emergency { "Go down now, and get help." } else { "Go no higher. Get help." }
+      </h2>
+    </div>
+    <ol class="steps">
+      <li><strong>"Tell the lodge family now,"</strong>" even if it means waking them."</li>
+      if @is_emergency {
+        <li>
+          <strong>"This can kill within hours."</strong>
+          " Start down with companions, even at night, and carry whoever can't walk."
+        </li>
+        <li>
+          <strong>"Ask for oxygen and a rescue,"</strong>
+          " but don't wait for them if you can go down."
+        </li>
+      } else {
+        <li><strong>"See a health worker."</strong>" Up here, any illness may be the altitude."</li>
+        <li><strong>"Go down if it gets worse or doesn't ease,"</strong>" and never go alone."</li>
+      }
+      <li><strong>"Don't leave them by themselves."</strong>" The flight can be changed."</li>
+    </ol>
+    <HealthPost way_down={way_down}/>
+    <p class="muted">
+      "This trail and its health posts are made up. If someone is really ill, call a doctor or "
+      "your insurer's emergency line. In Nepal, the police are on 100 and ambulances on 102."
+    </p>
+  </section>
+}
+
+view HealthPost(way_down: Walk?) {
+  <div class="health-post">
+    <label>"Where are you now?" <LodgeSelect date={guest.today}/></label>
+    <p role="status">
+      match way_down {
+        none => "Say where you are, and we'll show the way down to a health post."
+        some(walk) if walk.is_stay() => "There is a health post here in {walk.to.title}."
+        some(walk) => {
+          "There is a health post at {walk.to.title}, {metres(-walk.gain())} lower. "
+          "It's downhill all the way, and takes a fit walker {duration(walk.family_minutes)}."
+        }
+      }
+    </p>
+  </div>
+}
+
+pub view Symptoms() {
+  <section class="questions" aria-label="Symptoms">
+    <SymptomGroup legend="What do they feel?" is_dangerous={false}/>
+    <SymptomGroup legend="Any of these is an emergency" is_dangerous={true}/>
+    <button on.click={await withdraw_report()}>"Nobody is ill now"</button>
+  </section>
+}
+
+view SymptomGroup(legend: Str, is_dangerous: Bool) {
+  <fieldset>
+    <legend>{legend}</legend>
+    for symptom in Symptom.all if symptom.is_dangerous == is_dangerous {
+      <label>
+        <input
+          type="checkbox"
+          checked={guest.answers.health.symptoms().has(symptom)}
+          on.change={guest.set_symptom(symptom, checked)}
+        />
+        {symptom.title}
+      </label>
+    }
+  </fieldset>
+}
+
+fn withdraw_report() {
+  detail = "Only withdraw the report if it was a mistake, or if every symptom has gone. "
+    + "Feeling better after a painkiller doesn't count."
+  if await dialog.confirm("Is nobody ill?", detail, accept: "Withdraw the report") {
+    guest.withdraw_report()
+  }
+}

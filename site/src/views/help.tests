@@ -1,0 +1,68 @@
+import test_tabs { open_tab, wait }
+import ./evening { shown }
+
+with test_tabs
+
+const stopped: List<Text> = ["Go no higher. Get help."]
+
+test "one press stops the planning, before any symptom is named" {
+  tab = open_tab("/")
+  tab.click("Someone is ill")
+  expect shown(tab, "h2") == stopped
+  expect not tab.is_visible("All well")
+}
+
+test "a dangerous symptom makes it an emergency, and unticking it doesn't resume planning" {
+  tab = open_tab("/")
+  tab.click("Someone is ill")
+  tab.click("Headache")
+  expect shown(tab, "h2") == stopped
+  tab.click("Confused or hard to wake")
+  expect shown(tab, "h2") == ["Go down now, and get help."]
+  tab.click("Confused or hard to wake")
+  tab.click("Headache")
+  expect shown(tab, "h2") == stopped
+}
+
+test "the health post is the first one downhill" {
+  tab = open_tab("/")
+  tab.click("Someone is ill")
+  tab.type("Where are you now?", "nak_kharka")
+  expect shown(tab, ".health-post p") == [
+    "There is a health post at Seto Gompa, 470 m lower. "
+      + "It's downhill all the way, and takes a fit walker 2 h 45.",
+  ]
+  tab.type("Where are you now?", "nilo_tal")
+  expect shown(tab, ".health-post p") == ["There is a health post here in Nilo Tal."]
+}
+
+test "the report outlasts a reload and a night, and reaches other tabs" {
+  (tab, other) = (open_tab("/"), open_tab("/"))
+  tab.click("Someone is ill")
+  expect shown(other, "h2") == stopped
+  wait(24h)
+  tab.reload()
+  expect shown(tab, "h2") == stopped
+}
+
+test "the report holds even if it can't be saved" {
+  tab = open_tab("/")
+  tab.click("All well")
+  tab.set_storage_full(true)
+  tab.click("Someone is ill")
+  expect shown(tab, "h2") == stopped
+  tab.type("Where are you now?", "phedi")
+  expect shown(tab, "h2") == stopped
+}
+
+test "withdrawing the report has to be confirmed, and then we ask again" {
+  tab = open_tab("/")
+  tab.click("All well")
+  tab.click("Someone is ill")
+  tab.click("Nobody is ill now")
+  tab.press("escape")
+  expect shown(tab, "h2") == stopped
+  tab.click("Nobody is ill now")
+  tab.click("Withdraw the report")
+  expect tab.attribute("All well", "aria-pressed") == "false"
+}
