@@ -84,6 +84,7 @@ body { background: var(--paper) }
   font: 700 0.85rem var(--font-sans);
 }
 
+.question .muted { font-size: 0.9rem }
 .question.answered h2::before { background: var(--primary-text); color: var(--paper) }
 
 .small-print { color: var(--muted-foreground); font-size: 0.85rem; text-align: center }

@@ -3,6 +3,7 @@ import locale
 import storage
 import time { Date }
 import ./rules/advice { Answers, advise }
+import ./rules/diary { Minutes }
 import ./rules/health { Health, Symptom }
 import ./rules/limits { Limits }
 import ./rules/trail { Place }
@@ -39,3 +40,9 @@ pub fn withdraw_report() { @saved_answers.change(it => it.health = Health()) }
 pub fn set_lodge(date: Date, lodge: Place?) {
   @saved_answers.change(it => it.diary.set_lodge(date, lodge))
 }
+
+pub fn set_minutes(date: Date, minutes: Minutes?) {
+  @saved_answers.change(it => it.diary.set_minutes(date, minutes))
+}
+
+pub fn set_flight(flight: Date?) { @saved_answers.change(it => it.flight = flight) }

@@ -1,7 +1,29 @@
 // Helpers for the page tests. Their clock starts on Monday, March 1, 2027.
-import test_tabs { BrowserTab, css }
+import test_tabs { BrowserTab, css, open_tab }
 
 // The texts of what a selector matches, with ordinary spaces.
 pub fn shown(tab: BrowserTab, selector: Str) -> List<Text> {
   tab.texts(css(selector)).map(text => text.replace("\u{a0}", " "))
+}
+
+fn night_label(nights_ago: Int) -> Text {
+  match nights_ago {
+    0 => "Tonight"
+    1 => "Last night"
+    else => "{nights_ago} nights ago"
+  }
+}
+
+// Opens the page and answers it, as a guest who feels well. The lodges start with tonight's.
+pub fn answer(lodges: [Str], flight: Str) -> BrowserTab {
+  tab = open_tab("/")
+  tab.click("All well")
+  for nights_ago, lodge in lodges { tab.type(night_label(nights_ago), lodge) }
+  set_flight(tab, flight)
+  tab
+}
+
+pub fn set_flight(tab: BrowserTab, flight: Str) {
+  tab.type("Flight date", flight)
+  tab.press("enter")
 }

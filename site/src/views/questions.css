@@ -6,3 +6,6 @@
   background: #2c6b45;
   color: white;
 }
+
+.flight { display: flex; gap: 0.5rem }
+.flight input { flex: 1; min-width: 0 }

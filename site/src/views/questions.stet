@@ -1,10 +1,15 @@
 // What the family asks each evening.
 import icons { Icon }
 import ../guest
+import ../rules/diary { days_after }
+import ./nights { NightsQuestion }
+import ./words { day_name }
 
 pub view Questions() {
   <section class="questions" aria-label="Questions">
     <HealthQuestion/>
+    <NightsQuestion/>
+    <FlightQuestion/>
   </section>
 }
 
@@ -24,5 +29,36 @@ view HealthQuestion() {
         <Icon name={icons.heart_pulse}/>"Someone is ill"
       </button>
     </div>
+  </section>
+}
+
+view FlightQuestion() {
+  live flight = guest.answers.flight
+  live tomorrow = days_after(guest.today, 1)
+  live is_ahead = @flight is some(date) and date > guest.today
+
+  // A flight that is missing or has gone starts again from tomorrow.
+  fn move_flight(days: Int) {
+    moved = @flight?.plus_days(days) else @tomorrow
+    guest.set_flight(if moved < @tomorrow { @tomorrow } else { moved })
+  }
+
+  <section class="question" class.answered={@is_ahead}>
+    <h2>"When is your flight out?"</h2>
+    <div class="flight">
+      <button class="icon" aria-label="Fly a day earlier" on.click={move_flight(-1)}>
+        <Icon name={icons.minus}/>
+      </button>
+      <input
+        type="date"
+        aria-label="Flight date"
+        value={@flight}
+        on.change={guest.set_flight(value)}
+      />
+      <button class="icon" aria-label="Fly a day later" on.click={move_flight(1)}>
+        <Icon name={icons.plus}/>
+      </button>
+    </div>
+    <p class="muted">"Today is {day_name(guest.today)}. Planes leave Hawa Tar at dawn."</p>
   </section>
 }

@@ -1,6 +1,16 @@
 // How heights, times and dates are written. A no-break space keeps a number with its unit.
+import locale
+import time { Date }
 
 pub fn metres(height: Int) -> Text { "{height.with_commas()}\u{a0}m" }
+
+pub fn height_change(gain: Int) -> Text { "{if gain < 0 { "−" } else { "+" }}{metres(gain.abs())}" }
+
+pub fn days(count: Int) -> Text { count.with_noun("day", "days") }
+
+pub fn day_name(date: Date) -> Text {
+  "{locale.date(date, :short_weekday)} {locale.date(date, :month_and_day)}"
+}
 
 pub fn duration(minutes: Int) -> Text {
   match (minutes / 60, minutes % 60) {

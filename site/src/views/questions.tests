@@ -1,0 +1,56 @@
+import test_tabs { open_tab, wait }
+import ./evening { answer, shown }
+
+with test_tabs
+
+test "each night that's answered opens the one before it" {
+  tab = open_tab("/")
+  expect shown(tab, ".nights label span") == ["Tonight"]
+  tab.type("Tonight", "bhojpatra")
+  tab.type("Last night", "seto_gompa")
+  expect shown(tab, ".nights label span") == ["Tonight", "Last night", "2 nights ago"]
+  tab.type("Last night", "")
+  expect shown(tab, ".nights label span") == ["Tonight", "Last night"]
+}
+
+test "walking times give a pace, and a rest day has no walk to time" {
+  tab = answer(["bhojpatra", "seto_gompa", "seto_gompa", "dobhan"], "2027-03-12")
+  expect shown(tab, ".walk span") == ["+270 m, 2 h 30 for us", "+490 m, 4 h 15 for us"]
+  expect shown(tab, ".pace") == ["Until you time a walk, we'll take it that you walk as we do."]
+  tab.type("Your time today", "150")
+  expect shown(tab, ".pace") == ["You walk just as we do."]
+
+  // That makes 450 minutes against the family's 405.
+  tab.type("Your time 2 days ago", "300")
+  expect shown(tab, ".pace") == ["You take 12% longer than we do, and we'll plan for that."]
+  tab.type("Your time 2 days ago", "210")
+  expect shown(tab, ".pace") == ["You take 11% less time than we do, and we'll plan for that."]
+  tab.type("Your time 2 days ago", "60")
+  expect shown(tab, ".pace") == ["You're quick, but we won't count on more than 20% off our times."]
+}
+
+test "a time doesn't stay with a walk that has changed" {
+  tab = answer(["bhojpatra", "seto_gompa"], "2027-03-12")
+  tab.type("Your time today", "300")
+  tab.type("Last night", "sallaghari")
+  expect tab.value("Your time today") == ""
+}
+
+test "the flight moves a day at a time, but not into the past" {
+  tab = open_tab("/")
+  tab.click("Fly a day later")
+  tab.click("Fly a day later")
+  expect tab.value("Flight date") == "2027-03-03"
+  tab.click("Fly a day earlier")
+  tab.click("Fly a day earlier")
+  expect tab.value("Flight date") == "2027-03-02"
+}
+
+test "answers outlast a reload, and tonight becomes last night" {
+  tab = answer(["bhojpatra"], "2027-03-12")
+  tab.reload()
+  expect (tab.value("Tonight"), tab.value("Flight date")) == ("bhojpatra", "2027-03-12")
+  wait(24h)
+  expect (tab.value("Tonight"), tab.value("Last night")) == ("", "bhojpatra")
+  expect tab.attribute("All well", "aria-pressed") == "false"
+}
