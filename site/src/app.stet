@@ -1,5 +1,6 @@
 import widgets/dialog
 import ./guest
+import ./views/counsel { Counsel }
 import ./views/help { Help, Symptoms }
 import ./views/questions { Questions }
 
@@ -15,6 +16,7 @@ view Page() {
       <Symptoms/>
     } else {
       <Questions/>
+      <Counsel/>
     }
     <footer class="small-print">
       "The trail, its lodges and their family are made up. Don't plan a real trek with this page."

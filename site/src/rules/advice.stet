@@ -90,3 +90,7 @@ pub fn Outlook.verdict(self) -> Verdict {
   if @lower is :fits(_, _) { return :lower_loop }
   if @pass is :too_hard(_) and @lower is :too_hard(_) { :find_a_pony } else { :move_flight }
 }
+
+pub fn Outlook.advised_way(self) -> Way {
+  if @verdict() == :lower_loop { :lower_loop } else { :over_pass }
+}

@@ -1,0 +1,1 @@
+.verdict { display: grid; gap: 0.4rem }

@@ -1,0 +1,16 @@
+// What the family says to someone who isn't ill.
+import ../guest
+import ./verdict { Answer, Arrived, Request }
+
+pub view Counsel() {
+  <section class="counsel panel" aria-label="Advice">
+    <div class="verdict" role="status">
+      match guest.advice {
+        :ask(question) => <Request question={question}/>
+        :arrived => <Arrived/>
+        :plan(outlook) => <Answer outlook={outlook}/>
+        :get_help(_) => {}
+      }
+    </div>
+  </section>
+}

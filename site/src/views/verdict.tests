@@ -1,0 +1,107 @@
+import test_tabs { BrowserTab, open_tab, wait }
+import ./evening { answer, set_flight, shown }
+
+with test_tabs
+
+fn said(tab: BrowserTab) -> List<Text> { shown(tab, ".verdict > *") }
+
+fn asked(tab: BrowserTab) -> Text { shown(tab, ".verdict h2").join("") }
+
+const due_a_rest: List<Str> = ["nak_kharka", "seto_gompa", "dobhan"]
+
+test "the family asks for one thing after another" {
+  tab = open_tab("/")
+  expect asked(tab) == "First, how is everyone?"
+  tab.click("All well")
+  expect asked(tab) == "Where are you sleeping tonight?"
+  tab.type("Tonight", "seto_gompa")
+  expect asked(tab) == "And the night before that?"
+  tab.type("Last night", "dobhan")
+  expect asked(tab) == "When is your flight out?"
+  set_flight(tab, "2027-03-01")
+  expect asked(tab) == "That flight has already left."
+  set_flight(tab, "2072-03-12")
+  expect asked(tab) == "Is that the right date?"
+  set_flight(tab, "2027-03-20")
+  expect asked(tab) == "Go on to Bhojpatra."
+  set_flight(tab, "")
+  expect asked(tab) == "When is your flight out?"
+}
+
+test "a rested guest with time goes on, at their own pace" {
+  tab = answer(["nak_kharka"] + due_a_rest, "2027-03-08")
+  tab.type("Your time yesterday", "285")
+
+  // 285 minutes for 270 is 106%, so the family's 165 minutes become 175.
+  expect said(tab) == [
+    "The pass fits",
+    "Go on to Nilo Tal.",
+    "Tomorrow you walk for 2 h 55 and sleep at Nilo Tal, 280 m higher than tonight.",
+    "The pass needs 6 days with the spare one, and you have 6.",
+  ]
+}
+
+test "a rest turns into the lower loop, and then a later flight, as the days run out" {
+  tab = answer(due_a_rest, "2027-03-09")
+  expect said(tab) == [
+    "The pass fits, after a rest",
+    "Rest here at Nak Kharka.",
+    "You've gained 900 m above 3,000 m without a rest day, and we call for one at 800 m.",
+    "The pass needs 7 days with the spare one, and you have 7.",
+  ]
+
+  tab.click("Fly a day earlier")
+  expect said(tab) == [
+    "The pass doesn't fit",
+    "Take the lower loop.",
+    "Tomorrow you walk for 5 h 30 and sleep at Dobhan, 960 m lower than tonight.",
+    "The pass needs 7 days with the spare one, and you have 6.",
+  ]
+
+  set_flight(tab, "2027-03-05")
+  expect said(tab) == [
+    "There isn't time",
+    "Move your flight.",
+    "The pass needs 7 days with the spare one, and you have 3. "
+      + "The lower loop needs 4 days with the spare one, and you have 3.",
+  ]
+}
+
+test "someone who came up too fast is told how long to stay" {
+  expect said(answer(["nilo_tal", "dobhan"], "2027-03-20"))[2]
+    == "You came up by more than 500 m in a night, so give your body 2 days to catch up."
+}
+
+test "a slow walker is told which day is too long" {
+  tab = answer(["seto_gompa", "dobhan"], "2027-03-30")
+  tab.type("Your time today", "360")
+  expect asked(tab) == "Take the lower loop."
+  expect shown(tab, ".reason") == [
+    "The pass is too much at your pace: High Camp to Chiso Pani would take you 9 h 15, "
+      + "and we allow 9 hours.",
+  ]
+
+  tab.type("Your time today", "840")
+  expect asked(tab) == "Ask us about a pony."
+}
+
+test "the pass day, the far side and the airstrip each have their own words" {
+  tab = answer(["high_camp", "high_camp"], "2027-03-06")
+  expect shown(tab, ".tomorrow") == [
+    "Tomorrow you start before dawn to cross the pass. "
+      + "You walk for 6 h 30 and sleep at Chiso Pani, 480 m lower than tonight.",
+  ]
+
+  tab.type("Tonight", "chiso_pani")
+  expect asked(tab) == "And the night before that?"
+  tab.type("2 nights ago", "high_camp")
+  expect said(tab)[..2] == ["The pass is behind you", "Walk down to Marpo."]
+  tab.type("Tonight", "hawa_tar")
+  expect asked(tab) == "Stay where you are."
+}
+
+test "advice that's left open overnight is taken back" {
+  tab = answer(due_a_rest, "2027-03-12")
+  wait(24h)
+  expect asked(tab) == "First, how is everyone?"
+}
