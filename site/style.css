@@ -4,12 +4,15 @@
 
 :root {
   --radius: 10px;
+  --font-size: 15px;
   --font-heading: "Iowan Old Style", "Palatino Linotype", Palatino, Georgia, serif;
   --paper: light-dark(#f7f1e6, #191513);
   --alarm: light-dark(#b3261e, #ff9187);
 }
 
 body { background: var(--paper) }
+h1, h2 { font-family: var(--font-heading) }
+.lodge :is(h1, h2, p) { margin: 0 }
 
 /* The page is one column on a phone. With room, the questions stand beside what they lead to. */
 .lodge {
@@ -68,7 +71,7 @@ body { background: var(--paper) }
   border-top: 1px solid var(--border);
 }
 
-.question h2 { display: flex; align-items: center; gap: 0.6rem; font-size: 1.2rem }
+.question h2 { display: flex; align-items: center; gap: 0.6rem; font-size: 1.3rem }
 
 .question h2::before {
   content: counter(question) / "";

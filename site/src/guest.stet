@@ -6,13 +6,29 @@ import ./rules/advice { Answers, advise }
 import ./rules/diary { Minutes }
 import ./rules/health { Health, Symptom }
 import ./rules/limits { Limits }
-import ./rules/trail { Place }
+import ./rules/trail { Place, Way }
 
 live saved_answers = storage.slot("answers", Answers {})
 
 pub var today = local_date()
 pub live answers = @saved_answers.value
 pub live advice = advise(@answers, Limits {}, @today)
+
+// The guest may look at a way other than the one that's advised, until they change an answer.
+var chosen_way: Way? = none
+
+pub live way: Way = match @advice {
+  :plan(outlook) => @chosen_way else outlook.advised_way()
+  else => :over_pass
+}
+
+pub fn look_at(chosen: Way) { @chosen_way = chosen }
+
+task return_to_the_advised_way {
+  restart on @advice
+
+  @chosen_way = none
+}
 
 fn local_date() -> Date { locale.local_date(Clock.now()) else time.date(Clock.now()) }
 

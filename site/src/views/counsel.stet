@@ -1,6 +1,7 @@
 // What the family says to someone who isn't ill.
 import ../guest
 import ./verdict { Answer, Arrived, Request }
+import ./ways { Ways }
 
 pub view Counsel() {
   <section class="counsel panel" aria-label="Advice">
@@ -12,5 +13,6 @@ pub view Counsel() {
         :get_help(_) => {}
       }
     </div>
+    if guest.advice is :plan(outlook) { <Ways outlook={outlook}/> }
   </section>
 }

@@ -29,7 +29,7 @@
 
 .nights li.filled::after { border-color: var(--primary-text); background: var(--primary-text) }
 
-label { grid-template-columns: 6.2rem minmax(0, 1fr); align-items: center; gap: 0.25rem }
+label { display: grid; grid-template-columns: 6.2rem minmax(0, 1fr); align-items: center; gap: 0 }
 
 .walk {
   display: flex;

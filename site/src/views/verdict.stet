@@ -89,7 +89,7 @@ fn reason_to_rest(trip: Trip) -> Text {
   }
 }
 
-pub fn describe_prospect(subject: Str, trip: Trip, prospect: Prospect) -> Text {
+fn describe_prospect(subject: Str, trip: Trip, prospect: Prospect) -> Text {
   match prospect {
     :fits(_, needed) | :too_long(needed) =>
       "{subject} needs {days(needed)} with the spare one, and you have {trip.days_left()}."

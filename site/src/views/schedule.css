@@ -1,0 +1,2 @@
+.schedule :global(tr), .schedule :global(th) { --row-background: var(--card); background: var(--card) }
+.schedule :global(td:nth-child(2)) { font-weight: 600 }

@@ -1,0 +1,57 @@
+// The two ways to the airstrip, each on a tab of its own.
+import widgets/tabs
+import ../guest
+import ../rules/advice { Outlook }
+import ../rules/diary { days_after }
+import ../rules/search { Prospect }
+import ../rules/trail { Way }
+import ./flags { Flags }
+import ./schedule { Schedule }
+import ./words { day_name }
+
+pub view Ways(outlook: Outlook) {
+  if outlook.is_over_pass() {
+    <Plan prospect={outlook.pass}/>
+    return
+  }
+
+  <tabs.Tabs
+    id="ways"
+    aria-label="Ways to the airstrip"
+    items={Way.all}
+    selected={guest.way}
+    on.select={guest.look_at(value)}
+  >
+    view label(way) {
+      {if way == :over_pass { "Over the pass" } else { "Lower loop" }}
+      if outlook.prospect(way) is :fits(_, _) {
+        <span class="badge success">"fits"</span>
+      } else {
+        <span class="badge">"doesn't fit"</span>
+      }
+    }
+  </tabs.Tabs>
+  <tabs.Panel id="ways"><Plan prospect={outlook.prospect(guest.way)}/></tabs.Panel>
+}
+
+view Plan(prospect: Prospect) {
+  <div class="plan">
+    match prospect {
+      :fits(itinerary, _) => {
+        <Flags itinerary={itinerary}/>
+        <Schedule itinerary={itinerary}/>
+      }
+      :too_long(days_needed) => {
+        flight = days_after(guest.today, days_needed + 1)
+        <p>"To go this way, you'd need a flight on {day_name(flight)} or later."</p>
+        <button on.click={guest.set_flight(flight)}>"Plan for that flight"</button>
+      }
+      :too_hard(stage) => {
+        <p>
+          "More days wouldn't help, since there's no bed between {stage.from.title} and "
+          "{stage.to.title}."
+        </p>
+      }
+    }
+  </div>
+}
