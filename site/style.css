@@ -27,12 +27,15 @@ h1, h2 { font-family: var(--font-heading) }
 @media screen and (min-width: 62rem) {
   .lodge {
     grid-template-columns: 24rem minmax(0, 1fr);
+    grid-template-rows: auto auto 1fr auto;
     align-items: start;
   }
 
-  .welcome, .questions { grid-column: 1 }
-  .panel { grid-column: 2; grid-row: 1 / span 2 }
-  .small-print { grid-column: 1 / -1 }
+  .welcome { grid-area: 1 / 1 }
+  .questions { grid-area: 2 / 1 / span 2 }
+  .panorama, .ill .panel { grid-area: 1 / 2 / span 2 }
+  .panel, .ill .panorama { grid-area: 3 / 2 }
+  .small-print { grid-area: 4 / 1 / auto / -1 }
 }
 
 .welcome { display: grid; gap: 0.4rem }

@@ -2,19 +2,26 @@ import widgets/dialog
 import ./guest
 import ./views/counsel { Counsel }
 import ./views/help { Help, Symptoms }
+import ./views/panorama { Panorama }
 import ./views/questions { Questions }
 
 view Page() {
-  <main class="lodge">
+  live is_ill = guest.advice is :get_help(_)
+
+  <main class="lodge" class.ill={@is_ill}>
     <header class="welcome">
       <p class="eyebrow">"The Lungta La trail"</p>
       <h1>"Where to sleep tomorrow"</h1>
-      <p>"Namaste. Sit by the stove, and let's see if there's still time to cross the pass."</p>
+      if not @is_ill {
+        <p>"Namaste. Sit by the stove, and let's see if there's still time to cross the pass."</p>
+      }
     </header>
     if guest.advice is :get_help(way_down) {
       <Help way_down={way_down}/>
       <Symptoms/>
+      <Panorama/>
     } else {
+      <Panorama/>
       <Questions/>
       <Counsel/>
     }

@@ -44,7 +44,11 @@ pub view Help(way_down: Walk?) {
 
 view HealthPost(way_down: Walk?) {
   <div class="health-post">
-    <label>"Where are you now?" <LodgeSelect date={guest.today}/></label>
+    <label>
+      "Where are you now?"
+      <LodgeSelect date={guest.today} aria-label="Where are you now?"/>
+      <small>"Between lodges, choose the lower."</small>
+    </label>
     <p role="status">
       match way_down {
         none => "Say where you are, and we'll show the way down to a health post."

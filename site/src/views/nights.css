@@ -29,7 +29,9 @@
 
 .nights li.filled::after { border-color: var(--primary-text); background: var(--primary-text) }
 
-label { display: grid; grid-template-columns: 6.2rem minmax(0, 1fr); align-items: center; gap: 0 }
+label { display: flex; flex-direction: row; align-items: center; gap: 0 }
+label span { flex: 0 0 6.4rem }
+label :global(select) { flex: 1; min-width: 0 }
 
 .walk {
   display: flex;

@@ -1,0 +1,78 @@
+// The trail from the side, with the nights so far and the way ahead.
+import ../guest
+import ../rules/itinerary { Day }
+import ../rules/trail { Place }
+import ./layout { label_spot, points, x_of, y_of }
+import ./scenery { Scenery }
+import ./words { metres }
+
+pub view Panorama() {
+  live beds = guest.answers.diary.beds(guest.today)
+  live days_on_trail = match guest.advice {
+    :plan(outlook) => outlook.prospect(guest.way).itinerary()?.days.filter(is_on_trail) else []
+    else => []
+  }
+
+  <svg
+    class="panorama"
+    viewBox="0 0 960 400"
+    role="img"
+    aria-label="The trail climbs to Lungta La, {metres(trail.pass.height)}, and drops to the airstrip at Hawa Tar. The lower loop goes round below it."
+  >
+    <Scenery/>
+    for i, leg in trail.legs key i {
+      <polyline class="leg" points={points([leg.from, leg.to])}/>
+    }
+    for day in @days_on_trail key day.date {
+      if day.kind == :walking { <polyline class="route" points={points(day.walk.path)}/> }
+    }
+    if guest.advice is :get_help(some(way_down)) {
+      <polyline class="route way-down" points={points(way_down.path)}/>
+    }
+    for place in Place.all {
+      <Spot place={place} beds={@beds} stays={@days_on_trail.filter(day => day.walk.to == place)}/>
+    }
+  </svg>
+}
+
+fn is_on_trail(day: Day) -> Bool { day.kind is :walking | :rest }
+
+// The stays are the days of the plan that end at this place. Their dates hang below it in a row.
+// A click on it is a short cut for choosing tonight's lodge from the list.
+view Spot(place: Place, beds: [Place], stays: [Day]) {
+  is_tonight = beds.last() == place
+  can_choose = beds.is_empty() and place.is_lodge()
+  label = label_spot(place.stretch)
+
+  <g
+    class="spot {place.name}"
+    class.tonight={is_tonight}
+    class.slept={beds.has(place)}
+    class.choosable={can_choose}
+    class.landmark={place == trail.pass or place == trail.airstrip}
+    transform="translate({x_of(place)} {y_of(place)})"
+    role="presentation"
+    on.click={if can_choose { guest.set_lodge(guest.today, place) }}
+  >
+    <g class="marks">
+      <circle class="glow" r="16"/>
+      if place.is_lodge() { <path class="hut" d="M-5 4V-1.5H-7L0-7 7-1.5H5V4Z"/> }
+      // Only the post that they're sent to is marked, since a nearer one may be uphill.
+      if guest.advice is :get_help(some(way_down)) and way_down.to == place {
+        <path class="health-post" d="M10-2h5v5h5v5h-5v5h-5V8H5V3h5Z"/>
+      }
+      for i, day in stays key day.date {
+        <g
+          class="stay {day.kind.name}"
+          transform="translate(0 {21 * (if is_tonight { i + 1 } else { i })})"
+        >
+          <circle r="10"/>
+          <text y="4">"{day.date.day}"</text>
+        </g>
+      }
+      <text class="name" x={label.x} y={label.y} text-anchor={label.anchor}>
+        {if is_tonight { "Tonight: {place.title}" } else { place.title }}
+      </text>
+    </g>
+  </g>
+}
