@@ -9,10 +9,12 @@ import ./rules/limits { Limits }
 import ./rules/trail { Place, Way }
 
 live saved_answers = storage.slot("answers", Answers {})
+live saved_limits = storage.slot("limits", Limits {})
 
 pub var today = local_date()
 pub live answers = @saved_answers.value
-pub live advice = advise(@answers, Limits {}, @today)
+pub live limits = @saved_limits.value
+pub live advice = advise(@answers, @limits, @today)
 
 // The guest may look at a way other than the one that's advised, until they change an answer.
 var chosen_way: Way? = none
@@ -62,3 +64,5 @@ pub fn set_minutes(date: Date, minutes: Minutes?) {
 }
 
 pub fn set_flight(flight: Date?) { @saved_answers.change(it => it.flight = flight) }
+
+pub fn set_limits(chosen: Limits) { @saved_limits.set(chosen) }

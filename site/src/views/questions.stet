@@ -2,6 +2,7 @@
 import icons { Icon }
 import ../guest
 import ../rules/diary { days_after }
+import ./family_limits { FamilyLimits }
 import ./nights { NightsQuestion }
 import ./words { day_name }
 
@@ -10,6 +11,7 @@ pub view Questions() {
     <HealthQuestion/>
     <NightsQuestion/>
     <FlightQuestion/>
+    <FamilyLimits/>
   </section>
 }
 

@@ -1,0 +1,63 @@
+// The limits that every plan keeps, and the sliders that set them.
+import ../guest
+import ../rules/limits { Limits, day_climb, early_start_hours, thin_air }
+import ./words { metres }
+
+pub view FamilyLimits() {
+  live current = guest.limits
+
+  <details class="limits">
+    <summary>"The family's limits"</summary>
+    <div class="stack">
+      <label>
+        <span>"Sleep at most " <b>{metres(@current.nightly_gain)}</b> " higher each night."</span>
+        <input
+          type="range"
+          aria-label="Nightly gain"
+          min="300"
+          max="500"
+          step="50"
+          value={@current.nightly_gain}
+          on.input={guest.set_limits(Limits { ..@current, nightly_gain: value })}
+        />
+      </label>
+      <label>
+        <span>
+          "Rest a day after gaining "
+          <b>{metres(@current.rest_after)}</b>
+          " above {metres(thin_air)}."
+        </span>
+        <input
+          type="range"
+          aria-label="Gain between rests"
+          min="600"
+          max="1000"
+          step="100"
+          value={@current.rest_after}
+          on.input={guest.set_limits(Limits { ..@current, rest_after: value })}
+        />
+      </label>
+      <label>
+        <span>
+          "Walk at most " <b>"{@current.day_hours} hours"</b>
+          ", or {@current.day_hours + early_start_hours} over the pass."
+        </span>
+        <input
+          type="range"
+          aria-label="Hours a day"
+          min="5"
+          max="9"
+          value={@current.day_hours}
+          on.input={guest.set_limits(Limits { ..@current, day_hours: value })}
+        />
+      </label>
+      <p class="muted">
+        "Whoever is due a rest may go down instead. No walk climbs more than {metres(day_climb)}, "
+        "and the day before the flight is always spare."
+      </p>
+      <button disabled={@current == Limits {}} on.click={guest.set_limits(Limits {})}>
+        "Use our usual limits"
+      </button>
+    </div>
+  </details>
+}

@@ -1,0 +1,46 @@
+import test_tabs { BrowserTab }
+import ./evening { answer, shown }
+
+with test_tabs
+
+// A guest who has gained 700 m above 3,000 m, with the limits open.
+fn at_bhojpatra() -> BrowserTab {
+  tab = answer(["bhojpatra", "seto_gompa", "dobhan"], "2027-03-20")
+  tab.click("The family's limits")
+  tab
+}
+
+test "a shorter gain between rests calls for one sooner" {
+  tab = at_bhojpatra()
+  expect shown(tab, ".verdict h2")[0].starts_with("Go on")
+  tab.type("Gain between rests", "700")
+  expect shown(tab, ".verdict h2") == ["Rest here at Bhojpatra."]
+  expect shown(tab, ".limits b") == ["500 m", "700 m", "7 hours"]
+}
+
+test "a smaller nightly gain judges the nights so far, and the ones to come" {
+  tab = at_bhojpatra()
+  tab.type("Nightly gain", "300")
+  expect shown(tab, ".tomorrow")
+    == ["You came up by more than 300 m in a night, so give your body 1 day to catch up."]
+  expect shown(tab, "td:last-child").filter(change => change.starts_with("+"))
+    == ["+200 m", "+280 m", "+210 m", "+250 m"]
+}
+
+test "shorter days move the start of the crossing up to High Camp" {
+  tab = at_bhojpatra()
+  tab.type("Hours a day", "5")
+  expect shown(tab, "td:nth-child(2)").has("High Camp")
+  expect shown(tab, "td:nth-child(3)").has("6 h 30")
+  expect not shown(tab, "td:nth-child(3)").has("5 h 30")
+}
+
+test "the limits are kept, until the usual ones are asked for" {
+  tab = at_bhojpatra()
+  tab.type("Hours a day", "9")
+  tab.reload()
+  tab.click("The family's limits")
+  expect shown(tab, ".limits b") == ["500 m", "800 m", "9 hours"]
+  tab.click("Use our usual limits")
+  expect tab.value("Hours a day") == "7" and tab.is_disabled("Use our usual limits")
+}
