@@ -1,4 +1,5 @@
 import widgets/dialog
+import widgets/toasts
 import ./guest
 import ./views/counsel { Counsel }
 import ./views/help { Help, Symptoms }
@@ -30,4 +31,5 @@ view Page() {
     </footer>
   </main>
   <dialog.ConfirmDialog/>
+  <toasts.ToastList/>
 }

@@ -3,7 +3,7 @@ import locale
 import storage
 import time { Date }
 import ./rules/advice { Answers, advise }
-import ./rules/diary { Minutes }
+import ./rules/diary { Diary, Minutes }
 import ./rules/health { Health, Symptom }
 import ./rules/limits { Limits }
 import ./rules/trail { Place, Way }
@@ -64,5 +64,14 @@ pub fn set_minutes(date: Date, minutes: Minutes?) {
 }
 
 pub fn set_flight(flight: Date?) { @saved_answers.change(it => it.flight = flight) }
+
+pub live is_blank = @answers.diary == Diary() and @answers.flight is none
+
+// Everything but their health is replaced, since only the guest can answer that, and only now.
+pub fn set_trek(diary: Diary, flight: Date?) {
+  @saved_answers.change(it => it = Answers { health: it.health, diary, flight })
+}
+
+pub fn ask_about_health_again() { @saved_answers.change(it => it.health.ask_again()) }
 
 pub fn set_limits(chosen: Limits) { @saved_limits.set(chosen) }

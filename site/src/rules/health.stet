@@ -44,6 +44,14 @@ pub fn Health.report_well(edit self, today: Date) {
   if not @is_ill() { @report = :well(today) }
 }
 
+// The next guest has to be asked afresh, but clearing the page doesn't withdraw a report.
+pub fn Health.ask_again(edit self) {
+  claim @is_ill() == old @is_ill()
+  claim every date: Date { not @is_well_on(date) }
+
+  if not @is_ill() { @report = :unasked }
+}
+
 pub fn Health.report_ill(edit self) {
   claim @is_ill()
 

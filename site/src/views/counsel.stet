@@ -1,10 +1,11 @@
 // What the family says to someone who isn't ill.
 import ../guest
 import ./verdict { Answer, Arrived, Request }
+import ./visitors { Visitors }
 import ./ways { Ways }
 
 pub view Counsel() {
-  <section class="counsel panel" aria-label="Advice">
+  <section class="counsel panel" aria-label="Advice" tabindex="-1">
     <div class="verdict" role="status">
       match guest.advice {
         :ask(question) => <Request question={question}/>
@@ -14,5 +15,6 @@ pub view Counsel() {
       }
     </div>
     if guest.advice is :plan(outlook) { <Ways outlook={outlook}/> }
+    if guest.is_blank { <Visitors/> }
   </section>
 }

@@ -9,3 +9,5 @@
 
 .flight { display: flex; gap: 0.5rem }
 .flight input { flex: 1; min-width: 0 }
+
+.start-again { justify-self: start }

@@ -1,7 +1,8 @@
 // What the family asks each evening.
 import icons { Icon }
+import widgets/toasts
 import ../guest
-import ../rules/diary { days_after }
+import ../rules/diary { Diary, days_after }
 import ./family_limits { FamilyLimits }
 import ./nights { NightsQuestion }
 import ./words { day_name }
@@ -12,7 +13,27 @@ pub view Questions() {
     <NightsQuestion/>
     <FlightQuestion/>
     <FamilyLimits/>
+    <button
+      class="start-again"
+      disabled={guest.is_blank and guest.advice == :ask(:health)}
+      on.click={start_again()}
+    >
+      <Icon name={icons.rotate_ccw}/>"Clear for the next guest"
+    </button>
   </section>
+}
+
+action start_again() {
+  overlap if running
+
+  cleared = guest.answers
+  guest.set_trek(Diary(), none)
+  guest.ask_about_health_again()
+  Window.focus("all-well")
+  if await toasts.show_with_button("The answers were cleared.", "Undo") {
+    guest.set_trek(cleared.diary, cleared.flight)
+    guest.ask_about_health_again()
+  }
 }
 
 view HealthQuestion() {
@@ -24,7 +45,7 @@ view HealthQuestion() {
       "A headache, nausea, dizziness or anything else counts as ill, however mild."
     </p>
     <div class="choices">
-      <button aria-pressed={@is_well} on.click={guest.report_well()}>
+      <button id="all-well" aria-pressed={@is_well} on.click={guest.report_well()}>
         <Icon name={icons.smile}/>"All well"
       </button>
       <button on.click={guest.report_ill()}>

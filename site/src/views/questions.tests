@@ -54,3 +54,21 @@ test "answers outlast a reload, and tonight becomes last night" {
   expect (tab.value("Tonight"), tab.value("Last night")) == ("", "bhojpatra")
   expect tab.attribute("All well", "aria-pressed") == "false"
 }
+
+test "Undo brings back the cleared answers, and asks about health again" {
+  tab = answer(["bhojpatra"], "2027-03-12")
+  tab.click("Clear for the next guest")
+  expect (tab.value("Tonight"), tab.value("Flight date")) == ("", "")
+  tab.click("All well")
+  tab.click("Undo")
+  expect (tab.value("Tonight"), tab.value("Flight date")) == ("bhojpatra", "2027-03-12")
+  expect tab.attribute("All well", "aria-pressed") == "false"
+}
+
+test "Undo doesn't take back a report of illness" {
+  tab = answer(["dobhan"], "2027-03-20")
+  tab.click("Clear for the next guest")
+  tab.click("Someone is ill")
+  tab.click("Undo")
+  expect shown(tab, "h2") == ["Go no higher. Get help."]
+}
