@@ -33,7 +33,7 @@ test "the verdict follows the days that are left" {
 }
 
 test "beyond the pass, all that's left is to walk down" {
-  beds: List<Place> = [:phedi, :phedi, :chiso_pani]
+  beds: List<Place> = [:nilo_tal, :phedi, :phedi, :chiso_pani]
   expect verdict_of(advice_for(beds, march(14))) == :walk_down
   expect verdict_of(advice_for(beds, march(13))) == :move_flight
   expect advice_for([:hawa_tar], march(11)) == :arrived

@@ -83,8 +83,12 @@ pub fn Diary.timings(self, today: Date) -> List<Timing> {
   })
 }
 
-// To know whether a rest is due, we need the nights back to a low one or to a rest day.
+// To know whether a rest is due, we need the nights back to a low one or to a rest day. We need the
+// lodge before that rest too, since one day doesn't make up for every hasty climb.
 pub fn goes_back_far_enough(beds: [Place]) -> Bool {
-  has_rest = any night in 1..beds.size { beds[night] == beds[night - 1] }
+  has_rest = any night in 2..beds.size {
+    beds[night] == beds[night - 1] and beds[night - 1] != beds[night - 2]
+  }
+
   has_rest or beds.any(bed => bed.height <= thin_air) or beds.size >= plenty_of_nights
 }

@@ -49,4 +49,7 @@ test "a diary that sleeps on the pass can't be read" {
 expect not goes_back_far_enough([])
 expect not goes_back_far_enough([:seto_gompa, :bhojpatra])
 expect goes_back_far_enough([:dobhan, :seto_gompa])
-expect goes_back_far_enough([:bhojpatra, :bhojpatra, :nilo_tal])
+expect not goes_back_far_enough([:bhojpatra, :bhojpatra, :nilo_tal])
+expect goes_back_far_enough([:seto_gompa, :bhojpatra, :bhojpatra, :nilo_tal])
+expect not goes_back_far_enough([Place.phedi; 6])
+expect goes_back_far_enough([Place.phedi; 7])

@@ -72,6 +72,13 @@ test "someone who came up too fast is told how long to stay" {
     == "You came up by more than 500 m in a night, so give your body 2 days to catch up."
 }
 
+test "one rest day doesn't hide a hasty climb before it" {
+  tab = answer(["nilo_tal", "nilo_tal"], "2027-03-20")
+  expect asked(tab) == "And the night before that?"
+  tab.type("2 nights ago", "dobhan")
+  expect asked(tab) == "Rest here at Nilo Tal."
+}
+
 test "a slow walker is told which day is too long" {
   tab = answer(["seto_gompa", "dobhan"], "2027-03-30")
   tab.type("Your time today", "360")
@@ -86,7 +93,7 @@ test "a slow walker is told which day is too long" {
 }
 
 test "the pass day, the far side and the airstrip each have their own words" {
-  tab = answer(["high_camp", "high_camp"], "2027-03-06")
+  tab = answer(["high_camp", "high_camp", "phedi"], "2027-03-06")
   expect shown(tab, ".tomorrow") == [
     "Tomorrow you start before dawn to cross the pass. "
       + "You walk for 6 h 30 and sleep at Chiso Pani, 480 m lower than tonight.",
@@ -95,6 +102,7 @@ test "the pass day, the far side and the airstrip each have their own words" {
   tab.type("Tonight", "chiso_pani")
   expect asked(tab) == "And the night before that?"
   tab.type("2 nights ago", "high_camp")
+  tab.type("3 nights ago", "phedi")
   expect said(tab)[..2] == ["The pass is behind you", "Walk down to Marpo."]
   tab.type("Tonight", "hawa_tar")
   expect asked(tab) == "Stay where you are."

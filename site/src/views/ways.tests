@@ -58,7 +58,7 @@ test "a way that doesn't fit offers the first flight that it would" {
 }
 
 test "beyond the pass there is only one way" {
-  tab = answer(["marpo", "marpo"], "2027-03-04")
+  tab = answer(["marpo", "marpo", "chiso_pani"], "2027-03-04")
   expect tab.count(role(:tab)) == 0
   expect lines(tab)[0] == "Tue Mar 2|Hawa Tar|5 h 30|2,560 m|−1,200 m"
 }
