@@ -10,7 +10,7 @@
   --alarm: light-dark(#b3261e, #ff9187);
 }
 
-body { background: var(--paper) }
+html, body { background: var(--paper) }
 h1, h2 { font-family: var(--font-heading) }
 .lodge :is(h1, h2, p) { margin: 0 }
 
@@ -18,7 +18,7 @@ h1, h2 { font-family: var(--font-heading) }
 .lodge {
   display: grid;
   grid-template-columns: minmax(0, 1fr);
-  gap: 1.25rem 2.5rem;
+  gap: 1.25rem clamp(1.5rem, 3vw, 2.5rem);
   max-width: 86rem;
   margin-inline: auto;
   padding: clamp(1rem, 2.5vw, 2rem);
@@ -26,7 +26,7 @@ h1, h2 { font-family: var(--font-heading) }
 
 @media screen and (min-width: 62rem) {
   .lodge {
-    grid-template-columns: 24rem minmax(0, 1fr);
+    grid-template-columns: clamp(21rem, 30vw, 24rem) minmax(0, 1fr);
     grid-template-rows: auto auto 1fr auto;
     align-items: start;
   }
@@ -94,3 +94,11 @@ h1, h2 { font-family: var(--font-heading) }
 .question.answered h2::before { background: var(--primary-text); color: var(--paper) }
 
 .small-print { color: var(--muted-foreground); font-size: 0.85rem; text-align: center }
+
+/* On paper there is only the advice, to carry up the trail. */
+@media print {
+  html, body { background: white }
+  .lodge { gap: 0.75rem; padding: 0 }
+  .lodge .panel { gap: 0.75rem; padding: 0; border: none }
+  .questions, .lodge button:not([role="tab"][aria-selected="true"]) { display: none }
+}

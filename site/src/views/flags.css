@@ -42,7 +42,7 @@
 
 .flight { gap: 0.35rem; padding-inline: 0.5rem }
 
-.term { white-space: nowrap }
+.term, strong { white-space: nowrap }
 
 .term::before {
   content: "";

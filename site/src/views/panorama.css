@@ -41,13 +41,14 @@ polyline { fill: none; stroke-linecap: round; stroke-linejoin: round }
 .stay text { fill: white; font-size: 11.5px; font-weight: 700; text-anchor: middle }
 
 /* A phone has room for larger marks, but only for the names that matter most. */
-@media (max-width: 40rem) {
+@media screen and (max-width: 40rem) {
+  .panorama { width: calc(100% + 2rem); max-width: none; margin-inline: -1rem; border-radius: 0 }
   .marks { scale: 1.9 }
   .leg { stroke-width: 3; stroke-dasharray: 1 9 }
   .route { stroke-width: 6 }
   .spot:not(.tonight, .landmark) .name { display: none }
   .lungta_la .name { translate: 0 6px }
   .hawa_tar .name { translate: -14px 32px; text-anchor: middle }
-  .tonight:is(.tallo_bazar, .simalghat, .okharbot, .dobhan) .name { translate: 28px 10px; text-anchor: start }
+  .tonight:is(.tallo_bazar, .simalghat, .okharbot) .name { translate: 28px 10px; text-anchor: start }
   .tonight:is(.chiso_pani, .marpo, .syaubari, .hawa_tar) .name { translate: -30px 10px; text-anchor: end }
 }

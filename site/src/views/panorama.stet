@@ -70,9 +70,7 @@ view Spot(place: Place, beds: [Place], stays: [Day]) {
           <text y="4">"{day.date.day}"</text>
         </g>
       }
-      <text class="name" x={label.x} y={label.y} text-anchor={label.anchor}>
-        {if is_tonight { "Tonight: {place.title}" } else { place.title }}
-      </text>
+      <text class="name" x={label.x} y={label.y} text-anchor={label.anchor}>{place.title}</text>
     </g>
   </g>
 }

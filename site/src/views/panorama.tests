@@ -16,7 +16,8 @@ test "the plan's dates are on their lodges, and its line goes over the pass" {
   expect stays(tab)
     == ["Nak Kharka 2", "Nilo Tal 3", "Phedi 4", "Chiso Pani 5", "Marpo 6", "Hawa Tar 7"]
   expect shown(tab, ".stay.rest") == ["2"]
-  expect shown(tab, ".slept .name") == ["Dobhan", "Seto Gompa", "Tonight: Nak Kharka"]
+  expect shown(tab, ".slept .name") == ["Dobhan", "Seto Gompa", "Nak Kharka"]
+  expect shown(tab, ".tonight .name") == ["Nak Kharka"]
   expect tab.count(css(".route")) == 5
 
   // Phedi, High Camp, the pass and Chiso Pani, at a tenth of their heights below 595.
@@ -46,4 +47,17 @@ test "a click chooses tonight's lodge, but not the pass, and doesn't undo an ans
   tab.click(css(".phedi .name"))
   tab.click(css(".marpo .name"))
   expect tab.value("Tonight") == "phedi"
+}
+
+test "the name of tonight's lodge is never cut off" {
+  set_time_limit(120s)
+  tab = open_tab("/")
+  for width in [360, 1200] {
+    tab.resize(width, 800)
+    for lodge in Place.all.filter(place => place.is_lodge()) {
+      tab.type("Tonight", lodge.name)
+      (name, frame) = (tab.bounding_box(css(".tonight .name")), tab.bounding_box(css(".panorama")))
+      expect frame.x <= name.x and name.x + name.width <= frame.x + frame.width
+    }
+  }
 }

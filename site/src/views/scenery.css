@@ -10,8 +10,9 @@
 .foothill { fill: #15292f }
 .contour { stroke: white; stroke-opacity: 0.13; stroke-dasharray: 2 5 }
 .contour-height { fill: #e6e1f2; font-size: 11px }
+.caption { fill: #aab1d2; font: italic 14px var(--font-heading); text-anchor: middle }
 .flag-string { fill: none; stroke: #e6e1f2; stroke-width: 0.8 }
 
-@media (max-width: 40rem) {
-  .contour-height { display: none }
+@media screen and (max-width: 40rem) {
+  .contour-height, .caption { display: none }
 }

@@ -17,6 +17,8 @@ pub view Scenery() {
     <line class="contour" x1="62" x2="960" y1={y_at(height)} y2={y_at(height)}/>
     <text class="contour-height" x="12" y={y_at(height) + 4}>"{height.with_commas()} m"</text>
   }
+  <text class="caption" x="590" y="284" transform="rotate(8 590 284)">"the lower loop"</text>
+  <text class="caption" x="908" y="352">"airstrip"</text>
   <PrayerFlags x={x_of(trail.pass)} y={y_of(trail.pass)}/>
 }
 

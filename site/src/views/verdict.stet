@@ -92,7 +92,7 @@ fn reason_to_rest(trip: Trip) -> Text {
 fn describe_prospect(subject: Str, trip: Trip, prospect: Prospect) -> Text {
   match prospect {
     :fits(_, needed) | :too_long(needed) =>
-      "{subject} needs {days(needed)} with the spare one, and you have {trip.days_left()}."
+      "{subject} needs at least {days(needed)} with the spare one, and you have {trip.days_left()}."
     :too_hard(stage) =>
       "{subject} is too much at your pace: {stage.from.title} to {stage.to.title} would take you "
         + "{duration(trip.minutes_for(stage))}, and we allow {trip.hours_allowed(stage)} hours."

@@ -37,7 +37,7 @@ test "a rested guest with time goes on, at their own pace" {
     "The pass fits",
     "Go on to Nilo Tal.",
     "Tomorrow you walk for 2 h 55 and sleep at Nilo Tal, 280 m higher than tonight.",
-    "The pass needs 6 days with the spare one, and you have 6.",
+    "The pass needs at least 6 days with the spare one, and you have 6.",
   ]
 }
 
@@ -47,7 +47,7 @@ test "a rest turns into the lower loop, and then a later flight, as the days run
     "The pass fits, after a rest",
     "Rest here at Nak Kharka.",
     "You've gained 900 m above 3,000 m without a rest day, and we call for one at 800 m.",
-    "The pass needs 7 days with the spare one, and you have 7.",
+    "The pass needs at least 7 days with the spare one, and you have 7.",
   ]
 
   tab.click("Fly a day earlier")
@@ -55,15 +55,15 @@ test "a rest turns into the lower loop, and then a later flight, as the days run
     "The pass doesn't fit",
     "Take the lower loop.",
     "Tomorrow you walk for 5 h 30 and sleep at Dobhan, 960 m lower than tonight.",
-    "The pass needs 7 days with the spare one, and you have 6.",
+    "The pass needs at least 7 days with the spare one, and you have 6.",
   ]
 
   set_flight(tab, "2027-03-05")
   expect said(tab) == [
     "There isn't time",
     "Move your flight.",
-    "The pass needs 7 days with the spare one, and you have 3. "
-      + "The lower loop needs 4 days with the spare one, and you have 3.",
+    "The pass needs at least 7 days with the spare one, and you have 3. "
+      + "The lower loop needs at least 4 days with the spare one, and you have 3.",
   ]
 }
 

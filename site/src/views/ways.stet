@@ -1,4 +1,5 @@
 // The two ways to the airstrip, each on a tab of its own.
+import icons { Icon }
 import widgets/tabs
 import ../guest
 import ../rules/advice { Outlook }
@@ -40,6 +41,13 @@ view Plan(prospect: Prospect) {
       :fits(itinerary, _) => {
         <Flags itinerary={itinerary}/>
         <Schedule itinerary={itinerary}/>
+        <footer>
+          <p class="muted">
+            if itinerary.count(:in_hand) > 0 { "Days in hand are for snow, or for more rest. " }
+            "Ask again each evening, and tell us at once if anyone feels ill."
+          </p>
+          <button on.click={Window.print()}><Icon name={icons.printer}/>"Print"</button>
+        </footer>
       }
       :too_long(days_needed) => {
         flight = days_after(guest.today, days_needed + 1)
