@@ -1,5 +1,5 @@
-import test_tabs { css }
-import ./views/evening { answer }
+import test_tabs { css, open_blank_tab, open_tab, wait }
+import ./views/evening { answer, shown }
 
 with test_tabs
 
@@ -24,4 +24,60 @@ test "a printout has the plan and not the questions" {
   expect tab.is_visible("All well")
   tab.set_printing(true)
   expect tab.is_visible("Fly out at dawn") and not tab.is_visible("All well")
+}
+
+test "a guest who asks every evening, and does as they're told, makes their flight" {
+  set_time_limit(120s)
+  tab = answer(["nak_kharka", "seto_gompa", "dobhan"], "2027-03-09")
+  var advice = shown(tab, ".verdict h2")
+  for lodge in ["nak_kharka", "nilo_tal", "phedi", "chiso_pani", "marpo", "hawa_tar"] {
+    wait(24h)
+    tab.click("All well")
+    tab.type("Tonight", lodge)
+    advice += shown(tab, ".verdict h2")
+  }
+
+  expect advice == [
+    "Rest here at Nak Kharka.", "Go on to Nilo Tal.", "Go on to Phedi.", "Go on to Chiso Pani.",
+    "Walk down to Marpo.", "Walk down to Hawa Tar.", "Stay where you are.",
+  ]
+  expect tab.is_visible("Today is Sun Mar 7. Planes leave Hawa Tar at dawn.")
+}
+
+test "days are counted from the guest's own date" {
+  tab = open_blank_tab()
+  tab.set_time_zone("Pacific/Honolulu")
+  tab.visit("/")
+  expect tab.is_visible("Today is Sun Feb 28. Planes leave Hawa Tar at dawn.")
+}
+
+test "saved answers that are damaged give no plan" {
+  tab = answer(["dobhan"], "2027-03-20")
+  tab.store(:local, "answers", "\{\"health\":")
+  tab.reload()
+  expect shown(tab, ".verdict h2") == ["First, how is everyone?"]
+}
+
+test "a tab that hasn't yet heard of an illness can't overrule it" {
+  other = open_tab("/", browser: "other")
+  other.click("Someone is ill")
+  for button in ["All well", "Clear for the next guest", "Fly a day later"] {
+    tab = answer(["dobhan"], "2027-03-20")
+    tab.store(:local, "answers", other.stored(:local, "answers"), is_heard: false)
+    tab.click(button)
+    expect shown(tab, "h2") == ["Go no higher. Get help."]
+    tab.store(:local, "answers", none)
+    tab.close()
+  }
+}
+
+test "no run of clicks breaks the page, or shows a plan beside a call for help" {
+  set_time_limit(120s)
+  simulate(only: [], () => {
+    tab = answer(["nak_kharka", "seto_gompa", "dobhan"], "2027-03-12")
+    always(
+      () => tab.count(css(".help")) == 0 or tab.count(css(".stay, .flags, table")) == 0,
+      () => tab.run_random_steps(40),
+    )
+  })
 }

@@ -106,3 +106,21 @@ test "the search needs as few days as trying every route does" (
     :too_hard(stage) => expect not model_allows(trip, [:dobhan], stage)
   }
 }
+
+test "a plan that fits tonight still fits on each evening that it's followed" (
+  nights: [Lodge; 3],
+  pace: SomePace,
+  limits: Limits,
+  days_left: SomeDays,
+  way: Way,
+) {
+  var trip = trip_from(nights, days_left, pace, limits)
+  if prospect(trip, way) is not :fits(_, _) { return }
+  while trip.tonight() != airstrip {
+    tomorrow = prospect(trip, way).itinerary()?.tomorrow() else panic("it no longer fits")
+    expect model_allows(trip, trip.beds, tomorrow.walk)
+    trip = Trip { ..trip, today: tomorrow.date, beds: trip.beds + [tomorrow.walk.to] }
+  }
+
+  expect trip.days_left() >= 1
+}
