@@ -82,6 +82,9 @@ pub fn Outlook.is_over_pass(self) -> Bool { @trip.tonight().stretch == :far_side
 pub type Verdict = go_on | rest | lower_loop | walk_down | move_flight | find_a_pony
 
 pub fn Outlook.verdict(self) -> Verdict {
+  claim (result is :go_on | :rest | :walk_down) == (@pass is :fits(_, _))
+  claim (result == :lower_loop) == (@pass is not :fits(_, _) and @lower is :fits(_, _))
+
   if @pass is :fits(itinerary, _) {
     if itinerary.tomorrow().kind == :rest { return :rest }
     return if @is_over_pass() { :walk_down } else { :go_on }

@@ -66,6 +66,7 @@ pub fn Diary.dates_to_ask(self, today: Date) -> List<Date> {
 // The beds of the unbroken run of nights that ends tonight, oldest first.
 pub fn Diary.beds(self, today: Date) -> List<Place> {
   claim result.last() == @lodge_on(today)
+  claim every i, bed in result { @lodge_on(days_after(today, i + 1 - result.size)) == bed }
 
   tonight = @lodge_on(today) else return []
   var earlier = List<Place>()

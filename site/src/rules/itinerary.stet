@@ -55,12 +55,18 @@ pub fn Itinerary.of(trip: Trip, route: [Walk]) -> Itinerary? {
 
   var days = List<Day>(), beds = trip.beds
   for i in 0..days_left {
+    invariant days.size == i and beds == beds_after(trip, days)
+    invariant every at, day in days { (day.kind == :spare) == (at == days_left - 1) }
+    invariant every at, day in days { keeps_limits(trip, beds_after(trip, days[..at]), day) }
     walk = if i < route.size { route[i] } else { Walk.staying_at(airstrip) }
     if not trip.allows(walk, rest.strain_of(beds, trip.limits)) { return none }
     (is_last, is_on_trail) = (i == days_left - 1, i < route.size)
     kind = kind_of(is_last, is_on_trail, walk.is_stay())
     date = days_after(trip.today, i + 1)
-    days.push(Day { date, kind, walk, minutes: trip.minutes_for(walk) })
+    next = Day { date, kind, walk, minutes: trip.minutes_for(walk) }
+    // What `allows` has just checked is all that the claim asks of this day.
+    prove keeps_limits(trip, beds, next)
+    days.push(next)
     beds.push(walk.to)
   }
 
@@ -83,4 +89,11 @@ pub proof fn days_add_up(itinerary: Itinerary) {
   claim itinerary.count(:spare) == 1
   claim itinerary.count(:walking) + itinerary.count(:rest) + itinerary.count(:in_hand) + 1
     == itinerary.trip.days_left()
+}
+
+// Whoever is due a rest tonight neither sleeps higher tomorrow nor crosses the pass.
+pub proof fn tired_guest_goes_no_higher(itinerary: Itinerary) {
+  require is_rest_due(itinerary.trip.beds, itinerary.trip.limits)
+  claim itinerary.tomorrow().walk.to.height <= itinerary.trip.tonight().height
+  claim if itinerary.trip.tonight().is_lodge() { not itinerary.tomorrow().walk.crosses_pass() }
 }
