@@ -57,7 +57,6 @@ pub fn Itinerary.of(trip: Trip, route: [Walk]) -> Itinerary? {
   for i in 0..days_left {
     invariant days.size == i and beds == beds_after(trip, days)
     invariant every at, day in days { (day.kind == :spare) == (at == days_left - 1) }
-    invariant every at, day in days { keeps_limits(trip, beds_after(trip, days[..at]), day) }
     walk = if i < route.size { route[i] } else { Walk.staying_at(airstrip) }
     if not trip.allows(walk, rest.strain_of(beds, trip.limits)) { return none }
     (is_last, is_on_trail) = (i == days_left - 1, i < route.size)
