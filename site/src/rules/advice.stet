@@ -94,6 +94,11 @@ pub fn Outlook.verdict(self) -> Verdict {
   if @pass is :too_hard(_) and @lower is :too_hard(_) { :find_a_pony } else { :move_flight }
 }
 
+// If neither way fits, this is the one that moves the flight least.
 pub fn Outlook.advised_way(self) -> Way {
-  if @verdict() == :lower_loop { :lower_loop } else { :over_pass }
+  match (@pass, @lower) {
+    (:fits(_, _), _) | (_, :too_hard(_)) => :over_pass
+    (:too_long(over), :too_long(around)) if over <= around => :over_pass
+    else => :lower_loop
+  }
 }

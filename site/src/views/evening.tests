@@ -6,7 +6,7 @@ pub fn shown(tab: BrowserTab, selector: Str) -> List<Text> {
   tab.texts(css(selector)).map(text => text.replace("\u{a0}", " "))
 }
 
-fn night_label(nights_ago: Int) -> Text {
+pub fn night_label(nights_ago: Int) -> Text {
   match nights_ago {
     0 => "Tonight"
     1 => "Last night"

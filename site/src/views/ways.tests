@@ -1,5 +1,5 @@
 import test_tabs { BrowserTab, css, role }
-import ./evening { answer, shown }
+import ./evening { answer, night_label, shown }
 
 with test_tabs
 
@@ -55,6 +55,17 @@ test "a way that doesn't fit offers the first flight that it would" {
   tab.click("Plan for that flight")
   expect tab.value("Flight date") == "2027-03-09"
   expect shown(tab, ".sum") == ["5 walking + 1 resting + 1 spare = 7 days before your flight"]
+}
+
+test "when neither way fits, the one that moves the flight least is shown" {
+  tab = answer(due_a_rest, "2027-03-03")
+  expect shown(tab, ".plan p") == ["To go this way, you'd need a flight on Sat Mar 6 or later."]
+  tab.type("Your time today", "390")
+  expect shown(tab, "[aria-selected=true]")[0].starts_with("Lower loop")
+
+  high_up = ["high_camp", "high_camp", "phedi"]
+  for nights_ago, lodge in high_up { tab.type(night_label(nights_ago), lodge) }
+  expect shown(tab, "[aria-selected=true]")[0].starts_with("Over the pass")
 }
 
 test "beyond the pass there is only one way" {
