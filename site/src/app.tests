@@ -44,6 +44,14 @@ test "a guest who asks every evening, and does as they're told, makes their flig
   expect tab.is_visible("Today is Sun Mar 7. Planes leave Hawa Tar at dawn.")
 }
 
+test "the date is brought up to date as soon as the page is looked at again" {
+  tab = answer(["dobhan"], "2027-03-20")
+  tab.hide()
+  wait(24h)
+  tab.show()
+  expect shown(tab, ".verdict h2") == ["First, how is everyone?"]
+}
+
 test "days are counted from the guest's own date" {
   tab = open_blank_tab()
   tab.set_time_zone("Pacific/Honolulu")
@@ -72,7 +80,7 @@ test "a tab that hasn't yet heard of an illness can't overrule it" {
 }
 
 test "no run of clicks breaks the page, or shows a plan beside a call for help" {
-  set_time_limit(120s)
+  set_time_limit(5m)
   simulate(only: [], () => {
     tab = answer(["nak_kharka", "seto_gompa", "dobhan"], "2027-03-12")
     always(

@@ -1,6 +1,7 @@
 // What the page remembers: today's date, the guest's answers and the family's limits.
 import locale
 import storage
+import tab
 import time { Date }
 import ./rules/advice { Answers, advise }
 import ./rules/diary { Diary, Minutes }
@@ -34,11 +35,14 @@ task return_to_the_advised_way {
 
 fn local_date() -> Date { locale.local_date(Clock.now()) else time.date(Clock.now()) }
 
-// A page that is left open overnight has to stop giving yesterday's advice.
+// A page that is left open overnight has to stop giving yesterday's advice. This starts over when
+// the page comes back into view, since a phone's timers stop while it's in a pocket.
 task follow_the_date {
+  run while tab.visible
+
   loop {
-    await sleep(10s)
     @today = local_date()
+    await sleep(1m)
   }
 }
 

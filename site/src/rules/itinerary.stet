@@ -57,12 +57,14 @@ pub fn Itinerary.of(trip: Trip, route: [Walk]) -> Itinerary? {
   for i in 0..days_left {
     invariant days.size == i and beds == beds_after(trip, days)
     invariant every at, day in days { (day.kind == :spare) == (at == days_left - 1) }
+
     walk = if i < route.size { route[i] } else { Walk.staying_at(airstrip) }
     if not trip.allows(walk, rest.strain_of(beds, trip.limits)) { return none }
     (is_last, is_on_trail) = (i == days_left - 1, i < route.size)
     kind = kind_of(is_last, is_on_trail, walk.is_stay())
     date = days_after(trip.today, i + 1)
     next = Day { date, kind, walk, minutes: trip.minutes_for(walk) }
+
     // What `allows` has just checked is all that the claim asks of this day.
     prove keeps_limits(trip, beds, next)
     days.push(next)
