@@ -30,6 +30,7 @@ test "a smaller nightly gain judges the nights so far, and the ones to come" {
 test "shorter days move the start of the crossing up to High Camp" {
   tab = at_bhojpatra()
   tab.type("Hours a day", "5")
+  expect shown(tab, ".limits label span")[2] == "Walk at most 5 hours, or 7 over the pass."
   expect shown(tab, "td:nth-child(2)").has("High Camp")
   expect shown(tab, "td:nth-child(3)").has("6 h 30")
   expect not shown(tab, "td:nth-child(3)").has("5 h 30")

@@ -24,6 +24,24 @@ test "a dangerous symptom makes it an emergency, and unticking it doesn't resume
   expect shown(tab, "h2") == stopped
 }
 
+test "the signs of an emergency are listed as such, and each is one" {
+  tab = open_tab("/")
+  tab.click("Someone is ill")
+  signs = shown(tab, "fieldset:nth-of-type(2) label")
+  expect signs == [
+    "Breathless while resting",
+    "Can't walk in a straight line",
+    "Confused or hard to wake",
+    "Wet cough or blue lips",
+  ]
+
+  for sign in signs {
+    tab.click(sign)
+    expect shown(tab, "h2") == ["Go down now, and get help."]
+    tab.click(sign)
+  }
+}
+
 test "the health post is the first one downhill" {
   tab = open_tab("/")
   tab.click("Someone is ill")

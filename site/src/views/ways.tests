@@ -68,6 +68,14 @@ test "when neither way fits, the one that moves the flight least is shown" {
   expect shown(tab, "[aria-selected=true]")[0].starts_with("Over the pass")
 }
 
+test "a way that is too hard offers no flight" {
+  tab = answer(due_a_rest, "2027-03-30")
+  tab.type("Your time today", "390")
+  tab.click(css("[role=tab]:first-child"))
+  expect shown(tab, ".plan > *")
+    == ["More days wouldn't help, since there's no bed between High Camp and Chiso Pani."]
+}
+
 test "beyond the pass there is only one way" {
   tab = answer(["marpo", "marpo", "chiso_pani"], "2027-03-04")
   expect tab.count(role(:tab)) == 0
