@@ -54,6 +54,50 @@ test "the health post is the first one downhill" {
   expect shown(tab, ".health-post p") == ["There is a health post here in Nilo Tal."]
 }
 
+test "someone between lodges is told to choose one that they needn't climb to" {
+  tab = open_tab("/")
+  tab.click("Someone is ill")
+  expect shown(tab, ".health-post small") == [
+    "Between lodges, choose the one that you can reach without climbing. "
+      + "If you're above High Camp and haven't reached the top of the pass, that's High Camp.",
+  ]
+  expect shown(tab, ".health-post p")
+    == ["Say where you are, and we'll show the way down to a health post."]
+}
+
+test "the directions name the lodge that they start from, on either side of the pass" {
+  tab = open_tab("/")
+  tab.click("Someone is ill")
+  tab.type("Where are you now?", "high_camp")
+  expect shown(tab, ".health-post p") == [
+    "From High Camp, there is a health post at Nilo Tal, 680 m lower. "
+      + "It's downhill all the way, and takes a fit walker 3 h 30.",
+  ]
+  tab.type("Where are you now?", "syaubari")
+  expect shown(tab, ".health-post p") == [
+    "From Syaubari, there is a health post at Hawa Tar, 560 m lower. "
+      + "It's downhill all the way, and takes a fit walker 2 h 30.",
+  ]
+}
+
+// Most guests cross from Phedi, so some who fall ill on the way haven't reached High Camp either.
+test "before the directions from Chiso Pani, anyone short of the top is told to turn round" {
+  tab = open_tab("/")
+  tab.type("Tonight", "chiso_pani")
+  tab.click("Someone is ill")
+  directions: List<Text> = [
+    "These directions are only for someone who is past the top of the pass. "
+      + "Anyone short of it must turn round, and go down through High Camp to the health post at "
+      + "Nilo Tal. If you're below High Camp, don't climb to it: go straight down.",
+    "From Chiso Pani, there is a health post at Marpo, 620 m lower. "
+      + "It's downhill all the way, and takes a fit walker 3 h.",
+  ]
+
+  expect shown(tab, ".health-post p") == directions
+  tab.click("Confused or hard to wake")
+  expect shown(tab, ".health-post p") == directions
+}
+
 test "the report outlasts a reload and a night, and reaches other tabs" {
   (tab, other) = (open_tab("/"), open_tab("/"))
   tab.click("Someone is ill")
