@@ -32,6 +32,11 @@ The numbers in bold can be set under "The family's limits".
    at the airstrip. Any others that the plan doesn't need are "in hand".
 5. **Illness.** Any report of it ends the planning. It stands until someone confirms that it's
    withdrawn, whereas feeling well has to be said again each day.
+6. **The way to help.** Someone who is ill and does as the page says never walks uphill, from a lodge
+   or from between two. Between lodges they choose the one that they can reach without climbing,
+   which on the climb from High Camp to the top is High Camp. The directions name the lodge that
+   they start from. Those from Chiso Pani first tell anyone short of the top to turn round for Nilo
+   Tal, by way of High Camp if they're above it.
 
 Of the routes that fit, the page picks the one with the easiest days and the smallest climbs, so it
 may use more days than the least that it quotes. It plans for a flight up to 90 days away.
@@ -39,6 +44,10 @@ may use more days than the least that it quotes. It plans for a flight up to 90 
 It only knows the nights that it's told of. It asks for them back to a night below 3,000 m, or to
 the lodge before a rest day, or for seven nights, and assumes that there was no rest before that. A
 hasty climb before those nights goes unseen. The date is the device's, and changes at midnight.
+
+Nor does it know where anyone is: it knows only the lodge that it's told. The way to help starts
+from tonight's lodge, even if that was given before setting off, so someone who hasn't got there has
+to choose again. Only the directions from Chiso Pani warn that the top may still lie ahead.
 
 ## What's proved
 
@@ -51,8 +60,8 @@ These hold for every input. The claims are in site/src/rules.
   spare day, at the airstrip. Its days of walking, rest and in hand, and the spare one, add up to
   the days that are left.
 - The advice for someone who has reported illness is always to get help, and never an itinerary.
-  Each step of the way to help is lower than the last. Saying "All well" or asking the next guest
-  doesn't withdraw the report.
+  The way to help starts at the lodge that was given, and each step of it is lower than the last.
+  Saying "All well" or asking the next guest doesn't withdraw the report.
 - A plan is only made for someone who felt well today. It uses their flight, the family's limits,
   and beds that they gave for consecutive nights ending tonight.
 - The verdict is the lower loop exactly when the search found time for it and not for the pass.
@@ -64,6 +73,8 @@ These hold for every input. The claims are in site/src/rules.
 - That it picks the gentlest route, and that a plan still fits on each evening that it's followed.
 - The trail's paths and times, working out a guest's pace, that none of their recent nights is left
   out, and that the way down ends at a health post.
+- That someone between lodges isn't sent uphill. The page's directions are followed from every lodge
+  and every leg of the trail.
 - All that the page shows and saves: its sentences, the table, the flags, the picture, the change of
   date, other tabs, and full or damaged storage.
 

@@ -31,6 +31,8 @@ pub table Place | title: Str     | height: Int | stretch: Stretch | has_health_p
 pub Place is Json
 
 pub const pass = Place.lungta_la
+pub const last_before_pass = Place.high_camp
+pub const first_beyond_pass = Place.chiso_pani
 pub const airstrip = Place.hawa_tar
 const fork = Place.dobhan
 

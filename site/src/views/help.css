@@ -13,4 +13,5 @@
   background: color-mix(in srgb, var(--alarm) 9%, transparent);
 }
 
-.health-post p { flex: 1 1 16rem; font-weight: 600 }
+.health-post label { flex: 1 1 14rem }
+.directions { display: grid; flex: 2 1 16rem; gap: 0.75rem; font-weight: 600 }

@@ -3,6 +3,7 @@ import icons { Icon }
 import widgets/dialog
 import ../guest
 import ../rules/health { Symptom }
+import ../rules/trail { first_beyond_pass, last_before_pass }
 import ../rules/walks { Walk }
 import ./lodge_select { LodgeSelect }
 import ./words { duration, metres }
@@ -47,19 +48,40 @@ view HealthPost(way_down: Walk?) {
     <label>
       "Where are you now?"
       <LodgeSelect date={guest.today} aria-label="Where are you now?"/>
-      <small>"Between lodges, choose the lower."</small>
+      <small>
+        "Between lodges, choose the one that you can reach without climbing. If you're above "
+        "{last_before_pass.title} and haven't reached the top of the pass, that's "
+        "{last_before_pass.title}."
+      </small>
     </label>
-    <p role="status">
-      match way_down {
-        none => "Say where you are, and we'll show the way down to a health post."
-        some(walk) if walk.is_stay() => "There is a health post here in {walk.to.title}."
-        some(walk) => {
-          "There is a health post at {walk.to.title}, {metres(-walk.gain())} lower. "
-          "It's downhill all the way, and takes a fit walker {duration(walk.family_minutes)}."
+    <div class="directions" role="status">
+      if way_down?.from == first_beyond_pass { <TurnRound/> }
+      <p>
+        match way_down {
+          none => "Say where you are, and we'll show the way down to a health post."
+          some(walk) if walk.is_stay() => "There is a health post here in {walk.to.title}."
+          some(walk) => {
+            "From {walk.from.title}, there is a health post at {walk.to.title}, "
+            "{metres(-walk.gain())} lower. "
+            "It's downhill all the way, and takes a fit walker {duration(walk.family_minutes)}."
+          }
         }
-      }
-    </p>
+      </p>
+    </div>
   </div>
+}
+
+// The first lodge beyond the pass is lower than the last one before it, and may have been given as
+// tonight's before setting off. So whoever names it may still have the top ahead of them.
+view TurnRound() {
+  way_back = health.way_to_help(last_before_pass)
+
+  <p>
+    "These directions are only for someone who is past the top of the pass. Anyone short of it "
+    "must turn round, and go down through {way_back.from.title} to the health post at "
+    "{way_back.to.title}. If you're below {way_back.from.title}, don't climb to it: "
+    "go straight down."
+  </p>
 }
 
 pub view Symptoms() {

@@ -1,4 +1,4 @@
-import test_tabs { open_tab, wait }
+import test_tabs { css, open_tab, wait }
 import ./evening { shown }
 
 with test_tabs
@@ -47,7 +47,7 @@ test "the health post is the first one downhill" {
   tab.click("Someone is ill")
   tab.type("Where are you now?", "nak_kharka")
   expect shown(tab, ".health-post p") == [
-    "There is a health post at Seto Gompa, 470 m lower. "
+    "From Nak Kharka, there is a health post at Seto Gompa, 470 m lower. "
       + "It's downhill all the way, and takes a fit walker 2 h 45.",
   ]
   tab.type("Where are you now?", "nilo_tal")
@@ -96,6 +96,20 @@ test "before the directions from Chiso Pani, anyone short of the top is told to 
   expect shown(tab, ".health-post p") == directions
   tab.click("Confused or hard to wake")
   expect shown(tab, ".health-post p") == directions
+}
+
+test "the warning stands above the directions and has as much room, on a phone too" {
+  set_time_limit(120s)
+  tab = open_tab("/")
+  tab.click("Someone is ill")
+  tab.type("Where are you now?", "chiso_pani")
+  for width in [360, 1400] {
+    tab.resize(width, 800)
+    [warning, directions] = tab.bounding_boxes(css(".directions p")) else panic("one is hidden")
+    expect warning.y + warning.height <= directions.y
+    expect warning.width == directions.width and warning.height >= directions.height
+    expect not tab.overflows_horizontally(css("html"))
+  }
 }
 
 test "the report outlasts a reload and a night, and reaches other tabs" {
