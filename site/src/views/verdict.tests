@@ -108,6 +108,46 @@ test "the pass day, the far side and the airstrip each have their own words" {
   expect asked(tab) == "Stay where you are."
 }
 
+test "near the end of the lower loop, the pass means heading back, for as long as it fits" {
+  tab = answer(["kodobari", "mahabhir"], "2027-03-13")
+  expect said(tab) == [
+    "The pass fits",
+    "For the pass, head back toward Dobhan.",
+    "Tomorrow you walk for 3 h 15 and sleep at Mahabhir, 230 m higher than tonight.",
+    "The pass needs at least 11 days with the spare one, and you have 11. "
+      + "Or finish the lower loop, which needs at least 2 days with the spare one.",
+  ]
+
+  tab.click("Fly a day earlier")
+  expect asked(tab) == "Take the lower loop."
+  expect shown(tab, ".reason")
+    == ["The pass needs at least 11 days with the spare one, and you have 10."]
+}
+
+test "it's heading back even if tomorrow's bed is beyond the fork" {
+  expect said(answer(["gurans_danda", "dobhan"], "2027-03-15")) == [
+    "The pass fits",
+    "For the pass, head back toward Dobhan.",
+    "Tomorrow you walk for 4 h 45 and sleep at Sallaghari, 60 m higher than tonight.",
+    "The pass needs at least 9 days with the spare one, and you have 13. "
+      + "Or finish the lower loop, which needs at least 3 days with the spare one.",
+  ]
+}
+
+test "someone who is back at the fork goes on, and isn't offered the loop" {
+  tab = answer(["dobhan", "gurans_danda"], "2027-03-15")
+  expect asked(tab) == "Go on to Sallaghari."
+  expect shown(tab, ".reason")
+    == ["The pass needs at least 9 days with the spare one, and you have 13."]
+}
+
+test "a rest on the lower loop is still a rest" {
+  tab = answer(["gurans_danda", "simalghat"], "2027-03-15")
+  expect asked(tab) == "Rest here at Gurans Danda."
+  expect shown(tab, ".reason")
+    == ["The pass needs at least 10 days with the spare one, and you have 13."]
+}
+
 test "advice that's left open overnight is taken back" {
   tab = answer(due_a_rest, "2027-03-12")
   wait(24h)
