@@ -1,5 +1,5 @@
-import ./diary { days_after }
-import ./fixtures { march }
+import ./diary { Lodge, days_after }
+import ./fixtures { march, trip_from }
 import ./trail { Place }
 
 // The answers of someone who feels well on March 10, and whose last bed is that night's.
@@ -37,6 +37,32 @@ test "beyond the pass, all that's left is to walk down" {
   expect verdict_of(advice_for(beds, march(14))) == :walk_down
   expect verdict_of(advice_for(beds, march(13))) == :move_flight
   expect advice_for([:hawa_tar], march(11)) == :arrived
+}
+
+// Legs are written in the direction of the airstrip.
+fn is_onward(walk: Walk) -> Bool {
+  every i in 1..walk.path.size {
+    trail.legs.any(leg => leg.from == walk.path[i - 1] and leg.to == walk.path[i])
+  }
+}
+
+type SomePace = Int where 80 <= it <= 170
+type SomeDays = Int where 0 <= it <= 25
+
+test "a walk toward the pass is called going on just when no step of it goes back" (
+  last_night: Lodge,
+  pace: SomePace,
+  limits: Limits,
+  days_left: SomeDays,
+) {
+  set_time_limit(120s)
+  for tonight in Place.all.filter(place => place.is_lodge() and place.stretch != :far_side) {
+    outlook = Outlook.of(trip_from([last_night, tonight], days_left, pace, limits))
+    goes_on = outlook.pass.itinerary()?.tomorrow() is some(day)
+      and day.kind == :walking
+      and is_onward(day.walk)
+    expect (outlook.verdict() == :go_on) == goes_on
+  }
 }
 
 test "someone who can't reach the next lodge in a day gets no itinerary" {
