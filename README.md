@@ -38,6 +38,9 @@ The numbers in bold can be set under "The family's limits".
    they start from. Those from Chiso Pani first tell anyone short of the top to turn round for Nilo
    Tal, by way of High Camp if they're above it.
 
+"Go on" never sends anyone back along the lower loop. A guest on the loop whose walk tomorrow is for
+the pass is told to head back toward Dobhan and, if the loop fits too, the days needed to finish it.
+
 Of the routes that fit, the page picks the one with the easiest days and the smallest climbs, so it
 may use more days than the least that it quotes. It plans for a flight up to 90 days away.
 
@@ -65,12 +68,14 @@ These hold for every input. The claims are in site/src/rules.
 - A plan is only made for someone who felt well today. It uses their flight, the family's limits,
   and beds that they gave for consecutive nights ending tonight.
 - The verdict is the lower loop exactly when the search found time for it and not for the pass.
+  It's to head back exactly when the guest is on the loop, the pass fits and tomorrow is a walk.
 
 ## What's only tested
 
 - That the search finds a route whenever there is one, and the least days that it quotes. These are
   compared with a slow model that tries every route.
 - That it picks the gentlest route, and that a plan still fits on each evening that it's followed.
+- That "Go on" is said only of a walk in which no step goes back.
 - The trail's paths and times, working out a guest's pace, that none of their recent nights is left
   out, and that the way down ends at a health post.
 - That someone between lodges isn't sent uphill. The page's directions are followed from every lodge

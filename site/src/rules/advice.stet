@@ -79,14 +79,21 @@ pub fn Outlook.prospect(self, way: Way) -> read Prospect {
 
 pub fn Outlook.is_over_pass(self) -> Bool { @trip.tonight().stretch == :far_side }
 
-pub type Verdict = go_on | rest | lower_loop | walk_down | move_flight | find_a_pony
+pub type Verdict = go_on | head_back | rest | lower_loop | walk_down | move_flight | find_a_pony
 
 pub fn Outlook.verdict(self) -> Verdict {
-  claim (result is :go_on | :rest | :walk_down) == (@pass is :fits(_, _))
+  claim (result is :go_on | :head_back | :rest | :walk_down) == (@pass is :fits(_, _))
   claim (result == :lower_loop) == (@pass is not :fits(_, _) and @lower is :fits(_, _))
+
+  spec is_on_loop = @trip.tonight() is :gurans_danda | :mahabhir | :kodobari
+  spec walks_for_pass = @pass is :fits(plan, _) and plan.tomorrow().kind == :walking
+  claim (result == :head_back) == (is_on_loop and walks_for_pass)
 
   if @pass is :fits(itinerary, _) {
     if itinerary.tomorrow().kind == :rest { return :rest }
+
+    // From the lower loop, the only way to the pass is back through the fork.
+    if @trip.tonight().stretch == :foothills { return :head_back }
     return if @is_over_pass() { :walk_down } else { :go_on }
   }
 

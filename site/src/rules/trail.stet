@@ -34,7 +34,7 @@ pub const pass = Place.lungta_la
 pub const last_before_pass = Place.high_camp
 pub const first_beyond_pass = Place.chiso_pani
 pub const airstrip = Place.hawa_tar
-const fork = Place.dobhan
+pub const fork = Place.dobhan
 
 // Every place has beds, except the top of the pass.
 pub fn Place.is_lodge(self) -> Bool { self != pass }

@@ -1,4 +1,4 @@
-.go_on, .walk_down { --tone: light-dark(#23683f, #7fd19d) }
+.go_on, .head_back, .walk_down { --tone: light-dark(#23683f, #7fd19d) }
 .rest { --tone: light-dark(#1f5c9e, #8dbcf2) }
 .lower_loop { --tone: light-dark(#8a5a00, #f0c060) }
 

@@ -3,6 +3,7 @@ import ../rules/advice { Outlook, Question, Verdict, furthest_flight }
 import ../rules/itinerary { Day }
 import ../rules/limits { thin_air }
 import ../rules/search { Prospect }
+import ../rules/trail { fork }
 import ../rules/trip { Trip }
 import ./words { days, duration, metres }
 
@@ -31,6 +32,7 @@ pub view Arrived() {
 
 table summary(verdict: Verdict) -> Str {
   :go_on       => "The pass fits"
+  :head_back   => "The pass fits"
   :rest        => "The pass fits, after a rest"
   :lower_loop  => "The pass doesn't fit"
   :walk_down   => "The pass is behind you"
@@ -54,6 +56,8 @@ pub view Answer(outlook: Outlook) {
       {describe_prospect("The pass", outlook.trip, outlook.pass)}
       if tomorrow is none {
         " " {describe_prospect("The lower loop", outlook.trip, outlook.lower)}
+      } else if verdict == :head_back and outlook.lower is :fits(_, needed) {
+        " Or finish the lower loop, which needs at least {days(needed)} with the spare one."
       }
     }
   </p>
@@ -61,6 +65,7 @@ pub view Answer(outlook: Outlook) {
 
 table headline(verdict: Verdict, next_lodge: Str) -> Text {
   :go_on       | _ => "Go on to {next_lodge}."
+  :head_back   | _ => "For the pass, head back toward {fork.title}."
   :rest        | _ => "Rest here at {next_lodge}."
   :lower_loop  | _ => "Take the lower loop."
   :walk_down   | _ => "Walk down to {next_lodge}."
