@@ -26,8 +26,10 @@ pub type Advice = get_help(way_down: Walk?) | ask(Question) | arrived | plan(Out
 pub fn advise(answers: Answers, limits: Limits, today: Date) -> Advice {
   // Whoever is ill is sent to help and gets no plan, whatever else they have said.
   claim (result is :get_help(_)) == answers.health.is_ill()
+  claim if result is :get_help(none) { answers.diary.lodge_on(today) is none }
   claim if result is :get_help(some(walk)) {
     answers.diary.lodge_on(today) == walk.from
+      and walk.to.has_health_post
       and every i in 1..walk.path.size { walk.path[i].height < walk.path[i - 1].height }
   }
 

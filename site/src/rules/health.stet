@@ -1,7 +1,7 @@
 // How the party feels, and where help is.
 import json { Json }
 import time { Date }
-import ./trail { Place }
+import ./trail { Place, Step, leg_minutes }
 import ./walks { Walk }
 
 // The dangerous ones are signs of fluid on the lungs or the brain.
@@ -68,16 +68,32 @@ pub fn Health.set_symptom(edit self, symptom: Symptom, is_felt: Bool) {
 
 // The walk down to a health post. It goes nowhere if there is a post at this lodge.
 pub fn way_to_help(from: Place) -> Walk {
-  claim result.from == from
+  claim result.from == from and result.to.has_health_post
   claim every i in 1..result.path.size { result.path[i].height < result.path[i - 1].height }
+
+  // Nobody is sent past one post to another.
+  claim every i in 0..result.path.size - 1 { not result.path[i].has_health_post }
+  claim terminates
+  claim never panics
 
   var walk = Walk.staying_at(from)
   while not walk.to.has_health_post {
-    downhill = trail.steps_from(walk.to).first_where(step => step.to.height < walk.to.height)
-    walk.extend(downhill else break)
+    decreases walk.to.height
+
+    walk.extend(step_down(walk.to) else break)
   }
 
   walk
+}
+
+fn step_down(from: Place) -> Step? {
+  claim if result is some(step) {
+    step.to.height < from.height and leg_minutes(from, step.to) == step.minutes
+  } else {
+    from.has_health_post
+  }
+
+  trail.steps_from(from).first_where(step => step.to.height < from.height)
 }
 
 test "there is a health post at or below every lodge" {

@@ -69,10 +69,37 @@ pub const legs: List<Leg> = [
   Leg { from: :kodobari, to: :hawa_tar, minutes: 150, minutes_back: 165 },
 ]
 
+// The family's time from a place to its neighbor, as the claims use it. There is none if no leg
+// joins the two.
+pub spec fn leg_minutes(from: Place, to: Place) -> Int? {
+  if legs.first_where(leg => leg.from == from and leg.to == to) is some(onward) {
+    return onward.minutes
+  }
+
+  legs.first_where(leg => leg.from == to and leg.to == from)?.minutes_back
+}
+
+// No leg is listed twice with different times, and each takes longer uphill than down.
+claim every leg in legs {
+  leg_minutes(leg.from, leg.to) == leg.minutes and leg_minutes(leg.to, leg.from) == leg.minutes_back
+}
+
+claim every leg in legs {
+  if leg.from.height < leg.to.height {
+    0 < leg.minutes_back < leg.minutes
+  } else {
+    0 < leg.minutes < leg.minutes_back
+  }
+}
+
 pub data Step { to: Place, minutes: Int }
 
 // The steps to each of a place's neighbors.
-pub fn steps_from(place: Place) -> List<Step> { steps_back(place) + steps_onward(place) }
+pub fn steps_from(place: Place) -> List<Step> {
+  claim every step in result { leg_minutes(place, step.to) == step.minutes }
+
+  steps_back(place) + steps_onward(place)
+}
 
 fn steps_onward(place: Place) -> List<Step> {
   legs.filter(leg => leg.from == place).map(leg => Step { to: leg.to, minutes: leg.minutes })
@@ -84,6 +111,9 @@ fn steps_back(place: Place) -> List<Step> {
 
 // Someone who is on the wrong branch for their way first goes back to the fork.
 pub fn next_step(place: Place, way: Way) -> Step? {
+  claim if result is some(step) { leg_minutes(place, step.to) == step.minutes }
+  claim (result is none) == (place == airstrip)
+
   match (way, place.stretch) {
     (:over_pass, :foothills) | (:lower_loop, :upper_valley) => steps_back(place).first()
     (:lower_loop, _) if place == fork => steps_onward(place).last()

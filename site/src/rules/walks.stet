@@ -1,5 +1,5 @@
 // A walk is one day's journey along the trail.
-import ./trail { Place, Step, Way }
+import ./trail { Place, Step, Way, leg_minutes }
 
 // The path has every place on the walk, in order, with both of its ends.
 pub type Walk {
@@ -9,6 +9,15 @@ pub type Walk {
   pub readonly family_minutes: Int,
 }
   claim @path.first() == @from and @path.last() == @to
+  // It follows the trail and skips no place, so it can't hide a climb. It takes what its legs take.
+  claim every i in 1..@path.size { leg_minutes(@path[i - 1], @path[i]) is not none }
+  claim @family_minutes == minutes_along(@path)
+
+spec fn minutes_along(path: [Place]) -> Int {
+  if path.size < 2 { return 0 }
+  end = path.size - 1
+  minutes_along(path[..end]) + (leg_minutes(path[end - 1], path[end]) else 0)
+}
 
 // A walk that goes nowhere, as on a rest day.
 pub fn Walk.staying_at(place: Place) -> Walk {
@@ -16,6 +25,8 @@ pub fn Walk.staying_at(place: Place) -> Walk {
 }
 
 pub fn Walk.extend(edit self, step: Step) {
+  proved require leg_minutes(@to, step.to) == step.minutes
+
   @to = step.to
   @path.push(step.to)
   @family_minutes += step.minutes
@@ -32,6 +43,8 @@ pub fn Walk.stays_within(self, height: Int) -> Bool { @path.all(place => place.h
 
 // The walk to each lodge that lies ahead on a way, nearest first.
 pub fn ahead(from: Place, way: Way) -> List<Walk> {
+  claim every walk in result { walk.from == from and walk.to.is_lodge() }
+
   var walk = Walk.staying_at(from), found = List<Walk>()
   while trail.next_step(walk.to, way) is some(step) {
     walk.extend(step)
@@ -43,6 +56,8 @@ pub fn ahead(from: Place, way: Way) -> List<Walk> {
 
 // The quicker walk between two lodges. There is none if neither way leads from one to the other.
 pub fn between(from: Place, to: Place) -> Walk? {
+  claim if result is some(walk) { walk.from == from and walk.to == to }
+
   options = Way.all.flat_map(way => ahead(from, way)).filter(walk => walk.to == to)
   options.min_by(walk => walk.family_minutes)
 }
