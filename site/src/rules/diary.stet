@@ -6,8 +6,8 @@ import ./pace { Timing }
 import ./trail { Place }
 import ./walks { Walk }
 
-// The diary looks back over this many nights.
-const nights_kept = 21
+// The page lists this many nights at most, and takes the guest's pace from their walks.
+const nights_listed = 21
 
 // This many nights are enough to plan from, even if none of them was low or a rest.
 const plenty_of_nights = 7
@@ -39,6 +39,11 @@ pub fn Diary.walk_on(self, date: Date) -> Walk? {
 
 // The walks to and from that night become other walks, so their times are forgotten.
 pub fn Diary.set_lodge(edit self, date: Date, lodge: Place?) {
+  claim @lodge_on(date) == lodge
+  claim every other: Date {
+    other == date or @lodge_on(other) == (old self).lodge_on(other)
+  }
+
   if lodge == @lodge_on(date) { return }
   @set_minutes(days_after(date, 1), none)
   match lodge {
@@ -48,11 +53,18 @@ pub fn Diary.set_lodge(edit self, date: Date, lodge: Place?) {
 }
 
 pub fn Diary.set_minutes(edit self, date: Date, minutes: Minutes?) {
+  claim if @lodge_on(date) is not none { @minutes_on(date) == minutes }
+  claim every other: Date {
+    other == date or @minutes_on(other) == (old self).minutes_on(other)
+  }
+
+  claim every night: Date { @lodge_on(night) == (old self).lodge_on(night) }
+
   if edit @nights.get(date) is some(night) { night.minutes = minutes }
 }
 
 fn recent_dates(today: Date) -> List<Date> {
-  List.filled_by(nights_kept, nights_ago => days_after(today, -nights_ago))
+  List.filled_by(nights_listed, nights_ago => days_after(today, -nights_ago))
 }
 
 // The nights to ask about, newest first. They go one further back than has been answered.
@@ -68,13 +80,20 @@ pub fn Diary.beds(self, today: Date) -> List<Place> {
   claim result.last() == @lodge_on(today)
   claim every i, bed in result { @lodge_on(days_after(today, i + 1 - result.size)) == bed }
 
-  tonight = @lodge_on(today) else return []
-  var earlier = List<Place>()
-  for nights_ago in 1..nights_kept {
-    earlier.push(@lodge_on(days_after(today, -nights_ago)) else break)
+  // The run goes back to a night that wasn't given, since dropping one could hide a rest that's
+  // due.
+  claim @lodge_on(days_after(today, -result.size)) is none
+
+  var newest_first = List<Place>()
+  while @lodge_on(days_after(today, -newest_first.size)) is some(bed) {
+    invariant every nights_ago, lodge in newest_first {
+      @lodge_on(days_after(today, -nights_ago)) == lodge
+    }
+
+    newest_first.push(bed)
   }
 
-  earlier.reversed() + [tonight]
+  newest_first.reversed()
 }
 
 pub fn Diary.timings(self, today: Date) -> List<Timing> {

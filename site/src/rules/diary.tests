@@ -1,4 +1,6 @@
 import ./fixtures { march }
+import ./limits { Limits }
+import ./rest
 
 fn three_nights() -> Diary {
   var diary = Diary()
@@ -19,6 +21,19 @@ test "a night that's missing ends the run" {
   diary.set_lodge(march(2), none)
   expect diary.beds(march(3)) == [:bhojpatra]
   expect diary.beds(march(4)).is_empty()
+}
+
+test "a rest stays owed however long ago the hasty climb was" {
+  var diary = Diary()
+  diary.set_lodge(march(1), :simalghat)
+
+  // These two lodges are only 60 m apart in height, so going to and fro adds little to the climb.
+  for day in 2..=31 {
+    diary.set_lodge(march(day), if day % 2 == 0 { :gurans_danda } else { :sallaghari })
+    beds = diary.beds(march(day))
+    expect rest.strain_of(beds, Limits {}).needs_rest(Limits {})
+    expect beds.size == day
+  }
 }
 
 test "nights after today are left out, as when the clock is put back" {
