@@ -39,6 +39,7 @@ pub fn advise(answers: Answers, limits: Limits, today: Date) -> Advice {
       and outlook.trip.today == today
       and answers.flight == outlook.trip.flight
       and outlook.trip.beds == answers.diary.beds(today)
+      and outlook.trip.pace == pace_of(answers.diary.timings(today))
       and outlook.trip.limits == limits
   }
 

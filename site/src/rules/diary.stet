@@ -64,6 +64,9 @@ pub fn Diary.set_minutes(edit self, date: Date, minutes: Minutes?) {
 }
 
 fn recent_dates(today: Date) -> List<Date> {
+  claim result.size == nights_listed
+  claim every nights_ago, date in result { date.day_number() == today.day_number() - nights_ago }
+
   List.filled_by(nights_listed, nights_ago => days_after(today, -nights_ago))
 }
 
@@ -96,11 +99,28 @@ pub fn Diary.beds(self, today: Date) -> List<Place> {
   newest_first.reversed()
 }
 
+// Each recent walk that was timed counts once.
 pub fn Diary.timings(self, today: Date) -> List<Timing> {
-  recent_dates(today).filter_map(date => {
-    walk = try @walk_on(date)
-    some(Timing { minutes: try @minutes_on(date), family_minutes: walk.family_minutes })
-  })
+  claim result.size == recent_dates(today).count(date => @timing_on(date) is not none)
+  claim every date in recent_dates(today) {
+    if @timing_on(date) is some(timing) { result.has(timing) }
+  }
+
+  recent_dates(today).filter_map(date => @timing_on(date))
+}
+
+// The guest's time for a day is set against the family's between the same two lodges.
+fn Diary.timing_on(self, date: Date) -> Timing? {
+  claim (result is none) == (@walk_on(date) is none or @minutes_on(date) is none)
+  claim if result is some(timing) and @walk_on(date) is some(walk) {
+    @lodge_on(days_after(date, -1)) == walk.from
+      and @lodge_on(date) == walk.to
+      and @minutes_on(date) == timing.minutes
+      and timing.family_minutes == walk.family_minutes
+  }
+
+  walk = try @walk_on(date)
+  Timing { minutes: try @minutes_on(date), family_minutes: walk.family_minutes }
 }
 
 // To know whether a rest is due, we need the nights back to a low one or to a rest day. We need the

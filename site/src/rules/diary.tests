@@ -41,6 +41,11 @@ test "nights after today are left out, as when the clock is put back" {
   expect three_nights().timings(march(2)) == [Timing { minutes: 300, family_minutes: 255 }]
 }
 
+test "a walk counts toward the pace for three weeks" {
+  expect three_nights().timings(march(22)).map(timing => timing.minutes) == [180, 300]
+  expect three_nights().timings(march(23)).map(timing => timing.minutes) == [180]
+}
+
 test "changing a lodge forgets the times to and from it, and choosing it again doesn't" {
   var diary = three_nights()
   diary.set_lodge(march(2), :seto_gompa)

@@ -10,6 +10,14 @@ pub data Timing { minutes: Int, family_minutes: Int }
 
 // Someone who has timed nothing is taken to walk as the family does.
 pub fn pace_of(timings: [Timing]) -> Pace {
+  spec theirs = timings.sum(timing => timing.minutes)
+  spec ours = timings.sum(timing => timing.family_minutes)
+  claim if timings.is_empty() { result == 100 }
+
+  // It never flatters them, and is the least percentage allowed that doesn't.
+  claim if ours > 0 { result * ours >= 100 * theirs }
+  claim if ours > 0 and result > fastest { (result - 1) * ours < 100 * theirs }
+
   family_minutes = timings.sum(timing => timing.family_minutes)
   if family_minutes <= 0 { return 100 }
   max(fastest, (100 * timings.sum(timing => timing.minutes)).ceil_div(family_minutes))
