@@ -65,10 +65,16 @@ pub type Outlook {
   pub readonly pass: Prospect,
   pub readonly lower: Prospect,
 }
+  claim @trip.tonight() != trail.airstrip
   claim if @pass is :fits(itinerary, _) { itinerary.trip == @trip }
   claim if @lower is :fits(itinerary, _) { itinerary.trip == @trip }
+  // A way that is called too long needs more days than are left.
+  claim if @pass is :too_long(needed) { needed > @trip.days_left() }
+  claim if @lower is :too_long(needed) { needed > @trip.days_left() }
 
 fn Outlook.of(trip: Trip) -> Outlook {
+  proved require trip.tonight() != trail.airstrip
+
   Outlook {
     trip,
     pass: search.prospect(trip, :over_pass),
@@ -87,10 +93,20 @@ pub type Verdict = go_on | head_back | rest | lower_loop | walk_down | move_flig
 pub fn Outlook.verdict(self) -> Verdict {
   claim (result is :go_on | :head_back | :rest | :walk_down) == (@pass is :fits(_, _))
   claim (result == :lower_loop) == (@pass is not :fits(_, _) and @lower is :fits(_, _))
+  claim (result == :rest) == (@pass is :fits(plan, _) and plan.days[0].walk.to == @trip.tonight())
 
   spec is_on_loop = @trip.tonight() is :gurans_danda | :mahabhir | :kodobari
-  spec walks_for_pass = @pass is :fits(plan, _) and plan.tomorrow().kind == :walking
-  claim (result == :head_back) == (is_on_loop and walks_for_pass)
+  spec is_beyond_pass = @trip.tonight() is :chiso_pani | :marpo | :syaubari
+  spec walks_for_pass = @pass is :fits(plan, _) and plan.days[0].kind == :walking
+  claim (result == :head_back) == (walks_for_pass and is_on_loop)
+  claim (result == :walk_down) == (walks_for_pass and is_beyond_pass)
+  claim (result == :go_on) == (walks_for_pass and not is_on_loop and not is_beyond_pass)
+
+  // A later flight only helps if some way lacks nothing but days.
+  spec has_plan = @pass is :fits(_, _) or @lower is :fits(_, _)
+  spec lacks_days = @pass is :too_long(_) or @lower is :too_long(_)
+  claim (result == :move_flight) == (not has_plan and lacks_days)
+  claim (result == :find_a_pony) == (not has_plan and not lacks_days)
 
   if @pass is :fits(itinerary, _) {
     if itinerary.tomorrow().kind == :rest { return :rest }
@@ -104,8 +120,21 @@ pub fn Outlook.verdict(self) -> Verdict {
   if @pass is :too_hard(_) and @lower is :too_hard(_) { :find_a_pony } else { :move_flight }
 }
 
-// If neither way fits, this is the one that moves the flight least.
+// The way that the page shows under its verdict.
 pub fn Outlook.advised_way(self) -> Way {
+  spec shown = @prospect(result)
+  claim match @verdict() {
+    :go_on | :head_back | :rest | :walk_down => result == :over_pass and shown == @pass
+    :lower_loop => result == :lower_loop and shown == @lower
+    :move_flight => shown is :too_long(_)
+    :find_a_pony => shown is :too_hard(_)
+  }
+
+  // If neither way fits, it's the one that moves the flight least.
+  claim every way: Way {
+    if shown is :too_long(least) and @prospect(way) is :too_long(needed) { least <= needed }
+  }
+
   match (@pass, @lower) {
     (:fits(_, _), _) | (_, :too_hard(_)) => :over_pass
     (:too_long(over), :too_long(around)) if over <= around => :over_pass

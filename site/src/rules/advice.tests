@@ -1,5 +1,6 @@
 import ./diary { Lodge, days_after }
 import ./fixtures { march, trip_from }
+import ./rest
 import ./trail { Place }
 
 // The answers of someone who feels well on March 10, and whose last bed is that night's.
@@ -62,6 +63,31 @@ test "a walk toward the pass is called going on just when no step of it goes bac
       and day.kind == :walking
       and is_onward(day.walk)
     expect (outlook.verdict() == :go_on) == goes_on
+  }
+}
+
+test "each way's plan goes that way, sleeps in lodges, and rests only when a rest is due" (
+  nights: [Lodge; 3],
+  pace: SomePace,
+  limits: Limits,
+  days_left: SomeDays,
+) {
+  trip = trip_from(nights, days_left, pace, limits)
+  if trip.tonight() == trail.airstrip { return }
+  outlook = Outlook.of(trip)
+  is_beyond_pass = trip.tonight().stretch == :far_side
+  if is_beyond_pass { expect outlook.lower == outlook.pass }
+  for way in Way.all {
+    plan = outlook.prospect(way).itinerary() else continue
+    crossings = plan.days.count(day => day.walk.path.has(:lungta_la))
+    expect crossings == if way == :over_pass and not is_beyond_pass { 1 } else { 0 }
+
+    var beds = copy trip.beds
+    for day in plan.days {
+      expect day.walk.to != :lungta_la
+      expect day.kind != :rest or rest.strain_of(beds, limits).needs_rest(limits)
+      beds.push(day.walk.to)
+    }
   }
 }
 

@@ -20,6 +20,7 @@ pub fn Prospect.itinerary(self) -> Itinerary? {
 // Chooses the gentlest of the routes that are short enough.
 pub fn prospect(trip: Trip, way: Way) -> Prospect {
   claim if result is :fits(itinerary, _) { itinerary.trip == trip }
+  claim if result is :too_long(needed) { needed > trip.days_left() }
 
   routes = arrivals(trip, way)
   quickest = routes.first() else return :too_hard(barring_stage(trip, way))
