@@ -43,6 +43,13 @@ pub fn advise(answers: Answers, limits: Limits, today: Date) -> Advice {
       and outlook.trip.limits == limits
   }
 
+  // There is a plan just when they're well and on the trail, and have told us enough.
+  spec has_told_enough = answers.diary.lodge_on(today) != trail.airstrip
+    and diary.goes_back_far_enough(answers.diary.beds(today))
+    and answers.flight is some(date)
+    and 1 <= date.day_number() - today.day_number() <= furthest_flight
+  claim (result is :plan(_)) == (answers.health.is_well_on(today) and has_told_enough)
+
   tonight = answers.diary.lodge_on(today)
   if answers.health.is_ill() { return :get_help(tonight.map(health.way_to_help)) }
   if not answers.health.is_well_on(today) { return :ask(:health) }

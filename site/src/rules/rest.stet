@@ -103,3 +103,12 @@ pub proof fn hasty_climb_is_noticed(beds: [Place], limits: Limits) {
 
   claim is_rest_due(beds, limits)
 }
+
+// The page stops asking at a night below the thin air, and nothing before that could matter.
+pub proof fn low_night_settles_it(beds: [Place], since: Int, limits: Limits) {
+  require 0 <= since < beds.size and beds[since].height <= thin_air
+  claim gained_since_rest(beds[since..]) == gained_since_rest(beds)
+  claim rests_owed(beds[since..], limits) == rests_owed(beds, limits)
+
+  if since < beds.size - 1 { low_night_settles_it(beds[..beds.size - 1], since, limits) }
+}
