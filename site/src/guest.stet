@@ -3,6 +3,7 @@ import locale
 import storage
 import tab
 import time { Date }
+import ./illness
 import ./rules/advice { Answers, advise }
 import ./rules/diary { Diary, Minutes }
 import ./rules/health { Health, Symptom }
@@ -13,7 +14,7 @@ live saved_answers = storage.slot("answers", Answers {})
 live saved_limits = storage.slot("limits", Limits {})
 
 pub var today = local_date()
-pub live answers = @saved_answers.value
+pub live answers = @saved_answers.value.with_report(illness.report)
 pub live limits = @saved_limits.value
 pub live advice = advise(@answers, @limits, @today)
 
@@ -51,13 +52,32 @@ pub fn report_well() {
   @saved_answers.change(it => it.health.report_well(date))
 }
 
-pub fn report_ill() { @saved_answers.change(it => it.health.report_ill()) }
+pub fn report_ill() { add_to_report(it => it.report_ill()) }
 
 pub fn set_symptom(symptom: Symptom, is_felt: Bool) {
-  @saved_answers.change(it => it.health.set_symptom(symptom, is_felt))
+  add_to_report(it => it.set_symptom(symptom, is_felt))
 }
 
-pub fn withdraw_report() { @saved_answers.change(it => it.health = Health()) }
+// The answers keep a copy, which is all that an earlier version of the page reads.
+fn add_to_report(change: pure fn(edit Health)) {
+  save_report_apart()
+  illness.record(change)
+  report = illness.report
+  @saved_answers.change(it => it.health = report)
+}
+
+// An earlier version of the page saved its report only among the answers.
+fn save_report_apart() {
+  earlier = @saved_answers.value.health
+  if earlier.is_ill() and not illness.report.is_ill() { illness.record(it => it = earlier) }
+}
+
+task keep_an_earlier_report { save_report_apart() }
+
+pub fn withdraw_report() {
+  @saved_answers.change(it => it.health = Health())
+  illness.erase()
+}
 
 pub fn set_lodge(date: Date, lodge: Place?) {
   @saved_answers.change(it => it.diary.set_lodge(date, lodge))

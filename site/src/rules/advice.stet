@@ -18,6 +18,14 @@ pub data Answers { health: Health = Health(), diary: Diary = Diary(), flight: Da
 
 pub Answers is Json
 
+// The report of illness that is saved by itself overrules what the answers say.
+pub fn Answers.with_report(self, report: Health) -> Answers {
+  claim result.health.is_ill() == (report.is_ill() or @health.is_ill())
+  claim identical(result, Answers { ..self, health: result.health })
+
+  if report.is_ill() { Answers { ..self, health: report } } else { self }
+}
+
 pub type Question = health | tonight | earlier_nights | flight | flight_gone | flight_too_far
 
 // There's no way down to give until we know where they are.

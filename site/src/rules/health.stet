@@ -26,6 +26,8 @@ pub Health is Json
 
 pub fn Health.new() -> Health { Health {} }
 
+pub fn Health.ill() -> Health { Health { report: :ill([]) } }
+
 pub fn Health.is_ill(self) -> Bool { @report is :ill(_) }
 
 pub fn Health.is_well_on(self, date: Date) -> Bool { @report == :well(date) }
