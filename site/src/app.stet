@@ -1,10 +1,24 @@
 import widgets/dialog
 import widgets/toasts
 import ./guest
+import ./illness
 import ./views/counsel { Counsel }
 import ./views/help { Help, Symptoms }
 import ./views/panorama { Panorama }
 import ./views/questions { Questions }
+
+// A report of illness is only erased after a yes to this question. Every other write to it leaves
+// a report, as `illness.amend` claims.
+claim before illness.erase() { dialog.confirm(title: "Is nobody ill?") returned true }
+
+// Nothing is saved in any other way, so no handler can go round those two.
+claim never uses Storage.set except [
+  illness.record,
+  illness.erase,
+  guest.change_health,
+  guest.change_trek,
+  guest.set_limits,
+]
 
 view Page() {
   live is_ill = guest.advice is :get_help(_)

@@ -47,9 +47,18 @@ task follow_the_date {
   }
 }
 
+fn change_health(change: pure fn(edit Health)) {
+  @saved_answers.change(it => change(edit it.health))
+}
+
+// The change is handed the diary and the flight, so it can't touch their health.
+fn change_trek(change: pure fn(edit Diary, edit Date?)) {
+  @saved_answers.change(it => change(edit it.diary, edit it.flight))
+}
+
 pub fn report_well() {
   date = @today
-  @saved_answers.change(it => it.health.report_well(date))
+  change_health(it => it.report_well(date))
 }
 
 pub fn report_ill() { add_to_report(it => it.report_ill()) }
@@ -63,7 +72,7 @@ fn add_to_report(change: pure fn(edit Health)) {
   save_report_apart()
   illness.record(change)
   report = illness.report
-  @saved_answers.change(it => it.health = report)
+  change_health(it => it = report)
 }
 
 // An earlier version of the page saved its report only among the answers.
@@ -75,27 +84,27 @@ fn save_report_apart() {
 task keep_an_earlier_report { save_report_apart() }
 
 pub fn withdraw_report() {
-  @saved_answers.change(it => it.health = Health())
+  change_health(it => it = Health())
   illness.erase()
 }
 
 pub fn set_lodge(date: Date, lodge: Place?) {
-  @saved_answers.change(it => it.diary.set_lodge(date, lodge))
+  change_trek((diary, _) => diary.set_lodge(date, lodge))
 }
 
 pub fn set_minutes(date: Date, minutes: Minutes?) {
-  @saved_answers.change(it => it.diary.set_minutes(date, minutes))
+  change_trek((diary, _) => diary.set_minutes(date, minutes))
 }
 
-pub fn set_flight(flight: Date?) { @saved_answers.change(it => it.flight = flight) }
+pub fn set_flight(date: Date?) { change_trek((_, flight) => flight = date) }
 
 pub live is_blank = @answers.diary == Diary() and @answers.flight is none
 
 // Everything but their health is replaced, since only the guest can answer that, and only now.
-pub fn set_trek(diary: Diary, flight: Date?) {
-  @saved_answers.change(it => it = Answers { health: it.health, diary, flight })
+pub fn set_trek(new_diary: Diary, new_flight: Date?) {
+  change_trek((diary, flight) => (diary, flight) = (new_diary, new_flight))
 }
 
-pub fn ask_about_health_again() { @saved_answers.change(it => it.health.ask_again()) }
+pub fn ask_about_health_again() { change_health(it => it.ask_again()) }
 
 pub fn set_limits(chosen: Limits) { @saved_limits.set(chosen) }

@@ -13,11 +13,14 @@ pub live report = @saved.value
 fn read_report(text: Str) -> Health? { some(json.try_decode<Health>(text) else Health.ill()) }
 
 // Adds to the report, or makes one.
-pub fn record(change: pure fn(edit Health)) {
-  @saved.change(it => {
-    change(edit it)
-    it.report_ill()
-  })
+pub fn record(change: pure fn(edit Health)) { @saved.change(it => amend(edit it, change)) }
+
+fn amend(edit health: Health, change: pure fn(edit Health)) {
+  // No change can withdraw the report, even one that replaces it whole.
+  claim health.is_ill()
+
+  change(edit health)
+  health.report_ill()
 }
 
 pub fn erase() { @saved.set(Health()) }

@@ -21,6 +21,9 @@ type Report = unasked | well(on: Date) | ill(symptoms: List<Symptom>)
 // Feeling well only counts on the day that it's said. A report of illness stands until it is
 // withdrawn, and it needs no symptom.
 pub type Health { report: Report = :unasked }
+  claim every method {
+    if old @is_ill() { @is_ill() }
+  }
 
 pub Health is Json
 
@@ -55,13 +58,14 @@ pub fn Health.ask_again(edit self) {
 }
 
 pub fn Health.report_ill(edit self) {
-  claim @is_ill()
+  claim @is_ill() and @symptoms() == old @symptoms()
 
   @report = :ill(@symptoms())
 }
 
 pub fn Health.set_symptom(edit self, symptom: Symptom, is_felt: Bool) {
   claim @is_ill() and @symptoms().has(symptom) == is_felt
+  claim every other in old @symptoms() { other == symptom or @symptoms().has(other) }
 
   var symptoms = @symptoms().filter(other => other != symptom)
   if is_felt { symptoms.push(symptom) }
