@@ -67,10 +67,14 @@ pub fn set_symptom(symptom: Symptom, is_felt: Bool) {
   add_to_report(it => it.set_symptom(symptom, is_felt))
 }
 
-// The answers keep a copy, which is all that an earlier version of the page reads.
 fn add_to_report(change: pure fn(edit Health)) {
   save_report_apart()
   illness.record(change)
+  copy_report_to_answers()
+}
+
+// The copy is all that an earlier version of the page reads.
+fn copy_report_to_answers() {
   report = illness.report
   change_health(it => it = report)
 }
@@ -84,6 +88,9 @@ fn save_report_apart() {
 task keep_an_earlier_report { save_report_apart() }
 
 pub fn withdraw_report() {
+  // If the answers were damaged, their copy is put back first. Otherwise there would be no change to
+  // save, and a tab that read them before the damage would keep its copy.
+  copy_report_to_answers()
   change_health(it => it = Health())
   illness.erase()
 }

@@ -1,4 +1,4 @@
-import test_tabs { BrowserTab, open_tab }
+import test_tabs { BrowserTab, open_tab, wait }
 import ./views/evening { answer, shown }
 
 with test_tabs
@@ -47,6 +47,7 @@ test "a report that an earlier version saved among the answers is kept, and save
   expect is_emergency(tab)
   tab.reload()
   tab.store(:local, "answers", "")
+  tab.reload()
   expect is_emergency(tab)
 }
 
@@ -76,4 +77,65 @@ test "a withdrawal reaches other tabs, and keeps the diary" {
   withdraw(tab)
   expect is_asking(tab) and is_asking(other)
   expect other.value("Tonight") == "dobhan"
+}
+
+test "a withdrawal reaches a tab that read the answers before they were damaged" {
+  (tab, other) = (open_tab("/"), open_tab("/"))
+  tab.click("Someone is ill")
+  other.store(:local, "answers", "damaged")
+  other.reload()
+  withdraw(other)
+  expect is_asking(tab)
+}
+
+test "a report can be withdrawn though storage is full, and unsaved answers are kept" {
+  tab = open_tab("/")
+  tab.click("Someone is ill")
+  tab.set_storage_full(true)
+  tab.type("Where are you now?", "phedi")
+  withdraw(tab)
+  expect is_asking(tab) and tab.value("Tonight") == "phedi"
+}
+
+// An event that has no control on the screen at the time is skipped.
+type Event = report | say_well | clear | decline | confirm | damage_answers | reload | next_day
+type Turns = List<(Bool, Event)> where it.size <= 12
+
+test "whatever two tabs do, planning stops from a report until a confirmation" (turns: Turns) {
+  set_time_limit(120s)
+  tabs = [answer(["dobhan"], "2027-03-20"), open_tab("/")]
+  tabs[0].click("Someone is ill")
+  var is_ill = true
+  for (is_first, event) in turns {
+    tab = tabs[if is_first { 0 } else { 1 }]
+    match event {
+      :report => {
+        tab.click(if is_ill { "Headache" } else { "Someone is ill" })
+        is_ill = true
+      }
+      :say_well => if not is_ill { tab.click("All well") }
+      :clear => if not is_ill and not tab.is_disabled("Clear for the next guest") {
+        tab.click("Clear for the next guest")
+      }
+      :decline => if is_ill {
+        tab.click("Nobody is ill now")
+        tab.press("escape")
+      }
+      :confirm => if is_ill {
+        withdraw(tab)
+        is_ill = false
+        expect tabs.all(is_asking)
+      }
+      :damage_answers => tab.store(:local, "answers", "damaged")
+      :reload => tab.reload()
+      :next_day => {
+        // A hidden tab doesn't check the date each minute, so the night passes quickly.
+        for open in tabs { open.hide() }
+        wait(24h)
+        for open in tabs { open.show() }
+      }
+    }
+
+    for open in tabs { expect is_stopped(open) == is_ill }
+  }
 }
