@@ -31,7 +31,9 @@ The numbers in bold can be set under "The family's limits".
 4. **Days.** Every date from tomorrow to the eve of the flight is used once. The last is a spare day
    at the airstrip. Any others that the plan doesn't need are "in hand".
 5. **Illness.** Any report of it ends the planning. It stands until someone confirms that it's
-   withdrawn, whereas feeling well has to be said again each day.
+   withdrawn, whereas feeling well has to be said again each day. The report is saved apart from the
+   other answers, so it stands if they're damaged, and one that can't be read still counts. It's
+   lost if the browser's data is cleared, or if storage is full and the page is closed or reloaded.
 6. **The way to help.** Someone who is ill and does as the page says never walks uphill, from a lodge
    or from between two. Between lodges they choose the one that they can reach without climbing,
    which on the climb from High Camp to the top is High Camp. The directions name the lodge that
@@ -54,39 +56,65 @@ to choose again. Only the directions from Chiso Pani warn that the top may still
 
 ## What's proved
 
-These hold for every input. The claims are in site/src/rules.
+These hold for every input, unless the call panics. The claims are in site/src/rules, apart from
+those on the page's handlers, which are in site/src/app.stet and site/src/illness.stet.
 
-- Every itinerary keeps rules 1 and 2, counting the nights already slept, and rule 3's limits on
-  hours and height. The search itself isn't proved: its route is checked on every call, by the only
-  function that can make an itinerary, and it's that check which is proved.
-- Every itinerary has one day for each date between today and the flight, and ends with its only
-  spare day, at the airstrip. Its days of walking, rest and in hand, and the spare one, add up to
-  the days that are left.
-- The advice for someone who has reported illness is always to get help, and never an itinerary.
-  The way to help starts at the lodge that was given, and each step of it is lower than the last.
-  Saying "All well" or asking the next guest doesn't withdraw the report.
-- A plan is only made for someone who felt well today. It uses their flight, the family's limits,
-  and beds that they gave for consecutive nights ending tonight.
-- The verdict is the lower loop exactly when the search found time for it and not for the pass.
-  It's to head back exactly when the guest is on the loop, the pass fits and tomorrow is a walk.
+- **Walks.** Every walk follows the trail without skipping a place, and its time is the sum of its
+  legs' times in that direction. The trail's own heights and times are taken as given.
+- **Limits.** Every itinerary keeps rules 1 and 2, counting the nights already slept, and rule 3's
+  limits on hours and height.
+- **Days.** Every itinerary has one day for each date between today and the flight, and ends with
+  its only spare day, at the airstrip. Its days of walking, rest and in hand, and the spare one, add
+  up to the days that are left.
+- **Who gets a plan.** One is made exactly when the guest felt well today, isn't at the airstrip, has
+  given enough nights, and flies in 1 to 90 days. It uses their flight and the family's limits.
+  What counts as enough nights is only tested.
+- **Nights.** A plan counts every night that was given, from tonight back to the first that's
+  missing. Nothing before a night below 3,000 m could change whether a rest is due.
+- **Pace.** A plan uses the guest's own: their time over the family's for the walks that they timed
+  in the last 21 days, rounded up to a whole percentage, and at least 80%. Finding the walk between
+  two nights' lodges is only tested.
+- **The verdict.** If the search found time for the pass, it's to rest exactly when tomorrow's bed is
+  tonight's. Otherwise it's to head back from the loop, to walk down from beyond the pass, and to go
+  on from anywhere else. If only the lower loop fits, it's that. If neither does, it's to move the
+  flight when some way lacks only days, and otherwise to find a pony.
+- **The advised way** is the one that the verdict speaks of. When the flight has to move, it's the
+  way that moves it least, by the days that the search quotes.
+- **Illness.** The advice for someone who has reported it is always to get help, and never an
+  itinerary. Once they've given a lodge, the way to help starts there, goes lower at each step, and
+  ends at the first health post that it reaches.
+- **Withdrawing a report.** No handler, action or task erases the saved report except after a yes to
+  "Is nobody ill?". The page saves only through five short functions, which app.stet lists, and the
+  one that amends the report always leaves a report. The proof stops at those five: that each saves
+  to the right place, and that the report is read back, is only tested. It also rests on Stet's
+  experimental model of a page.
+
+## What's checked as it runs
+
+- The search isn't proved. Its route is checked on every call, by the only function that can make an
+  itinerary, and it's that check which is proved. A bad route would be a panic, and not a plan.
+- Saved limits, lodges and walking times are checked against their ranges as they're read.
 
 ## What's only tested
 
 - That the search finds a route whenever there is one, and the least days that it quotes. These are
   compared with a slow model that tries every route.
 - That it picks the gentlest route, and that a plan still fits on each evening that it's followed.
+- That the plan for the pass crosses it and the one for the loop doesn't, that nobody sleeps on the
+  pass, and that a rest is only planned when it's due.
 - That "Go on" is said only of a walk in which no step goes back.
-- The trail's paths and times, working out a guest's pace, that none of their recent nights is left
-  out, and that the way down ends at a health post.
 - That someone between lodges isn't sent uphill. The page's directions are followed from every lodge
   and every leg of the trail.
-- All that the page shows and saves: its sentences, the table, the flags, the picture, the change of
-  date, other tabs, and full or damaged storage.
+- That a report of illness outlasts reloads, other tabs and damaged storage, and that one saved by an
+  earlier version is kept.
+- All else that the page shows and saves: its sentences, the table, the flags, the picture, which
+  way's tab is open, the change of date, and full storage.
 
 ## The code
 
 site/src/rules has the rules, with no state or views, and advice.stet is the place to start.
-site/src/guest.stet has what the page remembers, and site/src/views has what it shows.
+site/src/guest.stet has what the page remembers, site/src/illness.stet keeps the report of illness,
+and site/src/views has what the page shows.
 
 The page uses Stet's look, data table, tabs, dialog, toasts, avatars and icons. It leaves out the
 combobox, since a phone's own picker suits 19 lodges in four groups; extra/zoomable, since the whole
