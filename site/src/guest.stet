@@ -88,8 +88,8 @@ fn save_report_apart() {
 task keep_an_earlier_report { save_report_apart() }
 
 pub fn withdraw_report() {
-  // If the answers were damaged, their copy is put back first. Otherwise there would be no change to
-  // save, and a tab that read them before the damage would keep its copy.
+  // If the answers were damaged, their copy is put back first. Otherwise there would be no change
+  // to save, and a tab that read them before the damage would keep its copy.
   copy_report_to_answers()
   change_health(it => it = Health())
   illness.erase()
