@@ -79,6 +79,14 @@ test "one rest day doesn't hide a hasty climb before it" {
   expect asked(tab) == "Rest here at Nilo Tal."
 }
 
+test "nor does it hide the hasty climbs before the lodge that came before it" {
+  tab = answer(["phedi", "phedi", "dhunga_odar"], "2027-03-20")
+  expect asked(tab) == "And the night before that?"
+  tab.type("3 nights ago", "bhojpatra")
+  tab.type("4 nights ago", "dobhan")
+  expect asked(tab) == "Rest here at Phedi."
+}
+
 test "a slow walker is told which day is too long" {
   tab = answer(["seto_gompa", "dobhan"], "2027-03-30")
   tab.type("Your time today", "360")
