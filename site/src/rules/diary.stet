@@ -1,8 +1,9 @@
 // Where a guest has slept, and how long each day's walk took them.
 import json { Json }
 import time { Date }
-import ./limits { thin_air }
+import ./limits { Limits, thin_air }
 import ./pace { Timing }
+import ./rest { is_rest_due }
 import ./trail { Place }
 import ./walks { Walk }
 
@@ -131,4 +132,13 @@ pub fn goes_back_far_enough(beds: [Place]) -> Bool {
   }
 
   has_rest or beds.any(bed => bed.height <= thin_air) or beds.size >= plenty_of_nights
+}
+
+// The beds are all of a guest's, from the start of the trek to any night of their plan, and we were
+// only told of those in `first..=tonight`. If we stopped asking there, the ones before don't
+// matter. That's left out beyond the pass, where no walk climbs, and after three weeks of nights.
+pub proof fn untold_nights_hide_no_rest(beds: [Place], first: Int, tonight: Int, limits: Limits) {
+  require 0 <= first <= tonight < beds.size and goes_back_far_enough(beds[first..tonight + 1])
+  require beds[tonight].stretch != :far_side and tonight + 1 - first < 21
+  claim is_rest_due(beds[first..], limits) == is_rest_due(beds, limits)
 }
