@@ -46,9 +46,9 @@ the pass is told to head back toward Dobhan and, if the loop fits too, the days 
 Of the routes that fit, the page picks the one with the easiest days and the smallest climbs, so it
 may use more days than the least that it quotes. It plans for a flight up to 90 days away.
 
-It only knows the nights that it's told of. It asks for them back to a night below 3,000 m, or to
-the lodge before a rest day, or for seven nights, and assumes that there was no rest before that. A
-hasty climb before those nights goes unseen. The date is the device's, and changes at midnight.
+It only knows the nights that it's told of. It asks for them back to a night below 3,000 m, or for
+21 nights if there's none, and a hasty climb before those 21 goes unseen. Beyond the pass, where no
+walk climbs, tonight's is enough. The date is the device's, and changes at midnight.
 
 Nor does it know where anyone is: it knows only the lodge that it's told. The way to help starts
 from tonight's lodge, even if that was given before setting off, so someone who hasn't got there has
@@ -68,9 +68,10 @@ those on the page's handlers, which are in site/src/app.stet and site/src/illnes
   up to the days that are left.
 - **Who gets a plan.** One is made exactly when the guest felt well today, isn't at the airstrip, has
   given enough nights, and flies in 1 to 90 days. It uses their flight and the family's limits.
-  What counts as enough nights is only tested.
+  Nights that go back to one below 3,000 m are always enough, and so are 21.
 - **Nights.** A plan counts every night that was given, from tonight back to the first that's
-  missing. Nothing before a night below 3,000 m could change whether a rest is due.
+  missing. The nights that the page didn't ask for can't change whether a rest is due, on any day of
+  the plan. That leaves out a guest who has given 21 nights, and one who is beyond the pass.
 - **Pace.** A plan uses the guest's own: their time over the family's for the walks that they timed
   in the last 21 days, rounded up to a whole percentage, and at least 80%. Finding the walk between
   two nights' lodges is only tested.
@@ -102,6 +103,7 @@ those on the page's handlers, which are in site/src/app.stet and site/src/illnes
 - That it picks the gentlest route, and that a plan still fits on each evening that it's followed.
 - That the plan for the pass crosses it and the one for the loop doesn't, that nobody sleeps on the
   pass, and that a rest is only planned when it's due.
+- That beyond the pass, tonight's lodge is enough, and earlier nights wouldn't change the stops.
 - That "Go on" is said only of a walk in which no step goes back.
 - That someone between lodges isn't sent uphill. The page's directions are followed from every lodge
   and every leg of the trail.

@@ -40,6 +40,21 @@ test "beyond the pass, all that's left is to walk down" {
   expect advice_for([:hawa_tar], march(11)) == :arrived
 }
 
+test "beyond the pass, no earlier nights would change the plan" (
+  earlier: [Lodge; 3],
+  pace: SomePace,
+  limits: Limits,
+  days_left: SomeDays,
+) {
+  for tonight in Place.all.filter(place => place.stretch == :far_side and place != trail.airstrip) {
+    told = Outlook.of(trip_from([tonight], days_left, pace, limits))
+    beds: List<Place> = [earlier[0], earlier[1], earlier[2], tonight]
+    whole = Outlook.of(trip_from(beds, days_left, pace, limits))
+    expect told.verdict() == whole.verdict()
+    expect told.pass.itinerary()?.days == whole.pass.itinerary()?.days
+  }
+}
+
 // Legs are written in the direction of the airstrip.
 fn is_onward(walk: Walk) -> Bool {
   every i in 1..walk.path.size {

@@ -10,9 +10,6 @@ import ./walks { Walk }
 // The page lists this many nights at most, and takes the guest's pace from their walks.
 const nights_listed = 21
 
-// This many nights are enough to plan from, even if none of them was low or a rest.
-const plenty_of_nights = 7
-
 pub type Lodge = Place where it.is_lodge()
 pub type Minutes = Int where 1 <= it <= 24 * 60
 
@@ -124,21 +121,27 @@ fn Diary.timing_on(self, date: Date) -> Timing? {
   Timing { minutes: try @minutes_on(date), family_minutes: walk.family_minutes }
 }
 
-// To know whether a rest is due, we need the nights back to a low one or to a rest day. We need the
-// lodge before that rest too, since one day doesn't make up for every hasty climb.
+// To know whether a rest is due, we need the nights back to a low one. A rest day won't do, since
+// more may be owed for the climbs before it. Beyond the pass no walk climbs, so we needn't know.
 pub fn goes_back_far_enough(beds: [Place]) -> Bool {
-  has_rest = any night in 2..beds.size {
-    beds[night] == beds[night - 1] and beds[night - 1] != beds[night - 2]
-  }
+  // Nobody is asked for more nights than could matter, or than the page can list.
+  claim if beds.any(bed => bed.height <= 3000) or beds.size >= nights_listed { result }
 
-  has_rest or beds.any(bed => bed.height <= thin_air) or beds.size >= plenty_of_nights
+  tonight = beds.last() else return false
+  beds.any(bed => bed.height <= thin_air)
+    or tonight.stretch == :far_side
+    or beds.size >= nights_listed
 }
 
 // The beds are all of a guest's, from the start of the trek to any night of their plan, and we were
-// only told of those in `first..=tonight`. If we stopped asking there, the ones before don't
-// matter. That's left out beyond the pass, where no walk climbs, and after three weeks of nights.
+// told of those in `first..=tonight`. If we asked no further back, the earlier ones hide no rest.
+// This leaves out guests who are beyond the pass, or have given three weeks of nights.
 pub proof fn untold_nights_hide_no_rest(beds: [Place], first: Int, tonight: Int, limits: Limits) {
   require 0 <= first <= tonight < beds.size and goes_back_far_enough(beds[first..tonight + 1])
   require beds[tonight].stretch != :far_side and tonight + 1 - first < 21
   claim is_rest_due(beds[first..], limits) == is_rest_due(beds, limits)
+
+  low = beds[first..tonight + 1].find_where(bed => bed.height <= thin_air) else 0
+  rest.low_night_settles_it(beds, first + low, limits)
+  rest.low_night_settles_it(beds[first..], low, limits)
 }

@@ -70,6 +70,9 @@ expect not goes_back_far_enough([])
 expect not goes_back_far_enough([:seto_gompa, :bhojpatra])
 expect goes_back_far_enough([:dobhan, :seto_gompa])
 expect not goes_back_far_enough([:bhojpatra, :bhojpatra, :nilo_tal])
-expect goes_back_far_enough([:seto_gompa, :bhojpatra, :bhojpatra, :nilo_tal])
-expect not goes_back_far_enough([Place.phedi; 6])
-expect goes_back_far_enough([Place.phedi; 7])
+expect not goes_back_far_enough([:seto_gompa, :bhojpatra, :bhojpatra, :nilo_tal])
+expect goes_back_far_enough([:dobhan, :seto_gompa, :bhojpatra, :bhojpatra, :nilo_tal])
+expect not goes_back_far_enough([Place.phedi; 20])
+expect goes_back_far_enough([Place.phedi; 21])
+expect goes_back_far_enough([:chiso_pani])
+expect not goes_back_far_enough([:gurans_danda])

@@ -15,9 +15,7 @@ pub view NightsQuestion() {
 
   <section class="question" class.answered={goes_back_far_enough(@diary.beds(guest.today))}>
     <h2>"Where have you slept?"</h2>
-    <p class="muted">
-      "Go back to a night below 3,000 m, or to the lodge before your last rest day."
-    </p>
+    <p class="muted">"Unless you're over the pass, go back to your last night below 3,000 m."</p>
     <ol class="nights">
       for nights_ago, date in @diary.dates_to_ask(guest.today) key date {
         <li class.filled={@diary.lodge_on(date) is not none}>

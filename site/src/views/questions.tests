@@ -1,5 +1,5 @@
 import test_tabs { open_tab, wait }
-import ./evening { answer, shown }
+import ./evening { answer, night_label, shown }
 
 with test_tabs
 
@@ -11,6 +11,13 @@ test "each night that's answered opens the one before it" {
   expect shown(tab, ".nights label span") == ["Tonight", "Last night", "2 nights ago"]
   tab.type("Last night", "")
   expect shown(tab, ".nights label span") == ["Tonight", "Last night"]
+}
+
+test "someone who has lived high up for weeks gets a plan once the list is full" {
+  tab = answer(List.filled(20, "nilo_tal"), "2027-03-20")
+  expect shown(tab, ".verdict h2") == ["And the night before that?"]
+  tab.type(night_label(20), "nilo_tal")
+  expect shown(tab, ".verdict h2") == ["Go on to Dhunga Odar."]
 }
 
 test "walking times give a pace, and a rest day has no walk to time" {

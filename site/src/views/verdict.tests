@@ -101,16 +101,14 @@ test "a slow walker is told which day is too long" {
 }
 
 test "the pass day, the far side and the airstrip each have their own words" {
-  tab = answer(["high_camp", "high_camp", "phedi"], "2027-03-06")
+  tab = answer(["high_camp", "high_camp", "phedi", "nilo_tal"] + due_a_rest, "2027-03-06")
   expect shown(tab, ".tomorrow") == [
     "Tomorrow you start before dawn to cross the pass. "
       + "You walk for 6 h 30 and sleep at Chiso Pani, 480 m lower than tonight.",
   ]
 
   tab.type("Tonight", "chiso_pani")
-  expect asked(tab) == "And the night before that?"
-  tab.type("2 nights ago", "high_camp")
-  tab.type("3 nights ago", "phedi")
+  tab.type("Last night", "")
   expect said(tab)[..2] == ["The pass is behind you", "Walk down to Marpo."]
   tab.type("Tonight", "hawa_tar")
   expect asked(tab) == "Stay where you are."

@@ -63,7 +63,7 @@ test "when neither way fits, the one that moves the flight least is shown" {
   tab.type("Your time today", "390")
   expect shown(tab, "[aria-selected=true]")[0].starts_with("Lower loop")
 
-  high_up = ["high_camp", "high_camp", "phedi"]
+  high_up = ["high_camp", "high_camp", "phedi", "nilo_tal"] + due_a_rest
   for nights_ago, lodge in high_up { tab.type(night_label(nights_ago), lodge) }
   expect shown(tab, "[aria-selected=true]")[0].starts_with("Over the pass")
 }
