@@ -98,6 +98,23 @@ test "before the directions from Chiso Pani, anyone short of the top is told to 
   expect shown(tab, ".health-post p") == directions
 }
 
+test "someone who gave tonight's lodge before setting off is first told not to climb to it" {
+  tab = open_tab("/")
+  tab.type("Tonight", "nilo_tal")
+  tab.click("Someone is ill")
+  expect shown(tab, ".health-post p") == [
+    "If you'd have to climb to reach Nilo Tal, don't. Choose a lodge that you can walk down to.",
+    "There is a health post here in Nilo Tal.",
+  ]
+}
+
+test "the directions from Marpo, a day's walk from High Camp, also begin with turning round" {
+  tab = open_tab("/")
+  tab.type("Tonight", "marpo")
+  tab.click("Someone is ill")
+  expect shown(tab, ".health-post p")[0].contains("Anyone short of it must turn round")
+}
+
 test "the warning stands above the directions and has as much room, on a phone too" {
   set_time_limit(120s)
   tab = open_tab("/")
