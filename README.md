@@ -37,8 +37,8 @@ The numbers in bold can be set under "The family's limits".
 6. **The way to help.** Someone who is ill and does as the page says never walks uphill, from a lodge
    or from between two. Between lodges they choose the one that they can reach without climbing,
    which on the climb from High Camp to the top is High Camp. The directions name the lodge that
-   they start from. Those from Chiso Pani first tell anyone short of the top to turn round for Nilo
-   Tal, by way of High Camp if they're above it.
+   they start from. Those from Chiso Pani and Marpo first tell anyone short of the top to turn round
+   for Nilo Tal, by way of High Camp if they're above it.
 
 "Go on" never sends anyone back along the lower loop. A guest on the loop whose walk tomorrow is for
 the pass is told to head back toward Dobhan and, if the loop fits too, the days needed to finish it.
@@ -51,8 +51,8 @@ It only knows the nights that it's told of. It asks for them back to a night bel
 walk climbs, tonight's is enough. The date is the device's, and changes at midnight.
 
 Nor does it know where anyone is: it knows only the lodge that it's told. The way to help starts
-from tonight's lodge, even if that was given before setting off, so someone who hasn't got there has
-to choose again. Only the directions from Chiso Pani warn that the top may still lie ahead.
+from tonight's lodge, even if that was given before setting off. So the directions come after a
+warning, which tells anyone who would have to climb to that lodge to choose again, or to turn round.
 
 ## What's proved
 
@@ -106,7 +106,7 @@ those on the page's handlers, which are in site/src/app.stet and site/src/illnes
 - That beyond the pass, tonight's lodge is enough, and earlier nights wouldn't change the stops.
 - That "Go on" is said only of a walk in which no step goes back.
 - That someone between lodges isn't sent uphill. The page's directions are followed from every lodge
-  and every leg of the trail.
+  and every leg of the trail, and from anywhere on the way to a lodge that was given beforehand.
 - That a report of illness outlasts reloads, other tabs and damaged storage, and that one saved by an
   earlier version is kept.
 - All else that the page shows and saves: its sentences, the table, the flags, the picture, which

@@ -3,7 +3,7 @@ import icons { Icon }
 import widgets/dialog
 import ../guest
 import ../rules/health { Symptom }
-import ../rules/trail { first_beyond_pass, last_before_pass }
+import ../rules/trail { Place, first_beyond_pass, last_before_pass }
 import ../rules/walks { Walk }
 import ./lodge_select { LodgeSelect }
 import ./words { duration, metres }
@@ -55,7 +55,7 @@ view HealthPost(way_down: Walk?) {
       </small>
     </label>
     <div class="directions" role="status">
-      if way_down?.from == first_beyond_pass { <TurnRound/> }
+      if way_down is some(walk) { <Warnings lodge={walk.from}/> }
       <p>
         match way_down {
           none => "Say where you are, and we'll show the way down to a health post."
@@ -71,8 +71,18 @@ view HealthPost(way_down: Walk?) {
   </div>
 }
 
-// The first lodge beyond the pass is lower than the last one before it, and may have been given as
-// tonight's before setting off. So whoever names it may still have the top ahead of them.
+// The lodge may have been given as tonight's before setting off, so there may still be a climb on
+// the way to it. For the first two beyond the pass, that's most likely the climb to the top.
+view Warnings(lodge: Place) {
+  if lodge is :chiso_pani | :marpo { <TurnRound/> }
+  if lodge != first_beyond_pass {
+    <p>
+      "If you'd have to climb to reach {lodge.title}, don't. "
+      "Choose a lodge that you can walk down to."
+    </p>
+  }
+}
+
 view TurnRound() {
   way_back = health.way_to_help(last_before_pass)
 

@@ -5,6 +5,10 @@ with test_tabs
 
 const stopped: List<Text> = ["Go no higher. Get help."]
 
+fn dont_climb_to(lodge: Str) -> Text {
+  "If you'd have to climb to reach {lodge}, don't. Choose a lodge that you can walk down to."
+}
+
 test "one press stops the planning, before any symptom is named" {
   tab = open_tab("/")
   tab.click("Someone is ill")
@@ -47,11 +51,13 @@ test "the health post is the first one downhill" {
   tab.click("Someone is ill")
   tab.type("Where are you now?", "nak_kharka")
   expect shown(tab, ".health-post p") == [
+    dont_climb_to("Nak Kharka"),
     "From Nak Kharka, there is a health post at Seto Gompa, 470 m lower. "
       + "It's downhill all the way, and takes a fit walker 2 h 45.",
   ]
   tab.type("Where are you now?", "nilo_tal")
-  expect shown(tab, ".health-post p") == ["There is a health post here in Nilo Tal."]
+  expect shown(tab, ".health-post p")
+    == [dont_climb_to("Nilo Tal"), "There is a health post here in Nilo Tal."]
 }
 
 test "someone between lodges is told to choose one that they needn't climb to" {
@@ -70,11 +76,13 @@ test "the directions name the lodge that they start from, on either side of the 
   tab.click("Someone is ill")
   tab.type("Where are you now?", "high_camp")
   expect shown(tab, ".health-post p") == [
+    dont_climb_to("High Camp"),
     "From High Camp, there is a health post at Nilo Tal, 680 m lower. "
       + "It's downhill all the way, and takes a fit walker 3 h 30.",
   ]
   tab.type("Where are you now?", "syaubari")
   expect shown(tab, ".health-post p") == [
+    dont_climb_to("Syaubari"),
     "From Syaubari, there is a health post at Hawa Tar, 560 m lower. "
       + "It's downhill all the way, and takes a fit walker 2 h 30.",
   ]
@@ -102,10 +110,8 @@ test "someone who gave tonight's lodge before setting off is first told not to c
   tab = open_tab("/")
   tab.type("Tonight", "nilo_tal")
   tab.click("Someone is ill")
-  expect shown(tab, ".health-post p") == [
-    "If you'd have to climb to reach Nilo Tal, don't. Choose a lodge that you can walk down to.",
-    "There is a health post here in Nilo Tal.",
-  ]
+  expect shown(tab, ".health-post p")
+    == [dont_climb_to("Nilo Tal"), "There is a health post here in Nilo Tal."]
 }
 
 test "the directions from Marpo, a day's walk from High Camp, also begin with turning round" {
