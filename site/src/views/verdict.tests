@@ -159,3 +159,18 @@ test "advice that's left open overnight is taken back" {
   wait(24h)
   expect asked(tab) == "First, how is everyone?"
 }
+
+test "someone who asks again just after midnight is told that their rest day is still to come" {
+  tab = answer(due_a_rest, "2027-03-12")
+  expect asked(tab) == "Rest here at Nak Kharka."
+  wait(15h + 10m)
+  tab.click("All well")
+  tab.type("Tonight", "nak_kharka")
+  expect said(tab) == [
+    "The pass fits",
+    "Go on to Nilo Tal.",
+    "Today, Tue Mar 2, counts as a rest day, so don't set off before Wed Mar 3.",
+    "Tomorrow you walk for 2 h 45 and sleep at Nilo Tal, 280 m higher than tonight.",
+    "The pass needs at least 6 days with the spare one, and you have 9.",
+  ]
+}
