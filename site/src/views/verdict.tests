@@ -1,4 +1,5 @@
 import test_tabs { BrowserTab, open_tab, wait }
+import ../rules/diary { Lodge }
 import ./evening { answer, set_flight, shown }
 
 with test_tabs
@@ -173,4 +174,23 @@ test "someone who asks again just after midnight is told that their rest day is 
     "Tomorrow you walk for 2 h 45 and sleep at Nilo Tal, 280 m higher than tonight.",
     "The pass needs at least 6 days with the spare one, and you have 9.",
   ]
+}
+
+// In the small hours "tonight" can mean the bed that they're in, and "tomorrow" the coming morning.
+test "whoever gives the same bed again after midnight is told that the day ahead is a rest" (
+  nights: [Lodge; 2],
+) {
+  set_time_limit(120s)
+  tab = answer([nights[0].name, nights[1].name, "dobhan"], "2027-03-30")
+  tab.hide()
+  wait(15h + 10m)
+  tab.show()
+  tab.click("All well")
+  tab.type("Tonight", nights[0].name)
+  advice = said(tab).join(" ")
+  if advice.contains("higher than tonight") or advice.contains("cross the pass") {
+    expect advice.contains("don't set off before Wed Mar 3")
+  }
+
+  if advice.contains("Rest here") { expect advice.contains("Wed Mar 3 is another") }
 }
