@@ -48,7 +48,11 @@ may use more days than the least that it quotes. It plans for a flight up to 90 
 
 It only knows the nights that it's told of. It asks for them back to a night below 3,000 m, or for
 21 nights if there's none, and a hasty climb before those 21 goes unseen. Beyond the pass, where no
-walk climbs, tonight's is enough. The date is the device's, and changes at midnight.
+walk climbs, tonight's is enough.
+
+The date is the device's, and changes at midnight. So in the small hours, the bed that a guest is in
+is last night's. If they give it as tonight's too, that makes today a rest day, and any advice to
+climb or to rest says so, with both dates.
 
 Nor does it know where anyone is: it knows only the lodge that it's told. The way to help starts
 from tonight's lodge, even if that was given before setting off. So the directions come after a

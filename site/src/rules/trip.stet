@@ -12,6 +12,8 @@ pub data Trip { today: Date, flight: Date, beds: List<Place>, pace: Pace, limits
 
 pub fn Trip.tonight(self) -> Place { @beds[@beds.size - 1] }
 
+pub fn Trip.is_resting_today(self) -> Bool { @beds.get(@beds.size - 2) == @tonight() }
+
 pub fn Trip.strain(self) -> Strain { rest.strain_of(@beds, @limits) }
 
 // Today is over, and the plane leaves at dawn, so neither of those days counts.

@@ -2,5 +2,5 @@
 .rest { --tone: light-dark(#1f5c9e, #8dbcf2) }
 .lower_loop { --tone: light-dark(#8a5a00, #f0c060) }
 
-.tomorrow { font-size: 1.1rem }
+.today, .tomorrow { font-size: 1.1rem }
 .reason { color: var(--muted-foreground) }

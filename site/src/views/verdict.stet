@@ -5,7 +5,7 @@ import ../rules/limits { thin_air }
 import ../rules/search { Prospect }
 import ../rules/trail { fork }
 import ../rules/trip { Trip }
-import ./words { days, duration, metres }
+import ./words { day_name, days, duration, metres }
 
 table request(question: Question) -> (Text, Text) {
   :health         => ("First, how is everyone?", "Answer question 1. We ask it every day, before we say a word about the pass.")
@@ -47,6 +47,7 @@ pub view Answer(outlook: Outlook) {
   <p class="eyebrow {verdict.name}">{summary(verdict)}</p>
   <h2>{headline(verdict, tomorrow?.walk.to.title else "")}</h2>
   if tomorrow is some(day) {
+    if describe_today(outlook.trip, day) is some(words) { <p class="today">{words}</p> }
     <p class="tomorrow">{describe_tomorrow(outlook.trip, day)}</p>
   }
   <p class="reason">
@@ -71,6 +72,18 @@ table headline(verdict: Verdict, next_lodge: Str) -> Text {
   :walk_down   | _ => "Walk down to {next_lodge}."
   :move_flight | _ => "Move your flight."
   :find_a_pony | _ => "Ask us about a pony."
+}
+
+// After midnight, a guest may give the bed that they're in as tonight's, and take "tomorrow" for
+// the coming morning. That would skip a rest, so the dates are spelled out, unless they're going
+// down.
+fn describe_today(trip: Trip, tomorrow: Day) -> Text? {
+  if not trip.is_resting_today() { return none }
+
+  today = "Today, {day_name(trip.today)}, counts as a rest day"
+  if tomorrow.walk.is_stay() { return "{today}, and {day_name(tomorrow.date)} is another." }
+  if tomorrow.walk.stays_within(trip.tonight().height) { return none }
+  "{today}, so don't set off before {day_name(tomorrow.date)}."
 }
 
 fn describe_tomorrow(trip: Trip, day: Day) -> Text {

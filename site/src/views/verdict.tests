@@ -37,6 +37,7 @@ test "a rested guest with time goes on, at their own pace" {
   expect said(tab) == [
     "The pass fits",
     "Go on to Nilo Tal.",
+    "Today, Mon Mar 1, counts as a rest day, so don't set off before Tue Mar 2.",
     "Tomorrow you walk for 2 h 55 and sleep at Nilo Tal, 280 m higher than tonight.",
     "The pass needs at least 6 days with the spare one, and you have 6.",
   ]
@@ -193,4 +194,12 @@ test "whoever gives the same bed again after midnight is told that the day ahead
   }
 
   if advice.contains("Rest here") { expect advice.contains("Wed Mar 3 is another") }
+}
+
+test "a rest day today never holds back someone who is going down" {
+  tab = answer(["nak_kharka"] + due_a_rest, "2027-03-06")
+  expect said(tab)[1..3] == [
+    "Take the lower loop.",
+    "Tomorrow you walk for 5 h 30 and sleep at Dobhan, 960 m lower than tonight.",
+  ]
 }
