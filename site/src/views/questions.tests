@@ -79,3 +79,12 @@ test "Undo doesn't take back a report of illness" {
   tab.click("Undo")
   expect shown(tab, "h2") == ["Go no higher. Get help."]
 }
+
+test "Undo doesn't move someone who is ill to the last guest's lodge" {
+  tab = answer(["dobhan"], "2027-03-20")
+  tab.click("Clear for the next guest")
+  tab.click("Someone is ill")
+  tab.type("Where are you now?", "phedi")
+  if tab.is_visible("Undo") { tab.click("Undo") }
+  expect tab.value("Where are you now?") == "phedi"
+}
