@@ -88,3 +88,38 @@ test "Undo doesn't move someone who is ill to the last guest's lodge" {
   if tab.is_visible("Undo") { tab.click("Undo") }
   expect tab.value("Where are you now?") == "phedi"
 }
+
+type Given = a_lodge | a_flight | a_visitor
+
+test "Undo never takes away an answer that was given since, in any tab" (
+  given: Given,
+  is_same_tab: Bool,
+) {
+  (tab, other) = (answer(["bhojpatra"], "2027-03-12"), open_tab("/"))
+  tab.click("Clear for the next guest")
+  expect tab.is_visible("Undo")
+  next = if is_same_tab { tab } else { other }
+  match given {
+    :a_lodge => next.type("Tonight", "phedi")
+    :a_flight => next.click("Fly a day later")
+    :a_visitor => next.click("Ask for Ingrid")
+  }
+
+  answers = (next.value("Tonight"), next.value("Flight date"))
+  if tab.is_visible("Undo") { tab.click("Undo") }
+  expect (next.value("Tonight"), next.value("Flight date")) == answers
+}
+
+test "a tab that hasn't yet heard of new answers can't write over them" {
+  other = open_tab("/", browser: "other")
+  other.type("Tonight", "phedi")
+  for button in ["Undo", "Ask for Mei"] {
+    tab = answer(["dobhan"], "2027-03-20")
+    tab.click("Clear for the next guest")
+    tab.store(:local, "answers", other.stored(:local, "answers"), is_heard: false)
+    tab.click(button)
+    expect tab.value("Tonight") == "phedi"
+    tab.store(:local, "answers", none)
+    tab.close()
+  }
+}
