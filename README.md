@@ -7,6 +7,7 @@ If anyone is ill, it stops planning and shows the way down to help.
 
 To see it at work, press "All well", choose one of the three other guests, and move their flight a
 day at a time. Your answers stay in your browser, so the next evening you only add one night.
+Clearing them for the next guest can be undone, until a new lodge or flight is given.
 
 The trail and the limits are fiction, and this is not medical advice. It's written in Stet, whose
 pages are experimental. It needs Node 22.15 or later, and some of its tests need Chromium.

@@ -105,11 +105,18 @@ pub fn set_minutes(date: Date, minutes: Minutes?) {
 
 pub fn set_flight(date: Date?) { change_trek((_, flight) => flight = date) }
 
-pub live is_blank = @answers.diary == Diary() and @answers.flight is none
+pub live is_blank = is_blank_trek(@answers.diary, @answers.flight)
 
-// Everything but their health is replaced, since only the guest can answer that, and only now.
-pub fn set_trek(new_diary: Diary, new_flight: Date?) {
-  change_trek((diary, flight) => (diary, flight) = (new_diary, new_flight))
+fn is_blank_trek(diary: Diary, flight: Date?) -> Bool { diary == Diary() and flight is none }
+
+pub fn clear_trek() { change_trek((diary, flight) => (diary, flight) = (Diary(), none)) }
+
+// This only fills in a blank page, since another tab may have been given answers a moment ago.
+// Their health is left out, since only the guest can answer that, and only now.
+pub fn fill_trek(new_diary: Diary, new_flight: Date?) {
+  change_trek((diary, flight) => {
+    if is_blank_trek(diary, flight) { (diary, flight) = (new_diary, new_flight) }
+  })
 }
 
 pub fn ask_about_health_again() { change_health(it => it.ask_again()) }

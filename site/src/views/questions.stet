@@ -2,7 +2,7 @@
 import icons { Icon }
 import widgets/toasts
 import ../guest
-import ../rules/diary { Diary, days_after }
+import ../rules/diary { days_after }
 import ./family_limits { FamilyLimits }
 import ./nights { NightsQuestion }
 import ./words { day_name }
@@ -27,13 +27,20 @@ action start_again() {
   overlap if running
 
   cleared = guest.answers
-  guest.set_trek(Diary(), none)
+  guest.clear_trek()
   guest.ask_about_health_again()
   Window.focus("all-well")
   if await toasts.show_with_button("The answers were cleared.", "Undo") {
-    guest.set_trek(cleared.diary, cleared.flight)
+    guest.fill_trek(cleared.diary, cleared.flight)
     guest.ask_about_health_again()
   }
+}
+
+// Once there are new answers, the old ones can't be put back.
+task take_away_undo {
+  run while not guest.is_blank
+
+  start_again.stop()
 }
 
 view HealthQuestion() {

@@ -85,16 +85,15 @@ test "Undo doesn't move someone who is ill to the last guest's lodge" {
   tab.click("Clear for the next guest")
   tab.click("Someone is ill")
   tab.type("Where are you now?", "phedi")
-  if tab.is_visible("Undo") { tab.click("Undo") }
+  expect not tab.is_visible("Undo")
   expect tab.value("Where are you now?") == "phedi"
 }
 
 type Given = a_lodge | a_flight | a_visitor
 
-test "Undo never takes away an answer that was given since, in any tab" (
-  given: Given,
-  is_same_tab: Bool,
-) {
+test "Undo never takes away an answer that was given since, in any tab" {
+  given: Given = each(:a_lodge, :a_flight, :a_visitor)
+  is_same_tab = each(true, false)
   (tab, other) = (answer(["bhojpatra"], "2027-03-12"), open_tab("/"))
   tab.click("Clear for the next guest")
   expect tab.is_visible("Undo")

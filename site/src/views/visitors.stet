@@ -63,6 +63,6 @@ fn ask_for(visitor: Visitor) {
     diary.set_minutes(date, night.minutes)
   }
 
-  guest.set_trek(diary, days_after(guest.today, visitor.days_to_flight))
+  guest.fill_trek(diary, days_after(guest.today, visitor.days_to_flight))
   if guest.advice == :ask(:health) { Window.focus("all-well") }
 }
