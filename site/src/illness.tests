@@ -41,6 +41,28 @@ test "a report that is itself damaged stands until it's withdrawn" {
   }
 }
 
+test "an emergency stays one when the report is damaged and its copy isn't" {
+  tab = open_tab("/")
+  tab.click("Someone is ill")
+  tab.click("Confused or hard to wake")
+  tab.store(:unsent, "illness", "damaged")
+  tab.reload()
+  expect is_emergency(tab)
+  tab.click("Headache")
+  expect is_emergency(tab)
+  tab.click("Confused or hard to wake")
+  expect is_stopped(tab)
+}
+
+test "a sign of emergency from a tab that still runs an earlier version is added to the report" {
+  tab = open_tab("/")
+  tab.click("Someone is ill")
+  tab.store(:local, "answers", `{"health":{"report":{"ill":["confused"]}}}`)
+  expect is_emergency(tab)
+  tab.click("Headache")
+  expect is_emergency(tab)
+}
+
 test "a report that an earlier version saved among the answers is kept, and saved apart" {
   tab = open_tab("/")
   tab.store(:local, "answers", `{"health":{"report":{"ill":["confused"]}},"diary":{"nights":{}}}`)
