@@ -109,7 +109,9 @@ pub live is_blank = is_blank_trek(@answers.diary, @answers.flight)
 
 fn is_blank_trek(diary: Diary, flight: Date?) -> Bool { diary == Diary() and flight is none }
 
-pub fn clear_trek() { change_trek((diary, flight) => (diary, flight) = (Diary(), none)) }
+pub fn clear_trek() {
+  change_trek((diary, flight) => (diary, flight) = (Diary(), none))
+}
 
 // This only fills in a blank page, since another tab may have been given answers a moment ago.
 // Their health is left out, since only the guest can answer that, and only now.

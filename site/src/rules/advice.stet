@@ -2,7 +2,7 @@
 import json { Json }
 import time { Date }
 import ./diary { Diary }
-import ./health { Health }
+import ./health { Health, Symptom }
 import ./itinerary { Itinerary }
 import ./limits { Limits }
 import ./pace { pace_of }
@@ -22,6 +22,13 @@ pub Answers is Json
 pub fn Answers.with_report(self, report: Health) -> Answers {
   claim result.health.is_ill() == (report.is_ill() or @health.is_ill())
   claim identical(result, Answers { ..self, health: result.health })
+  claim every symptom: Symptom {
+    result.health.symptoms().has(symptom)
+      == (report.symptoms().has(symptom) or @health.symptoms().has(symptom))
+  }
+
+  // Only the answers can say that they're well.
+  claim if not report.is_ill() { result.health == @health }
 
   if report.is_ill() { Answers { ..self, health: report } } else { self }
 }
