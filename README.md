@@ -33,8 +33,9 @@ The numbers in bold can be set under "The family's limits".
    at the airstrip. Any others that the plan doesn't need are "in hand".
 5. **Illness.** Any report of it ends the planning. It stands until someone confirms that it's
    withdrawn, whereas feeling well has to be said again each day. The report is saved apart from the
-   other answers, so it stands if they're damaged, and one that can't be read still counts. It's
-   lost if the browser's data is cleared, or if storage is full and the page is closed or reloaded.
+   other answers, so it stands if they're damaged, and one that can't be read still counts. The
+   answers keep a copy, and a symptom in either counts. The report is lost if the browser's data is
+   cleared, or if neither could be saved and the page is closed or reloaded.
 6. **The way to help.** Someone who is ill and does as the page says never walks uphill, from a lodge
    or from between two. Between lodges they choose the one that they can reach without climbing,
    which on the climb from High Camp to the top is High Camp. The directions name the lodge that
@@ -88,7 +89,8 @@ those on the page's handlers, which are in site/src/app.stet and site/src/illnes
   way that moves it least, by the days that the search quotes.
 - **Illness.** The advice for someone who has reported it is always to get help, and never an
   itinerary. Once they've given a lodge, the way to help starts there, goes lower at each step, and
-  ends at the first health post that it reaches.
+  ends at the first health post that it reaches. Putting the report and its copy together loses no
+  symptom, and adds none.
 - **Withdrawing a report.** No handler, action or task erases the saved report except after a yes to
   "Is nobody ill?". The page saves only through five short functions, which app.stet lists, and the
   one that amends the report always leaves a report. The proof stops at those five: that each saves

@@ -79,10 +79,11 @@ fn copy_report_to_answers() {
   change_health(it => it = report)
 }
 
-// An earlier version of the page saved its report only among the answers.
+// The copy may say more than the report, if that was damaged, or if an earlier version of the page
+// saved it only among the answers.
 fn save_report_apart() {
   earlier = @saved_answers.value.health
-  if earlier.is_ill() and not illness.report.is_ill() { illness.record(it => it = earlier) }
+  if not illness.report.covers(earlier) { illness.record(it => it.include(earlier)) }
 }
 
 task keep_an_earlier_report { save_report_apart() }

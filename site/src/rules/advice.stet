@@ -18,7 +18,8 @@ pub data Answers { health: Health = Health(), diary: Diary = Diary(), flight: Da
 
 pub Answers is Json
 
-// The report of illness that is saved by itself overrules what the answers say.
+// The report of illness that is saved by itself overrules "All well". The answers may have a copy of
+// it, and if the two differ, a symptom in either counts.
 pub fn Answers.with_report(self, report: Health) -> Answers {
   claim result.health.is_ill() == (report.is_ill() or @health.is_ill())
   claim identical(result, Answers { ..self, health: result.health })
@@ -30,7 +31,9 @@ pub fn Answers.with_report(self, report: Health) -> Answers {
   // Only the answers can say that they're well.
   claim if not report.is_ill() { result.health == @health }
 
-  if report.is_ill() { Answers { ..self, health: report } } else { self }
+  var health = @health
+  health.include(report)
+  Answers { ..self, health }
 }
 
 pub type Question = health | tonight | earlier_nights | flight | flight_gone | flight_too_far

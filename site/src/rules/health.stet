@@ -72,6 +72,21 @@ pub fn Health.set_symptom(edit self, symptom: Symptom, is_felt: Bool) {
   @report = :ill(symptoms)
 }
 
+// Whether this says all that the other does about an illness.
+pub fn Health.covers(self, other: Health) -> Bool {
+  not other.is_ill() or (@is_ill() and other.symptoms().all(symptom => @symptoms().has(symptom)))
+}
+
+// Adds another report of illness to this one.
+pub fn Health.include(edit self, other: Health) {
+  claim @covers(other) and @covers(old self)
+
+  if not other.is_ill() { return }
+
+  felt = @symptoms()
+  @report = :ill(felt + other.symptoms().filter(symptom => not felt.has(symptom)))
+}
+
 // The walk down to a health post. It goes nowhere if there is a post at this lodge.
 pub fn way_to_help(from: Place) -> Walk {
   claim result.from == from and result.to.has_health_post
