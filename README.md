@@ -74,7 +74,8 @@ those on the page's handlers, which are in site/src/app.stet and site/src/illnes
   up to the days that are left.
 - **Who gets a plan.** One is made exactly when the guest felt well today, isn't at the airstrip, has
   given enough nights, and flies in 1 to 90 days. It uses their flight and the family's limits.
-  Nights that go back to one below 3,000 m are always enough, and so are 21.
+  Nights that go back to one below 3,000 m are always enough, and so are 21. Only a guest who is
+  well and at the airstrip is told that they've arrived.
 - **Nights.** A plan counts every night that was given, from tonight back to the first that's
   missing. The nights that the page didn't ask for can't change whether a rest is due, on any day of
   the plan. That leaves out a guest who has given 21 nights, and one who is beyond the pass.

@@ -18,8 +18,8 @@ pub data Answers { health: Health = Health(), diary: Diary = Diary(), flight: Da
 
 pub Answers is Json
 
-// The report of illness that is saved by itself overrules "All well". The answers may have a copy of
-// it, and if the two differ, a symptom in either counts.
+// The report of illness that is saved by itself overrules "All well". The answers may have a copy
+// of it, and if the two differ, a symptom in either counts.
 pub fn Answers.with_report(self, report: Health) -> Answers {
   claim result.health.is_ill() == (report.is_ill() or @health.is_ill())
   claim identical(result, Answers { ..self, health: result.health })
@@ -67,6 +67,10 @@ pub fn advise(answers: Answers, limits: Limits, today: Date) -> Advice {
     and answers.flight is some(date)
     and 1 <= date.day_number() - today.day_number() <= furthest_flight
   claim (result is :plan(_)) == (answers.health.is_well_on(today) and has_told_enough)
+
+  // Nobody else is told that the airstrip is just outside.
+  claim (result is :arrived)
+    == (answers.health.is_well_on(today) and answers.diary.lodge_on(today) == trail.airstrip)
 
   tonight = answers.diary.lodge_on(today)
   if answers.health.is_ill() { return :get_help(tonight.map(health.way_to_help)) }
