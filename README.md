@@ -17,6 +17,26 @@ pages are experimental. It needs Node 22.15 or later, and some of its tests need
     stet prove          # proves the claims
     stet release        # writes the site to site/dist
 
+## Open questions
+
+1. **Should "Where are you now?" change tonight's lodge?** It does, and that forgets today's walking
+   time. So after a report is withdrawn, a slow guest may be planned for at the family's pace, and
+   one who chose last night's lodge is taken to have rested. If it were kept apart, someone who did
+   go down would be planned for from a lodge that they never reached.
+2. **Should "All well" be asked again after every reload?** It isn't. If a browser saves "All well"
+   and then refuses all saves, a report of illness is lost on a reload, and the plan comes back. The
+   page does say that the report wasn't saved.
+3. **Are 21 nights enough?** A hasty climb before them goes unseen. The other way is to ask back to
+   a low night, however long ago that was.
+4. **Should limits that can't be read stop the planning?** The usual ones take their place without a
+   word, and may be looser than those that were set.
+5. **May a plan for the pass go down to clear a rest?** None does, so the least days that it quotes
+   can be too many. With limits of 300 m and 600 m, a guest who came from Tallo Bazar to Sallaghari
+   is quoted 15 days, and could do it in 14 by way of a night at Dobhan.
+6. **Should every walk have a time to give?** One that goes down to a lodge below Dobhan, up the
+   far side or out of Hawa Tar has none, so it doesn't count toward the pace.
+7. **Is the help screen right?** No clinician has read it, and its phone numbers are from memory.
+
 ## The rules
 
 The numbers in bold can be set under "The family's limits".
@@ -52,13 +72,13 @@ It only knows the nights that it's told of. It asks for them back to a night bel
 21 nights if there's none, and a hasty climb before those 21 goes unseen. Beyond the pass, where no
 walk climbs, tonight's is enough.
 
-The date is the device's, and changes at midnight. So in the small hours, the bed that a guest is in
-is last night's. If they give it as tonight's too, that makes today a rest day, and any advice to
-climb or to rest says so, with both dates.
-
 Nor does it know where anyone is: it knows only the lodge that it's told. The way to help starts
 from tonight's lodge, even if that was given before setting off. So the directions come after a
 warning, which tells anyone who would have to climb to that lodge to choose again, or to turn round.
+
+The date is the device's, and changes at midnight. So in the small hours, the bed that a guest is in
+is last night's. If they give it as tonight's too, that makes today a rest day, and any advice to
+climb or to rest says so, with both dates.
 
 ## What's proved
 
@@ -68,7 +88,8 @@ those on the page's handlers, which are in site/src/app.stet and site/src/illnes
 - **Walks.** Every walk follows the trail without skipping a place, and its time is the sum of its
   legs' times in that direction. The trail's own heights and times are taken as given.
 - **Limits.** Every itinerary keeps rules 1 and 2, counting the nights already slept, and rule 3's
-  limits on hours and height.
+  limits on hours and height. The claims take the fixed numbers (3,000 m, 700 m, two hours more and
+  80%) from the code, so that those are right is only tested.
 - **Days.** Every itinerary has one day for each date between today and the flight, and ends with
   its only spare day, at the airstrip. Its days of walking, rest and in hand, and the spare one, add
   up to the days that are left.
@@ -107,7 +128,7 @@ those on the page's handlers, which are in site/src/app.stet and site/src/illnes
 ## What's only tested
 
 - That the search finds a route whenever there is one, and the least days that it quotes. These are
-  compared with a slow model that tries every route.
+  compared with a slow model that tries every choice of stops and rests. Neither turns back midway.
 - That it picks the gentlest route, and that a plan still fits on each evening that it's followed.
 - That the plan for the pass crosses it and the one for the loop doesn't, that nobody sleeps on the
   pass, and that a rest is only planned when it's due.

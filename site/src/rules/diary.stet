@@ -124,7 +124,7 @@ fn Diary.timing_on(self, date: Date) -> Timing? {
 // To know whether a rest is due, we need the nights back to a low one. A rest day won't do, since
 // more may be owed for the climbs before it. Beyond the pass no walk climbs, so we needn't know.
 pub fn goes_back_far_enough(beds: [Place]) -> Bool {
-  // Nobody is asked for more nights than could matter, or than the page can list.
+  // Nobody is asked to go back past a low night, or further than the page can list.
   claim if beds.any(bed => bed.height <= 3000) or beds.size >= nights_listed { result }
 
   tonight = beds.last() else return false
