@@ -1,5 +1,5 @@
 import test_tabs { BrowserTab, open_tab, wait }
-import ./views/evening { answer, shown }
+import ./views/evening { answer, shown, withdraw }
 
 with test_tabs
 
@@ -8,11 +8,6 @@ fn is_stopped(tab: BrowserTab) -> Bool { shown(tab, "h2") == ["Go no higher. Get
 fn is_emergency(tab: BrowserTab) -> Bool { shown(tab, "h2") == ["Go down now, and get help."] }
 
 fn is_asking(tab: BrowserTab) -> Bool { shown(tab, ".verdict h2") == ["First, how is everyone?"] }
-
-fn withdraw(tab: BrowserTab) {
-  tab.click("Nobody is ill now")
-  tab.click("Withdraw the report")
-}
 
 test "the report and its symptoms outlast answers that are damaged or gone" {
   tab = answer(["dobhan"], "2027-03-20")

@@ -27,3 +27,8 @@ pub fn set_flight(tab: BrowserTab, flight: Str) {
   tab.type("Flight date", flight)
   tab.press("enter")
 }
+
+pub fn withdraw(tab: BrowserTab) {
+  tab.click("Nobody is ill now")
+  tab.click("Withdraw the report")
+}
