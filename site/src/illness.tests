@@ -1,5 +1,5 @@
-import test_tabs { BrowserTab, open_tab, wait }
-import ./views/evening { answer, shown, withdraw }
+import test_tabs { BrowserTab, open_tab }
+import ./views/evening { answer, pass_midnight, shown, withdraw }
 
 with test_tabs
 
@@ -145,12 +145,7 @@ test "whatever two tabs do, planning stops from a report until a confirmation" (
       }
       :damage_answers => tab.store(:local, "answers", "damaged")
       :reload => tab.reload()
-      :next_day => {
-        // A hidden tab doesn't check the date each minute, so the night passes quickly.
-        for open in tabs { open.hide() }
-        wait(24h)
-        for open in tabs { open.show() }
-      }
+      :next_day => pass_midnight(tabs)
     }
 
     for open in tabs { expect is_stopped(open) == is_ill }

@@ -1,5 +1,5 @@
 // Helpers for the page tests. Their clock starts on Monday, March 1, 2027.
-import test_tabs { BrowserTab, css, open_tab }
+import test_tabs { BrowserTab, css, open_tab, wait }
 
 // The texts of what a selector matches, with ordinary spaces.
 pub fn shown(tab: BrowserTab, selector: Str) -> List<Text> {
@@ -31,4 +31,13 @@ pub fn set_flight(tab: BrowserTab, flight: Str) {
 pub fn withdraw(tab: BrowserTab) {
   tab.click("Nobody is ill now")
   tab.click("Withdraw the report")
+}
+
+pub fn has_plan(tab: BrowserTab) -> Bool { tab.count(css(".reason, .plan, .stay")) > 0 }
+
+// A hidden tab doesn't check the date each minute, so the night passes quickly.
+pub fn pass_midnight(tabs: [BrowserTab]) {
+  for tab in tabs { tab.hide() }
+  wait(24h)
+  for tab in tabs { tab.show() }
 }
