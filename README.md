@@ -7,7 +7,7 @@ If anyone is ill, it stops planning and shows the way down to help.
 
 To see it at work, press "All well", choose one of the three other guests, and move their flight a
 day at a time. Your answers stay in your browser, so the next evening you only add one night.
-Clearing them for the next guest can be undone, until a new lodge or flight is given.
+Clearing them for the next guest can be undone, until a new lodge, place or flight is given.
 
 The trail and the limits are fiction, and this is not medical advice. It's written in Stet, whose
 pages are experimental. It needs Node 22.15 or later, and some of its tests need Chromium.
@@ -19,10 +19,6 @@ pages are experimental. It needs Node 22.15 or later, and some of its tests need
 
 ## Open questions
 
-1. **Should "Where are you now?" change tonight's lodge?** It does, and that forgets today's walking
-   time. So after a report is withdrawn, a slow guest may be planned for at the family's pace, and
-   one who chose last night's lodge is taken to have rested. If it were kept apart, someone who did
-   go down would be planned for from a lodge that they never reached.
 2. **Should "All well" be asked again after every reload?** It isn't. If a browser saves "All well"
    and then refuses all saves, a report of illness is lost on a reload, and the plan comes back. The
    page does say that the report wasn't saved.
@@ -61,6 +57,11 @@ The numbers in bold can be set under "The family's limits".
    which on the climb from High Camp to the top is High Camp. The directions name the lodge that
    they start from. Those from Chiso Pani and Marpo first tell anyone short of the top to turn round
    for Nilo Tal, by way of High Camp if they're above it.
+7. **Nights in doubt.** Choosing a place on the help screen changes no night and no walking time. If
+   a night has a lodge, and the place last chosen on that date is another, that night is in doubt.
+   Once all are well, the page asks about each such night in turn, and gives no advice until it's
+   told. Keeping the lodge keeps its times. Any answer, or a change to that night by hand, settles
+   the doubt and forgets that date's place. Clearing for the next guest clears every place.
 
 "Go on" never sends anyone back along the lower loop. A guest on the loop whose walk tomorrow is for
 the pass is told to head back toward Dobhan and, if the loop fits too, the days needed to finish it.
@@ -73,8 +74,9 @@ It only knows the nights that it's told of. It asks for them back to a night bel
 walk climbs, tonight's is enough.
 
 Nor does it know where anyone is: it knows only the lodge that it's told. The way to help starts
-from tonight's lodge, even if that was given before setting off. So the directions come after a
-warning, which tells anyone who would have to climb to that lodge to choose again, or to turn round.
+from the place last chosen today, or else from tonight's lodge, even if that was given before
+setting off. So the directions come after a warning, which tells anyone who would have to climb to
+that lodge to choose again, or to turn round.
 
 The date is the device's, and changes at midnight. So in the small hours, the bed that a guest is in
 is last night's. If they give it as tonight's too, that makes today a rest day, and any advice to

@@ -2,8 +2,6 @@ import widgets/dialog
 import widgets/toasts
 import ./guest
 import ./illness
-import ./rules/diary { Diary }
-import ./rules/walks { Walk }
 import ./views/counsel { Counsel }
 import ./views/help { Help, Symptoms }
 import ./views/panorama { Panorama }
@@ -34,7 +32,9 @@ view Page() {
       }
     </header>
     if guest.advice is :get_help(way_down) {
-      <HelpScreen way_down={way_down}/>
+      <Help way_down={way_down}/>
+      <Symptoms/>
+      <Panorama/>
     } else {
       <Panorama/>
       <Questions/>
@@ -46,15 +46,4 @@ view Page() {
   </main>
   <dialog.ConfirmDialog/>
   <toasts.ToastList/>
-}
-
-view HelpScreen(way_down: Walk?) {
-  // Nothing that's done here sets a night's lodge or a walking time. A withdrawal makes Page draw
-  // the questions again, and those may.
-  claim never uses Diary.set_lodge except [Page]
-  claim never uses Diary.set_minutes except [Page]
-
-  <Help way_down={way_down}/>
-  <Symptoms/>
-  <Panorama/>
 }

@@ -5,7 +5,7 @@ import tab
 import time { Date }
 import ./illness
 import ./rules/advice { Answers, advise }
-import ./rules/diary { Diary, Minutes }
+import ./rules/diary { Diary, Lodge, Minutes }
 import ./rules/health { Health, Symptom }
 import ./rules/limits { Limits }
 import ./rules/trail { Place, Way }
@@ -102,6 +102,11 @@ pub fn set_lodge(date: Date, lodge: Place?) {
 
 pub fn set_minutes(date: Date, minutes: Minutes?) {
   change_trek((diary, _) => diary.set_minutes(date, minutes))
+}
+
+pub fn set_place(place: Lodge) {
+  date = @today
+  change_trek((diary, _) => diary.set_place(date, place))
 }
 
 pub fn set_flight(date: Date?) { change_trek((_, flight) => flight = date) }

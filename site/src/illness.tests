@@ -111,7 +111,9 @@ test "a report can be withdrawn though storage is full, and unsaved answers are 
   tab.set_storage_full(true)
   tab.type("Where are you now?", "phedi")
   withdraw(tab)
-  expect is_asking(tab) and tab.value("Tonight") == "phedi"
+  expect is_asking(tab)
+  tab.click("Someone is ill")
+  expect tab.value("Where are you now?") == "phedi"
 }
 
 // An event that has no control on the screen at the time is skipped.

@@ -1,7 +1,7 @@
 // From a guest's answers to the family's advice. The page shows nothing else as advice.
 import json { Json }
 import time { Date }
-import ./diary { Diary }
+import ./diary { Diary, Doubt }
 import ./health { Health, Symptom }
 import ./itinerary { Itinerary }
 import ./limits { Limits }
@@ -39,14 +39,19 @@ pub fn Answers.with_report(self, report: Health) -> Answers {
 pub type Question = health | tonight | earlier_nights | flight | flight_gone | flight_too_far
 
 // There's no way down to give until we know where they are.
-pub type Advice = get_help(way_down: Walk?) | ask(Question) | arrived | plan(Outlook)
+pub type Advice =
+  | get_help(way_down: Walk?)
+  | ask(Question)
+  | settle(Doubt)
+  | arrived
+  | plan(Outlook)
 
 pub fn advise(answers: Answers, limits: Limits, today: Date) -> Advice {
   // Whoever is ill is sent to help and gets no plan, whatever else they have said.
   claim (result is :get_help(_)) == answers.health.is_ill()
-  claim if result is :get_help(none) { answers.diary.lodge_on(today) is none }
+  claim if result is :get_help(none) { answers.diary.place_on(today) is none }
   claim if result is :get_help(some(walk)) {
-    answers.diary.lodge_on(today) == walk.from
+    answers.diary.place_on(today) == walk.from
       and walk.to.has_health_post
       and every i in 1..walk.path.size { walk.path[i].height < walk.path[i - 1].height }
   }
@@ -61,8 +66,21 @@ pub fn advise(answers: Answers, limits: Limits, today: Date) -> Advice {
       and outlook.trip.limits == limits
   }
 
+  // Whoever is well is asked about a night that's in doubt, and given no advice until there's none.
+  spec is_settled = every date: Date { answers.diary.doubt_on(date) is none }
+  claim (result is :settle(_)) == (answers.health.is_well_on(today) and not is_settled)
+  claim if result is :settle(doubt) { answers.diary.doubt_on(doubt.date) == doubt }
+
+  // No plan counts a night in a bed other than the one where they last said that they were.
+  claim if result is :plan(outlook) {
+    every i, bed in outlook.trip.beds {
+      answers.diary.place_on(diary.days_after(today, i + 1 - outlook.trip.beds.size)) == bed
+    }
+  }
+
   // There is a plan just when they're well and on the trail, and have told us enough.
-  spec has_told_enough = answers.diary.lodge_on(today) != trail.airstrip
+  spec has_told_enough = is_settled
+    and answers.diary.lodge_on(today) != trail.airstrip
     and diary.goes_back_far_enough(answers.diary.beds(today))
     and answers.flight is some(date)
     and 1 <= date.day_number() - today.day_number() <= furthest_flight
@@ -70,11 +88,16 @@ pub fn advise(answers: Answers, limits: Limits, today: Date) -> Advice {
 
   // Nobody else is told that the airstrip is just outside.
   claim (result is :arrived)
-    == (answers.health.is_well_on(today) and answers.diary.lodge_on(today) == trail.airstrip)
+    == (answers.health.is_well_on(today)
+      and is_settled
+      and answers.diary.lodge_on(today) == trail.airstrip)
+
+  here = answers.diary.place_on(today)
+  if answers.health.is_ill() { return :get_help(here.map(health.way_to_help)) }
+  if not answers.health.is_well_on(today) { return :ask(:health) }
+  if answers.diary.next_doubt() is some(doubt) { return :settle(doubt) }
 
   tonight = answers.diary.lodge_on(today)
-  if answers.health.is_ill() { return :get_help(tonight.map(health.way_to_help)) }
-  if not answers.health.is_well_on(today) { return :ask(:health) }
   if tonight is none { return :ask(:tonight) }
   if tonight == trail.airstrip { return :arrived }
 

@@ -123,6 +123,19 @@ test "each answer that's missing or can't be right is asked for" {
   expect verdict_of(advice_for([:dobhan], days_after(march(10), 90))) == :go_on
 }
 
+test "a doubt about any night stops the advice, even at the airstrip or with the clock put back" {
+  for tonight in [Place.dobhan, Place.hawa_tar] {
+    for days in [-400, -1, 0, 1] {
+      var answers = answers_of([tonight], march(30))
+      date = days_after(march(10), days)
+      answers.diary.set_lodge(date, tonight)
+      answers.diary.set_place(date, :marpo)
+      expect advise(answers, Limits {}, march(10))
+        == :settle(Doubt { date, lodge: tonight, place: :marpo })
+    }
+  }
+}
+
 test "feeling well yesterday doesn't count today, but feeling ill does" {
   var answers = answers_of([:dobhan], march(30))
   expect advise(answers, Limits {}, march(11)) == :ask(:health)

@@ -1,4 +1,4 @@
-// Where a guest has slept, and how long each day's walk took them.
+// Where a guest has slept, how long each day's walk took them, and where they were while ill.
 import json { Json }
 import time { Date }
 import ./limits { Limits, thin_air }
@@ -16,7 +16,8 @@ pub type Minutes = Int where 1 <= it <= 24 * 60
 // The minutes are those of the walk that ended at this lodge.
 pub data Night { lodge: Lodge, minutes: Minutes? = none }
 
-pub type Diary { nights: Map<Date, Night> = Map() }
+// The places are the last that were chosen on the help screen, on each date.
+pub type Diary { nights: Map<Date, Night> = Map(), places: Map<Date, Lodge> = Map() }
 
 pub Diary is Json
 
@@ -35,13 +36,21 @@ pub fn Diary.walk_on(self, date: Date) -> Walk? {
   walks.between(try @lodge_on(days_after(date, -1)), try @lodge_on(date))
 }
 
-// The walks to and from that night become other walks, so their times are forgotten.
+// This settles any doubt about that night. If it's another lodge, the walks to and from it become
+// other walks, so their times are forgotten.
 pub fn Diary.set_lodge(edit self, date: Date, lodge: Place?) {
-  claim @lodge_on(date) == lodge
+  claim @lodge_on(date) == lodge and @place_on(date) == lodge
   claim every other: Date {
     other == date or @lodge_on(other) == (old self).lodge_on(other)
   }
 
+  claim every other: Date {
+    other == date or @place_on(other) == (old self).place_on(other)
+  }
+
+  claim if lodge == old @lodge_on(date) { identical(@nights, old @nights) }
+
+  _ = @places.swap_remove(date)
   if lodge == @lodge_on(date) { return }
   @set_minutes(days_after(date, 1), none)
   match lodge {
@@ -59,6 +68,48 @@ pub fn Diary.set_minutes(edit self, date: Date, minutes: Minutes?) {
   claim every night: Date { @lodge_on(night) == (old self).lodge_on(night) }
 
   if edit @nights.get(date) is some(night) { night.minutes = minutes }
+}
+
+// Where they last said that they were on that date, or else that night's lodge.
+pub fn Diary.place_on(self, date: Date) -> Place? {
+  place = @places.get(date) else return @lodge_on(date)
+  place
+}
+
+pub fn Diary.set_place(edit self, date: Date, place: Lodge) {
+  claim @place_on(date) == place
+  claim every other: Date {
+    other == date or @place_on(other) == (old self).place_on(other)
+  }
+
+  // Saying where they are changes no night and no walking time.
+  claim identical(@nights, old @nights)
+
+  @places[date] = place
+}
+
+// A night has this lodge, but on its date they last said that they were at this other place.
+pub data Doubt { date: Date, lodge: Place, place: Place }
+
+pub fn Diary.doubt_on(self, date: Date) -> Doubt? {
+  claim (result is none) == (@lodge_on(date) is none or @place_on(date) == @lodge_on(date))
+  claim if result is some(doubt) {
+    doubt.date == date and @lodge_on(date) == doubt.lodge and @place_on(date) == doubt.place
+  }
+
+  doubt = Doubt { date, lodge: try @lodge_on(date), place: try @place_on(date) }
+  if doubt.place == doubt.lodge { none } else { doubt }
+}
+
+// The doubt to ask about next, however long ago it was.
+pub fn Diary.next_doubt(self) -> Doubt? {
+  claim if result is some(doubt) {
+    @doubt_on(doubt.date) == doubt
+  } else {
+    every date: Date { @doubt_on(date) is none }
+  }
+
+  @places.keys().filter_map(date => @doubt_on(date)).first()
 }
 
 fn recent_dates(today: Date) -> List<Date> {

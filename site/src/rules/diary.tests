@@ -60,6 +60,12 @@ test "we ask about every night since the oldest answer, and one more" {
   expect three_nights().dates_to_ask(march(31)) == [march(31)]
 }
 
+test "a diary that was saved before there were places still opens, with no night in doubt" {
+  diary = json.decode<Diary>(`{"nights":{"2027-03-01":{"lodge":"phedi","minutes":150}}}`)
+  expect diary.place_on(march(1)) == :phedi and diary.minutes_on(march(1)) == 150
+  expect diary.next_doubt() is none
+}
+
 test "a diary that sleeps on the pass can't be read" {
   saved = json.encode(three_nights())
   expect json.try_decode<Diary>(saved) == three_nights()

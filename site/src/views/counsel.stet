@@ -1,5 +1,6 @@
 // What the family says to someone who isn't ill.
 import ../guest
+import ./doubt { DoubtChoices, DoubtRequest }
 import ./verdict { Answer, Arrived, Request }
 import ./visitors { Visitors }
 import ./ways { Ways }
@@ -9,11 +10,13 @@ pub view Counsel() {
     <div class="verdict" role="status">
       match guest.advice {
         :ask(question) => <Request question={question}/>
+        :settle(doubt) => <DoubtRequest doubt={doubt}/>
         :arrived => <Arrived/>
         :plan(outlook) => <Answer outlook={outlook}/>
         :get_help(_) => {}
       }
     </div>
+    if guest.advice is :settle(doubt) { <DoubtChoices key={doubt.date} doubt={doubt}/> }
     if guest.advice is :plan(outlook) { <Ways outlook={outlook}/> }
     if guest.is_blank { <Visitors/> }
   </section>

@@ -5,7 +5,7 @@ import ../guest
 import ../rules/health { Symptom }
 import ../rules/trail { Place, first_beyond_pass, last_before_pass }
 import ../rules/walks { Walk }
-import ./lodge_select { LodgeSelect }
+import ./lodge_options { LodgeOptions }
 import ./words { duration, metres }
 
 pub view Help(way_down: Walk?) {
@@ -47,7 +47,13 @@ view HealthPost(way_down: Walk?) {
   <div class="health-post">
     <label>
       "Where are you now?"
-      <LodgeSelect date={guest.today} aria-label="Where are you now?"/>
+      <select
+        aria-label="Where are you now?"
+        value={way_down?.from}
+        on.change={if value is some(place) { guest.set_place(place) }}
+      >
+        <LodgeOptions/>
+      </select>
       <small>
         "Between lodges, choose the one that you can reach without climbing. If you're above "
         "{last_before_pass.title} and haven't reached the top of the pass, that's "

@@ -4,7 +4,7 @@ import ../guest
 import ../rules/diary { goes_back_far_enough }
 import ../rules/pace { fastest, pace_of }
 import ../rules/walks { Walk }
-import ./lodge_select { LodgeSelect }
+import ./lodge_options { LodgeOptions }
 import ./words { duration, height_change }
 
 // Every quarter of an hour, up to fourteen hours.
@@ -12,14 +12,20 @@ const walking_times = List.filled_by(56, quarter => 15 * (quarter + 1))
 
 pub view NightsQuestion() {
   live diary = guest.answers.diary
+  live is_answered = goes_back_far_enough(@diary.beds(guest.today)) and @diary.next_doubt() is none
 
-  <section class="question" class.answered={goes_back_far_enough(@diary.beds(guest.today))}>
+  <section class="question" class.answered={@is_answered}>
     <h2>"Where have you slept?"</h2>
     <p class="muted">"Unless you're over the pass, go back to your last night below 3,000 m."</p>
     <ol class="nights">
       for nights_ago, date in @diary.dates_to_ask(guest.today) key date {
         <li class.filled={@diary.lodge_on(date) is not none}>
-          <label><span>{night_name(nights_ago)}</span><LodgeSelect date={date}/></label>
+          <label>
+            <span>{night_name(nights_ago)}</span>
+            <select value={@diary.lodge_on(date)} on.change={guest.set_lodge(date, value)}>
+              <LodgeOptions/>
+            </select>
+          </label>
           if @diary.walk_on(date) is some(walk) {
             <WalkingTime date={date} days_ago={nights_ago} walk={walk}/>
           }

@@ -38,21 +38,27 @@ pub view Panorama() {
 fn is_on_trail(day: Day) -> Bool { day.kind is :walking | :rest }
 
 // The stays are the days of the plan that end at this place. Their dates hang below it in a row.
-// A click on it is a short cut for choosing tonight's lodge from the list.
+// A click on it is a short cut for choosing tonight's lodge from the list, or for saying where
+// someone who is ill is now.
 view Spot(place: Place, beds: [Place], stays: [Day]) {
-  is_tonight = beds.last() == place
-  can_choose = beds.is_empty() and place.is_lodge()
+  is_ill = guest.advice is :get_help(_)
+  here = if guest.advice is :get_help(way_down) { way_down?.from } else { beds.last() }
+  is_here = here == place
+  can_choose = (is_ill or beds.is_empty()) and place.is_lodge()
   label = label_spot(place.stretch)
 
   <g
     class="spot {place.name}"
-    class.tonight={is_tonight}
+    class.tonight={is_here}
     class.slept={beds.has(place)}
     class.choosable={can_choose}
     class.landmark={place == trail.pass or place == trail.airstrip}
     transform="translate({x_of(place)} {y_of(place)})"
     role="presentation"
-    on.click={if can_choose { guest.set_lodge(guest.today, place) }}
+    on.click={
+      if not can_choose { return }
+      if is_ill { guest.set_place(place) } else { guest.set_lodge(guest.today, place) }
+    }
   >
     <g class="marks">
       <circle class="glow" r="16"/>
@@ -64,7 +70,7 @@ view Spot(place: Place, beds: [Place], stays: [Day]) {
       for i, day in stays key day.date {
         <g
           class="stay {day.kind.name}"
-          transform="translate(0 {21 * (if is_tonight { i + 1 } else { i })})"
+          transform="translate(0 {21 * (if is_here { i + 1 } else { i })})"
         >
           <circle r="10"/>
           <text y="4">"{day.date.day}"</text>

@@ -26,6 +26,149 @@ test "a look at the way down from another lodge keeps today's walking time" {
   expect tab.value("Your time today") == "375"
 }
 
+// Tonight's lodge is Nak Kharka, but they've said that they're at Seto Gompa.
+fn gone_down() -> BrowserTab {
+  tab = answer(["nak_kharka", "seto_gompa", "dobhan"], "2027-03-14")
+  tab.click("Someone is ill")
+  tab.click(css(".seto_gompa .name"))
+  tab
+}
+
+fn is_asking_about_march_1(tab: BrowserTab) -> Bool {
+  headline(tab).ends_with(" on Mon Mar 1?") and not has_plan(tab)
+}
+
+fn days_needed(needed: Int, left: Int) -> List<Text> {
+  ["The pass needs at least {needed} days with the spare one, and you have {left}."]
+}
+
+test "the directions and the picture start from the place that was chosen" {
+  tab = gone_down()
+  expect directions(tab) == "There is a health post here in Seto Gompa."
+  tab.click(css(".sallaghari .name"))
+  tab.click(css(".lungta_la .name"))
+  expect tab.attribute(css(".route"), "points") == "298,274 255,301"
+  expect shown(tab, ".tonight .name") == ["Sallaghari"]
+  expect shown(tab, ".slept .name") == ["Dobhan", "Seto Gompa", "Nak Kharka"]
+}
+
+test "the list's blank line isn't a place, and takes none back" {
+  tab = gone_down()
+  tab.type("Where are you now?", "")
+  expect tab.value("Where are you now?") == "seto_gompa"
+  recover(tab)
+  expect is_asking_about_march_1(tab)
+}
+
+test "a night in doubt is asked about, after a reload too, and its lodge can be kept" {
+  tab = gone_down()
+  withdraw(tab)
+  expect headline(tab) == "First, how is everyone?"
+  tab.click("All well")
+  expect shown(tab, ".verdict > *") == [
+    "The family asks",
+    "Where are you sleeping on Mon Mar 1?",
+    "You gave Nak Kharka for that night, but while someone was ill you said that you were at "
+      + "Seto Gompa.",
+  ]
+
+  tab.reload()
+  tab.click("All well")
+  expect is_asking_about_march_1(tab)
+  tab.click("Keep Nak Kharka")
+  expect headline(tab) == "Rest here at Nak Kharka."
+  expect shown(tab, ".reason") == days_needed(7, 12)
+}
+
+test "someone who did go down is planned for from there" {
+  tab = gone_down()
+  recover(tab)
+  tab.click("Change to Seto Gompa")
+  expect headline(tab) == "Go on to Bhojpatra."
+  expect shown(tab, ".today")[0].starts_with("Today, Mon Mar 1, counts as a rest day")
+  expect shown(tab, ".reason") == days_needed(8, 12)
+}
+
+test "a doubt outlasts midnight, and tonight's lodge doesn't settle it" {
+  (button, needed) = each(("Change to Seto Gompa", 7), ("Keep Nak Kharka", 6))
+  tab = gone_down()
+  pass_midnight([tab])
+  recover(tab)
+  tab.type("Tonight", "nak_kharka")
+  expect headline(tab) == "Where did you sleep on Mon Mar 1?" and not has_plan(tab)
+  tab.click(button)
+  expect headline(tab) == "Go on to Nilo Tal."
+  expect shown(tab, ".reason") == days_needed(needed, 11)
+}
+
+type Reply = keep | change | elsewhere | by_hand
+
+test "keeping the lodge keeps its time, and any other answer changes the night as usual" {
+  reply: Reply = each(:keep, :change, :elsewhere, :by_hand)
+  tab = answer(["nak_kharka", "seto_gompa", "dobhan"], "2027-03-14")
+  tab.type("Your time today", "285")
+  tab.click("Someone is ill")
+  tab.type("Where are you now?", "bhojpatra")
+  recover(tab)
+  match reply {
+    :keep => tab.click("Keep Nak Kharka")
+    :change => tab.click("Change to Bhojpatra")
+    :elsewhere => tab.type("Somewhere else", "sallaghari")
+    :by_hand => tab.type("Tonight", "sallaghari")
+  }
+
+  (lodge, time) = match reply {
+    :keep => ("nak_kharka", "285")
+    :change => ("bhojpatra", "")
+    :elsewhere | :by_hand => ("sallaghari", "")
+  }
+
+  expect (tab.value("Tonight"), tab.value("Your time today")) == (lodge, time) and has_plan(tab)
+
+  // Their answer is newer than the place that they chose.
+  tab.click("Someone is ill")
+  expect tab.value("Where are you now?") == lodge
+}
+
+test "each night in doubt is asked about in turn" {
+  tab = gone_down()
+  pass_midnight([tab])
+  recover(tab)
+  tab.type("Tonight", "bhojpatra")
+  tab.click("Someone is ill")
+  tab.type("Where are you now?", "dobhan")
+  recover(tab)
+  expect is_asking_about_march_1(tab)
+  tab.type("Somewhere else", "sallaghari")
+  expect headline(tab) == "Where are you sleeping on Tue Mar 2?" and not has_plan(tab)
+  expect tab.value("Somewhere else") == ""
+  tab.click("Change to Dobhan")
+  expect headline(tab) == "Go on to Sallaghari."
+}
+
+test "clearing for the next guest clears a doubt, and Undo puts it back" {
+  tab = gone_down()
+  recover(tab)
+  tab.click("Clear for the next guest")
+  tab.click("All well")
+  expect headline(tab) == "Where are you sleeping tonight?" and tab.is_visible("Ask for Mei")
+  tab.click("Undo")
+  tab.click("All well")
+  expect is_asking_about_march_1(tab)
+}
+
+test "a place outlasts a reload, and a night with no lodge is asked for as usual" {
+  tab = open_tab("/")
+  tab.click("Someone is ill")
+  tab.type("Where are you now?", "phedi")
+  tab.reload()
+  expect directions(tab).starts_with("From Phedi, there is a health post at Nilo Tal")
+  recover(tab)
+  expect headline(tab) == "Where are you sleeping tonight?" and tab.value("Tonight") == ""
+  tab.type("Tonight", "nilo_tal")
+  expect headline(tab) == "And the night before that?"
+}
+
 type Spot = Place where it is :seto_gompa | :bhojpatra | :nak_kharka
 type Event = choose_in_list(Spot) | choose_on_mountain(Spot) | reload | next_day
 type Turns = List<(Bool, Event)> where it.size <= 5

@@ -1,0 +1,1 @@
+.doubt { align-items: end }

@@ -1,25 +1,0 @@
-import time { Date }
-import ../guest
-import ../rules/trail { Place, Stretch }
-import ./words { metres }
-
-const groups: List<(Stretch, Text)> = [
-  (:approach, "The walk in"),
-  (:upper_valley, "The upper valley"),
-  (:far_side, "Beyond the pass"),
-  (:foothills, "The lower loop"),
-]
-
-// Chooses where the guest sleeps on one night.
-pub view LodgeSelect(date: Date, ...select) {
-  <select value={guest.answers.diary.lodge_on(date)} on.change={guest.set_lodge(date, value)} ...>
-    <option value="">"Choose a lodge"</option>
-    for (stretch, title) in groups key title {
-      <optgroup label={title}>
-        for lodge in Place.all if lodge.stretch == stretch {
-          <option value={lodge.name}>"{lodge.title}, {metres(lodge.height)}"</option>
-        }
-      </optgroup>
-    }
-  </select>
-}
