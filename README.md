@@ -19,9 +19,6 @@ pages are experimental. It needs Node 22.15 or later, and some of its tests need
 
 ## Open questions
 
-2. **Should "All well" be asked again after every reload?** It isn't. If a browser saves "All well"
-   and then refuses all saves, a report of illness is lost on a reload, and the plan comes back. The
-   page does say that the report wasn't saved.
 3. **Are 21 nights enough?** A hasty climb before them goes unseen. The other way is to ask back to
    a low night, however long ago that was.
 4. **Should limits that can't be read stop the planning?** The usual ones take their place without a
@@ -48,10 +45,11 @@ The numbers in bold can be set under "The family's limits".
 4. **Days.** Every date from tomorrow to the eve of the flight is used once. The last is a spare day
    at the airstrip. Any others that the plan doesn't need are "in hand".
 5. **Illness.** Any report of it ends the planning. It stands until someone confirms that it's
-   withdrawn, whereas feeling well has to be said again each day. The report is saved apart from the
-   other answers, so it stands if they're damaged, and one that can't be read still counts. The
-   answers keep a copy, and a symptom in either counts. The report is lost if the browser's data is
-   cleared, or if neither could be saved and the page is closed or reloaded.
+   withdrawn, whereas feeling well has to be said again each day, and in each new tab or after a
+   reload. The report is saved apart from the other answers, so it stands if they're damaged, and
+   one that can't be read still counts. The answers keep a copy, and a symptom in either counts. If
+   neither could be saved, other tabs don't hear of it, and it's lost on a reload, as it is if the
+   browser's data is cleared. The page then asks how everyone is.
 6. **The way to help.** Someone who is ill and does as the page says never walks uphill, from a lodge
    or from between two. Between lodges they choose the one that they can reach without climbing,
    which on the climb from High Camp to the top is High Camp. The directions name the lodge that

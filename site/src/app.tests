@@ -64,6 +64,8 @@ test "saved answers that are damaged give no plan" {
   tab.store(:local, "answers", "\{\"health\":")
   tab.reload()
   expect shown(tab, ".verdict h2") == ["First, how is everyone?"]
+  tab.click("All well")
+  expect shown(tab, ".verdict h2") == ["Where are you sleeping tonight?"]
 }
 
 test "a tab that hasn't yet heard of an illness can't overrule it" {

@@ -13,8 +13,11 @@ import ./rules/trail { Place, Way }
 live saved_answers = storage.slot("answers", Answers {})
 live saved_limits = storage.slot("limits", Limits {})
 
+// This isn't saved, so every opening of the page asks afresh.
+var has_said_well = false
+
 pub var today = local_date()
-pub live answers = @saved_answers.value.with_report(illness.report)
+pub live answers = @saved_answers.value.with_report(illness.report).in_page(@has_said_well)
 pub live limits = @saved_limits.value
 pub live advice = advise(@answers, @limits, @today)
 
@@ -59,6 +62,7 @@ fn change_trek(change: pure fn(edit Diary, edit Date?)) {
 pub fn report_well() {
   date = @today
   change_health(it => it.report_well(date))
+  @has_said_well = true
 }
 
 pub fn report_ill() { add_to_report(it => it.report_ill()) }

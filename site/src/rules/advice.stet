@@ -36,6 +36,21 @@ pub fn Answers.with_report(self, report: Health) -> Answers {
   Answers { ..self, health }
 }
 
+// A saved "All well" may be older than a report that couldn't be saved. So it only counts in a page
+// where someone has said it since that was opened.
+pub fn Answers.in_page(self, has_said_well: Bool) -> Answers {
+  claim every date: Date {
+    result.health.is_well_on(date) == (has_said_well and @health.is_well_on(date))
+  }
+
+  claim if @health.is_ill() { result.health == @health } else { not result.health.is_ill() }
+  claim identical(result, Answers { ..self, health: result.health })
+
+  var health = @health
+  if not has_said_well { health.ask_again() }
+  Answers { ..self, health }
+}
+
 pub type Question = health | tonight | earlier_nights | flight | flight_gone | flight_too_far
 
 // There's no way down to give until we know where they are.

@@ -8,7 +8,7 @@ import ../rules/trip { Trip }
 import ./words { day_name, days, duration, metres }
 
 table request(question: Question) -> (Text, Text) {
-  :health         => ("First, how is everyone?", "Answer question 1. We ask it every day, before we say a word about the pass.")
+  :health         => ("First, how is everyone?", "Answer question 1. We ask it every day, and whenever this page is opened, before we say a word about the pass.")
   :tonight        => ("Where are you sleeping tonight?", "Choose your lodge from the list or on the mountain.")
   :earlier_nights => ("And the night before that?", "We need it to know whether you're due a rest.")
   :flight         => ("When is your flight out?", "We count back from it, and keep one day spare.")
