@@ -1,5 +1,5 @@
 import test_tabs { BrowserTab }
-import ./evening { answer, shown }
+import ./evening { answer, has_plan, shown }
 
 with test_tabs
 
@@ -44,4 +44,34 @@ test "the limits are kept, until the usual ones are asked for" {
   expect shown(tab, ".limits b") == ["500 m", "800 m", "9 hours"]
   tab.click("Use our usual limits")
   expect tab.value("Hours a day") == "7" and tab.is_disabled("Use our usual limits")
+}
+
+// The pass would fit at the usual nightly gain, but the family has set 300 m.
+fn at_dobhan() -> BrowserTab {
+  tab = answer(["dobhan"], "2027-03-12")
+  tab.click("The family's limits")
+  tab.type("Nightly gain", "300")
+  expect shown(tab, ".verdict h2") == ["Take the lower loop."]
+  tab
+}
+
+fn reopen(tab: BrowserTab) {
+  tab.reload()
+  tab.click("All well")
+}
+
+fn is_waiting_for_limits(tab: BrowserTab) -> Bool {
+  not has_plan(tab)
+    and shown(tab, ".verdict p").any(words => words.contains("limits couldn't be read"))
+    and tab.is_visible("Nightly gain")
+    and tab.is_enabled("Use our usual limits")
+}
+
+test "limits that can't be read aren't swapped for the usual ones, however often it's reloaded" {
+  tab = at_dobhan()
+  tab.store(:local, "limits", "damaged")
+  for _ in 0..2 {
+    reopen(tab)
+    expect is_waiting_for_limits(tab)
+  }
 }
