@@ -75,3 +75,21 @@ test "limits that can't be read aren't swapped for the usual ones, however often
     expect is_waiting_for_limits(tab)
   }
 }
+
+// Some of these are still JSON, with a limit's name misspelled or gone.
+test "whatever is cut from the saved limits, a plan is made with the family's or not at all" {
+  set_time_limit(120s)
+  tab = at_dobhan()
+  tab.type("Gain between rests", "600")
+  tab.type("Hours a day", "6")
+  saved = tab.stored(:local, "limits") else panic("nothing was saved")
+  for from in 0..saved.size {
+    for to in [from + 1, saved.size - 1, saved.size] {
+      tab.store(:local, "limits", saved[..from] + saved[to..])
+      reopen(tab)
+      if is_waiting_for_limits(tab) { continue }
+      tab.click("The family's limits")
+      expect shown(tab, ".limits b") == ["300 m", "600 m", "6 hours"] and has_plan(tab)
+    }
+  }
+}
