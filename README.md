@@ -21,8 +21,6 @@ pages are experimental. It needs Node 22.15 or later, and some of its tests need
 
 3. **Are 21 nights enough?** A hasty climb before them goes unseen. The other way is to ask back to
    a low night, however long ago that was.
-4. **Should limits that can't be read stop the planning?** The usual ones take their place without a
-   word, and may be looser than those that were set.
 5. **May a plan for the pass go down to clear a rest?** None does, so the least days that it quotes
    can be too many. With limits of 300 m and 600 m, a guest who came from Tallo Bazar to Sallaghari
    is quoted 15 days, and could do it in 14 by way of a night at Dobhan.
@@ -32,7 +30,11 @@ pages are experimental. It needs Node 22.15 or later, and some of its tests need
 
 ## The rules
 
-The numbers in bold can be set under "The family's limits".
+The numbers in bold can be set under "The family's limits". If those were saved and any of the three
+can't be read, the page says so and shows them, and gives no plan until someone sets one or presses
+"Use our usual limits". The help screen doesn't wait for that. Where none are saved, the usual ones
+apply. That's also so after the browser's data is cleared, and limits that it refused to save last
+only until a reload.
 
 1. **Climbing.** No bed is more than **500 m** above the one before, at any height.
 2. **Rest.** A rest day is a second night in the same bed. One is due after gaining **800 m** above

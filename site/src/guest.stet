@@ -7,11 +7,11 @@ import ./illness
 import ./rules/advice { Answers, advise }
 import ./rules/diary { Diary, Lodge, Minutes }
 import ./rules/health { Health, Symptom }
-import ./rules/limits { Limits }
+import ./rules/limits { Limits, read_limits }
 import ./rules/trail { Place, Way }
 
 live saved_answers = storage.slot("answers", Answers {})
-live saved_limits = storage.slot("limits", Limits {})
+live saved_limits = storage.slot("limits", some(Limits {}), from_text: read_saved_limits)
 
 // This isn't saved, so every opening of the page asks afresh.
 var has_said_well = false
@@ -20,6 +20,10 @@ pub var today = local_date()
 pub live answers = @saved_answers.value.with_report(illness.report).in_page(@has_said_well)
 pub live limits = @saved_limits.value
 pub live advice = advise(@answers, @limits, @today)
+
+// Limits that can't be read are none. If the slot's default stood in for them, nobody would have
+// chosen it, and choosing the usual ones would be no change to save.
+fn read_saved_limits(text: Str) -> Limits?? { some(read_limits(text)) }
 
 // The guest may look at a way other than the one that's advised, until they change an answer.
 var chosen_way: Way? = none

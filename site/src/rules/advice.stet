@@ -51,7 +51,14 @@ pub fn Answers.in_page(self, has_said_well: Bool) -> Answers {
   Answers { ..self, health }
 }
 
-pub type Question = health | tonight | earlier_nights | flight | flight_gone | flight_too_far
+pub type Question =
+  | health
+  | tonight
+  | earlier_nights
+  | flight
+  | flight_gone
+  | flight_too_far
+  | limits
 
 // There's no way down to give until we know where they are.
 pub type Advice =
@@ -61,7 +68,8 @@ pub type Advice =
   | arrived
   | plan(Outlook)
 
-pub fn advise(answers: Answers, limits: Limits, today: Date) -> Advice {
+// The limits are none if those that were saved can't be read.
+pub fn advise(answers: Answers, limits: Limits?, today: Date) -> Advice {
   // Whoever is ill is sent to help and gets no plan, whatever else they have said.
   claim (result is :get_help(_)) == answers.health.is_ill()
   claim if result is :get_help(none) { answers.diary.place_on(today) is none }
@@ -78,7 +86,7 @@ pub fn advise(answers: Answers, limits: Limits, today: Date) -> Advice {
       and answers.flight == outlook.trip.flight
       and outlook.trip.beds == answers.diary.beds(today)
       and outlook.trip.pace == pace_of(answers.diary.timings(today))
-      and outlook.trip.limits == limits
+      and limits == outlook.trip.limits
   }
 
   // Whoever is well is asked about a night that's in doubt, and given no advice until there's none.
@@ -93,13 +101,15 @@ pub fn advise(answers: Answers, limits: Limits, today: Date) -> Advice {
     }
   }
 
-  // There is a plan just when they're well and on the trail, and have told us enough.
+  // There is a plan just when they're well and on the trail, have told us enough, and we know the
+  // limits.
   spec has_told_enough = is_settled
     and answers.diary.lodge_on(today) != trail.airstrip
     and diary.goes_back_far_enough(answers.diary.beds(today))
     and answers.flight is some(date)
     and 1 <= date.day_number() - today.day_number() <= furthest_flight
-  claim (result is :plan(_)) == (answers.health.is_well_on(today) and has_told_enough)
+  claim (result is :plan(_))
+    == (answers.health.is_well_on(today) and has_told_enough and limits is not none)
 
   // Nobody else is told that the airstrip is just outside.
   claim (result is :arrived)
@@ -123,8 +133,9 @@ pub fn advise(answers: Answers, limits: Limits, today: Date) -> Advice {
   if flight <= today { return :ask(:flight_gone) }
   if flight > diary.days_after(today, furthest_flight) { return :ask(:flight_too_far) }
 
+  chosen = limits else return :ask(:limits)
   pace = pace_of(answers.diary.timings(today))
-  :plan(Outlook.of(Trip { today, flight, beds, pace, limits }))
+  :plan(Outlook.of(Trip { today, flight, beds, pace, limits: chosen }))
 }
 
 pub type Outlook {

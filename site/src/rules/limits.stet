@@ -22,3 +22,17 @@ pub data Limits {
 }
 
 pub Limits is Json
+
+data AllThree { nightly_gain: Int, rest_after: Int, day_hours: Int }
+
+AllThree is Json
+
+// All three limits are always saved, so if one is missing, its default mustn't stand in for it.
+pub fn read_limits(text: Str) -> Limits? {
+  if json.try_decode<AllThree>(text) is none { return none }
+  json.try_decode<Limits>(text)
+}
+
+test "limits are read back as they were saved" (limits: Limits) {
+  expect read_limits(json.encode(limits)) == limits
+}

@@ -4,11 +4,25 @@ import ../rules/limits { Limits, day_climb, early_start_hours, thin_air }
 import ./words { metres }
 
 pub view FamilyLimits() {
-  live current = guest.limits
+  live are_lost = guest.limits is none
+  live current = guest.limits else Limits {}
+  var is_open = false
 
-  <details class="limits">
-    <summary>"The family's limits"</summary>
+  // Lost limits are shown unasked, and mustn't fold away at the first move of a slider.
+  fn choose(chosen: Limits) {
+    @is_open = true
+    guest.set_limits(chosen)
+  }
+
+  <details class="limits" open={@is_open or @are_lost}>
+    <summary on.click.prevent={@is_open = not @is_open}>"The family's limits"</summary>
     <div class="stack">
+      if @are_lost {
+        <p class="alert warning" role="alert">
+          "The saved limits couldn't be read, so these are only our usual ones. "
+          "Check all three: we'll plan with them as soon as one is set."
+        </p>
+      }
       <label>
         <span>"Sleep at most " <b>{metres(@current.nightly_gain)}</b> " higher each night."</span>
         <input
@@ -18,7 +32,7 @@ pub view FamilyLimits() {
           max="500"
           step="50"
           value={@current.nightly_gain}
-          on.input={guest.set_limits(Limits { ..@current, nightly_gain: value })}
+          on.input={choose(Limits { ..@current, nightly_gain: value })}
         />
       </label>
       <label>
@@ -34,7 +48,7 @@ pub view FamilyLimits() {
           max="1000"
           step="100"
           value={@current.rest_after}
-          on.input={guest.set_limits(Limits { ..@current, rest_after: value })}
+          on.input={choose(Limits { ..@current, rest_after: value })}
         />
       </label>
       <label>
@@ -48,14 +62,14 @@ pub view FamilyLimits() {
           min="5"
           max="9"
           value={@current.day_hours}
-          on.input={guest.set_limits(Limits { ..@current, day_hours: value })}
+          on.input={choose(Limits { ..@current, day_hours: value })}
         />
       </label>
       <p class="muted">
         "Whoever is due a rest may go down instead. No walk climbs more than {metres(day_climb)}, "
         "and the day before the flight is always spare."
       </p>
-      <button disabled={@current == Limits {}} on.click={guest.set_limits(Limits {})}>
+      <button disabled={@current == Limits {} and not @are_lost} on.click={choose(Limits {})}>
         "Use our usual limits"
       </button>
     </div>

@@ -1,4 +1,4 @@
-import test_tabs { BrowserTab }
+import test_tabs { BrowserTab, open_tab }
 import ./evening { answer, has_plan, shown }
 
 with test_tabs
@@ -74,6 +74,63 @@ test "limits that can't be read aren't swapped for the usual ones, however often
     reopen(tab)
     expect is_waiting_for_limits(tab)
   }
+}
+
+test "setting one limit brings the plan back, and leaves the sliders open" {
+  tab = at_dobhan()
+  tab.store(:local, "limits", "damaged")
+  reopen(tab)
+  tab.type("Nightly gain", "300")
+  expect tab.is_visible("Nightly gain") and shown(tab, ".limits .alert").is_empty()
+  for _ in 0..2 {
+    expect shown(tab, ".verdict h2") == ["Take the lower loop."]
+    expect shown(tab, ".reason")[0].starts_with("The pass needs at least 12 days")
+    reopen(tab)
+  }
+}
+
+test "so does choosing the usual limits, though they're only kept if they can be saved" {
+  is_full = each(false, true)
+  tab = at_dobhan()
+  tab.store(:local, "limits", "damaged")
+  reopen(tab)
+  tab.set_storage_full(is_full)
+  tab.click("Use our usual limits")
+  expect shown(tab, ".verdict h2") == ["Go on to Sallaghari."]
+  expect shown(tab, ".reason")[0].starts_with("The pass needs at least 9 days")
+  reopen(tab)
+  expect if is_full { is_waiting_for_limits(tab) } else { has_plan(tab) }
+}
+
+test "tabs that are open wait for the limits too, until either sets them" {
+  (tab, other) = (at_dobhan(), open_tab("/"))
+  other.click("All well")
+  for _ in 0..2 {
+    other.click("The family's limits")
+    tab.store(:local, "limits", "damaged")
+    expect is_waiting_for_limits(tab) and is_waiting_for_limits(other)
+    other.click("Use our usual limits")
+    expect has_plan(tab) and has_plan(other)
+  }
+}
+
+test "clearing for the next guest doesn't get round lost limits" {
+  tab = at_dobhan()
+  tab.store(:local, "limits", "")
+  reopen(tab)
+  tab.click("Clear for the next guest")
+  expect shown(tab, ".limits .alert")[0].starts_with("The saved limits couldn't be read")
+  tab.click("Ask for Ingrid")
+  tab.click("All well")
+  expect is_waiting_for_limits(tab)
+}
+
+test "the help screen doesn't wait for the limits" {
+  tab = at_dobhan()
+  tab.store(:local, "limits", "damaged")
+  tab.reload()
+  tab.click("Someone is ill")
+  expect shown(tab, ".directions p").last() == "There is a health post here in Dobhan."
 }
 
 // Some of these are still JSON, with a limit's name misspelled or gone.

@@ -14,6 +14,7 @@ table request(question: Question) -> (Text, Text) {
   :flight         => ("When is your flight out?", "We count back from it, and keep one day spare.")
   :flight_gone    => ("That flight has already left.", "Choose a date after today.")
   :flight_too_far => ("Is that the right date?", "We plan up to {furthest_flight} days ahead.")
+  :limits         => ("What are the family's limits?", "The saved limits couldn't be read. Set them again under the questions, or choose our usual ones there.")
 }
 
 pub view Request(question: Question) {
