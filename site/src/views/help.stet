@@ -37,8 +37,9 @@ pub view Help(way_down: Walk?) {
     </ol>
     <HealthPost way_down={way_down}/>
     <p class="muted">
-      "This trail and its health posts are made up. If someone is really ill, call a doctor or "
-      "your insurer's emergency line. In Nepal, the police are on 100 and ambulances on 102."
+      "This trail and its health posts are made up, and no doctor has checked this advice. "
+      "If someone is really ill, call the local emergency number, and then a doctor or your "
+      "insurer's emergency line."
     </p>
   </section>
 }

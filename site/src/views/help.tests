@@ -16,6 +16,19 @@ test "one press stops the planning, before any symptom is named" {
   expect not tab.is_visible("All well")
 }
 
+test "the help screen gives no phone number, and says that no doctor has checked it" {
+  tab = open_tab("/")
+  tab.click("Someone is ill")
+  for _ in 0..2 {
+    expect tab.has_text(css(".help"), "call the local emergency number")
+    expect tab.has_text(css(".help"), "no doctor has checked this advice")
+
+    // Until a lodge is chosen, there are no heights or times either.
+    expect not shown(tab, ".help :is(p, li)").join(" ").bytes.any(byte => byte.is_digit())
+    tab.click("Confused or hard to wake")
+  }
+}
+
 test "a dangerous symptom makes it an emergency, and unticking it doesn't resume planning" {
   tab = open_tab("/")
   tab.click("Someone is ill")
