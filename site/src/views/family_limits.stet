@@ -17,12 +17,6 @@ pub view FamilyLimits() {
   <details class="limits" open={@is_open or @are_lost}>
     <summary on.click.prevent={@is_open = not @is_open}>"The family's limits"</summary>
     <div class="stack">
-      if @are_lost {
-        <p class="alert warning" role="alert">
-          "The saved limits couldn't be read, so these are only our usual ones. "
-          "Check all three: we'll plan with them as soon as one is set."
-        </p>
-      }
       <label>
         <span>"Sleep at most " <b>{metres(@current.nightly_gain)}</b> " higher each night."</span>
         <input
@@ -72,6 +66,13 @@ pub view FamilyLimits() {
       <button disabled={@current == Limits {} and not @are_lost} on.click={choose(Limits {})}>
         "Use our usual limits"
       </button>
+      // This comes last, so that no control moves from under a finger when it goes.
+      if @are_lost {
+        <p class="alert warning" role="alert">
+          "The saved limits couldn't be read, so these are only our usual ones. "
+          "Check all three: we'll plan with them as soon as one is set."
+        </p>
+      }
     </div>
   </details>
 }

@@ -1,4 +1,4 @@
-import test_tabs { BrowserTab, open_tab }
+import test_tabs { BrowserTab, css, open_tab }
 import ./evening { answer, has_plan, shown }
 
 with test_tabs
@@ -89,7 +89,18 @@ test "setting one limit brings the plan back, and leaves the sliders open" {
   }
 }
 
-test "so does choosing the usual limits, though they're only kept if they can be saved" {
+test "no slider moves from under the finger as the notice goes" {
+  set_time_limit(120s)
+  tab = at_dobhan()
+  tab.store(:local, "limits", "damaged")
+  tab.resize(360, 2400)
+  expect not tab.overflows_horizontally(css("html"))
+  before = tab.bounding_box("Nightly gain")
+  tab.type("Nightly gain", "300")
+  expect tab.bounding_box("Nightly gain") == before
+}
+
+test "the usual limits bring the plan back too, and are kept if they can be saved" {
   is_full = each(false, true)
   tab = at_dobhan()
   tab.store(:local, "limits", "damaged")
