@@ -17,17 +17,6 @@ pages are experimental. It needs Node 22.15 or later, and some of its tests need
     stet prove          # proves the claims
     stet release        # writes the site to site/dist
 
-## Open questions
-
-3. **Are 21 nights enough?** A hasty climb before them goes unseen. The other way is to ask back to
-   a low night, however long ago that was.
-5. **May a plan for the pass go down to clear a rest?** None does, so the least days that it quotes
-   can be too many. With limits of 300 m and 600 m, a guest who came from Tallo Bazar to Sallaghari
-   is quoted 15 days, and could do it in 14 by way of a night at Dobhan.
-6. **Should every walk have a time to give?** One that goes down to a lodge below Dobhan, up the
-   far side or out of Hawa Tar has none, so it doesn't count toward the pace.
-7. **Is the help screen right?** No clinician has read it, and its phone numbers are from memory.
-
 ## The rules
 
 The numbers in bold can be set under "The family's limits". If those were saved and any of the three
@@ -40,10 +29,12 @@ only until a reload.
 2. **Rest.** A rest day is a second night in the same bed. One is due after gaining **800 m** above
    3,000 m. Someone who came up above 3,000 m faster than rule 1 allows owes one for each night
    that they skipped. Whoever is due a rest stays or goes down, and doesn't cross the pass. A night
-   below 3,000 m clears what's due.
+   below 3,000 m clears what's due, but no plan for the pass goes down to clear it, so the least
+   days that it quotes can be more than such a route would take.
 3. **Walking.** No day takes more than **7 hours** at the guest's own pace, or two more over the
    pass, and none reaches more than 700 m above its start. Nobody is planned for at less than 80%
-   of the family's times.
+   of the family's times. A walk that goes down to a lodge below Dobhan, up the far side or out of
+   Hawa Tar has no time to give, so it doesn't count toward the pace.
 4. **Days.** Every date from tomorrow to the eve of the flight is used once. The last is a spare day
    at the airstrip. Any others that the plan doesn't need are "in hand".
 5. **Illness.** Any report of it ends the planning. It stands until someone confirms that it's
@@ -56,12 +47,14 @@ only until a reload.
    or from between two. Between lodges they choose the one that they can reach without climbing,
    which on the climb from High Camp to the top is High Camp. The directions name the lodge that
    they start from. Those from Chiso Pani and Marpo first tell anyone short of the top to turn round
-   for Nilo Tal, by way of High Camp if they're above it.
+   for Nilo Tal, by way of High Camp if they're above it. No doctor has checked the help screen,
+   and it says so. It gives no phone number, and says to call the local emergency number.
 7. **Nights in doubt.** Choosing a place on the help screen changes no night and no walking time. If
    a night has a lodge, and the place last chosen on that date is another, that night is in doubt.
    Once all are well, the page asks about each such night in turn, and gives no advice until it's
    told. Keeping the lodge keeps its times. Any answer, or a change to that night by hand, settles
-   the doubt and forgets that date's place. Clearing for the next guest clears every place.
+   the doubt and forgets that date's place. Clearing for the next guest clears every place. So
+   does a save by a tab that still runs a version of the page from before places were kept.
 
 "Go on" never sends anyone back along the lower loop. A guest on the loop whose walk tomorrow is for
 the pass is told to head back toward Dobhan and, if the loop fits too, the days needed to finish it.
@@ -95,10 +88,17 @@ those on the page's handlers, which are in site/src/app.stet and site/src/illnes
 - **Days.** Every itinerary has one day for each date between today and the flight, and ends with
   its only spare day, at the airstrip. Its days of walking, rest and in hand, and the spare one, add
   up to the days that are left.
-- **Who gets a plan.** One is made exactly when the guest felt well today, isn't at the airstrip, has
-  given enough nights, and flies in 1 to 90 days. It uses their flight and the family's limits.
-  Nights that go back to one below 3,000 m are always enough, and so are 21. Only a guest who is
-  well and at the airstrip is told that they've arrived.
+- **Who gets a plan.** One is made exactly when the guest felt well today, has no night in doubt,
+  isn't at the airstrip, has given enough nights and flies in 1 to 90 days, and the limits could be
+  read. It uses their flight and those limits. Nights that go back to one below 3,000 m are always
+  enough, and so are 21. Only a guest who is well and at the airstrip, with no night in doubt, is
+  told that they've arrived. A saved "All well" doesn't count in a page that hasn't been told it.
+  Keeping track of that, and telling whether the limits could be read, are only tested.
+- **Nights in doubt.** Recording a place leaves every night and walking time as it was. Whoever is
+  well and has a night in doubt is asked about one, and no plan counts a bed other than the place
+  that's recorded for its date. Giving a night's lodge settles that doubt and no other, and keeping
+  the lodge keeps every time. That the help screen's list and mountain do nothing but record a
+  place is only tested.
 - **Nights.** A plan counts every night that was given, from tonight back to the first that's
   missing. The nights that the page didn't ask for can't change whether a rest is due, on any day of
   the plan. That leaves out a guest who has given 21 nights, and one who is beyond the pass.
@@ -112,9 +112,9 @@ those on the page's handlers, which are in site/src/app.stet and site/src/illnes
 - **The advised way** is the one that the verdict speaks of. When the flight has to move, it's the
   way that moves it least, by the days that the search quotes.
 - **Illness.** The advice for someone who has reported it is always to get help, and never an
-  itinerary. Once they've given a lodge, the way to help starts there, goes lower at each step, and
-  ends at the first health post that it reaches. Putting the report and its copy together loses no
-  symptom, and adds none.
+  itinerary. Once they've chosen a place today or given tonight's lodge, the way to help starts
+  there, the place coming first. It goes lower at each step, and ends at the first health post that
+  it reaches. Putting the report and its copy together loses no symptom, and adds none.
 - **Withdrawing a report.** No handler, action or task erases the saved report except after a yes to
   "Is nobody ill?". The page saves only through five short functions, which app.stet lists, and the
   one that amends the report always leaves a report. The proof stops at those five: that each saves
@@ -125,7 +125,8 @@ those on the page's handlers, which are in site/src/app.stet and site/src/illnes
 
 - The search isn't proved. Its route is checked on every call, by the only function that can make an
   itinerary, and it's that check which is proved. A bad route would be a panic, and not a plan.
-- Saved limits, lodges and walking times are checked against their ranges as they're read.
+- Saved limits, lodges and walking times are checked against their ranges as they're read, and the
+  limits for all three being there. Damage that turns one allowed value into another goes unseen.
 
 ## What's only tested
 
@@ -140,6 +141,9 @@ those on the page's handlers, which are in site/src/app.stet and site/src/illnes
   and every leg of the trail, and from anywhere on the way to a lodge that was given beforehand.
 - That a report of illness outlasts reloads, other tabs and damaged storage, and that one saved by an
   earlier version is kept.
+- That a place and a doubt outlast reloads and midnight, and that each opening of the page asks how
+  everyone is. Both are tried with drawn runs of two tabs.
+- That no plan is made with other limits when a character or the end of the saved ones is cut out.
 - All else that the page shows and saves: its sentences, the table, the flags, the picture, which
   way's tab is open, the change of date, and full storage.
 
