@@ -1,9 +1,10 @@
 # Where to Sleep Tomorrow
 
 A lodge family's adviser, for a made-up Himalayan trail. Say how everyone feels, where you've slept,
-how long the walks took you and when you fly out. It tells you to go on, rest or take the lower
-loop, and gives a bed for every night until the flight. If nothing fits, it says which flight would.
-If anyone is ill, it stops planning and shows the way down to help.
+how long the walks took you and when you fly out. It tells you to go on, rest, wait or take the lower
+loop, and gives a bed for every night until the flight. It plans around the family's news of snow on
+the pass and of lodges that are full. If nothing fits, it says which flight would. If anyone is ill,
+it stops planning and shows the way down to help.
 
 To see it at work, press "All well", choose one of the three other guests, and move their flight a
 day at a time. Your answers stay in your browser, so the next evening you only add one night.
@@ -55,12 +56,39 @@ only until a reload.
    told. Keeping the lodge keeps its times. Any answer, or a change to that night by hand, settles
    the doubt and forgets that date's place. Clearing for the next guest clears every place. So
    does a save by a tab that still runs a version of the page from before places were kept.
+8. **Trail news.** A notice says that the pass is closed from a first date to a last one, or until
+   further notice, or that a lodge is full from a first night to a last one. Hawa Tar is never full.
+   Both ends count. A new notice's dates run from today to 30 days ahead, and its last can't be
+   before its first. Notices may overlap or repeat, and each holds until it's removed or its last
+   date has passed. They outlast reloads and clearing for the next guest, and reach other tabs. If
+   the saved news can't be read, the page says so, and gives no plan until someone adds a notice or
+   confirms that there's none. Either way, the notices that were there are lost. News that's deleted
+   outright looks like none, and a change that the browser refused to save lasts only until a
+   reload, and only in that tab.
+9. **Plans and the news.** Nobody crosses on a closed date, or is sent up to sleep at High Camp when
+   the pass is closed the next day. Nobody arrives to sleep at a lodge on a night that it's full.
+   They may walk through it, and whoever slept there the night before keeps their bed. No plan turns
+   back midway, so someone who is already at High Camp may be kept there through a closure, however
+   long. News changes no night, walking time or pace, and never the way to help. No lodge turns away
+   someone who is ill, so the help screen neither shows the news nor waits for it.
+10. **Waits.** A plan may wait at any lodge on its way. A wait is another night in the same bed when
+    no rest is due, or anywhere beyond the pass. It starts the count toward a rest again. Days in
+    hand stay at the airstrip.
 
 "Go on" never sends anyone back along the lower loop. A guest on the loop whose walk tomorrow is for
 the pass is told to head back toward Dobhan and, if the loop fits too, the days needed to finish it.
 
 Of the routes that fit, the page picks the one with the easiest days and the smallest climbs, so it
 may use more days than the least that it quotes. It plans for a flight up to 90 days away.
+
+If the plan without news keeps rule 9, it stays as it is. Otherwise the page picks the gentlest that
+does, counting a wait as it counts a rest. Among equals it picks the one with the fewest waits, and
+then the one that waits lowest, by the sum of the heights of its waits.
+
+The verdict, the least days, the badges and the flight that's offered all count the news. Where it
+raises the days that are quoted, the page also says how many they'd be without it. If the pass can't
+be crossed before it closes until further notice, the page says that it's closed, offers no flight
+for it, and goes by the lower loop. A guest who is too slow for the pass anyway is told both.
 
 It only knows the nights that it's told of. It asks for them back to a night below 3,000 m, or for
 21 nights if there's none, and a hasty climb before those 21 goes unseen. Beyond the pass, where no
