@@ -5,6 +5,7 @@ import ./diary { Diary, Doubt }
 import ./health { Health, Symptom }
 import ./itinerary { Itinerary }
 import ./limits { Limits }
+import ./news { News }
 import ./pace { pace_of }
 import ./search { Prospect }
 import ./trail { Way }
@@ -135,7 +136,7 @@ pub fn advise(answers: Answers, limits: Limits?, today: Date) -> Advice {
 
   chosen = limits else return :ask(:limits)
   pace = pace_of(answers.diary.timings(today))
-  :plan(Outlook.of(Trip { today, flight, beds, pace, limits: chosen }))
+  :plan(Outlook.of(Trip { today, flight, beds, pace, limits: chosen, news: News() }))
 }
 
 pub type Outlook {

@@ -1,7 +1,7 @@
 import time { Date }
 import ./diary { days_after }
 import ./limits { Limits }
-import ./news { Notice }
+import ./news { News, Notice }
 import ./pace { Pace }
 import ./trail { Place }
 import ./trip { Trip }
@@ -25,6 +25,8 @@ pub fn trip_from(
   days_left: Int,
   pace: Pace = 100,
   limits: Limits = Limits {},
+  notices: List<Notice> = [],
 ) -> Trip {
-  Trip { today: march(10), flight: days_after(march(11), days_left), beds, pace, limits }
+  flight = days_after(march(11), days_left)
+  Trip { today: march(10), flight, beds, pace, limits, news: News { notices } }
 }

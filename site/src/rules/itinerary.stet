@@ -3,13 +3,15 @@
 import time { Date }
 import ./diary { days_after }
 import ./limits { day_climb, early_start_hours }
+import ./news { News, Notice, is_barred }
 import ./rest { is_rest_due }
 import ./trail { Place, airstrip }
 import ./trip { Trip }
 import ./walks { Walk }
 
-// A day in hand is one that the plan doesn't need. The spare day is the one before the flight.
-pub type Kind = walking | rest | in_hand | spare
+// A wait is a night in the same bed that isn't needed for rest. A day in hand is one that the plan
+// doesn't need at all. The spare day is the one before the flight.
+pub type Kind = walking | rest | wait | in_hand | spare
 
 pub data Day { date: Date, kind: Kind, walk: Walk, minutes: Int }
 
@@ -23,9 +25,15 @@ pub type Itinerary { pub readonly trip: Trip, pub readonly days: List<Day> }
   claim every day in @days {
     if day.kind is :spare | :in_hand { day.walk.from == airstrip }
   }
+  claim every day in @days {
+    if day.kind is :rest | :wait { day.walk.from != airstrip }
+  }
   claim every day in @days { (day.kind == :walking) == (day.walk.from != day.walk.to) }
   // Every day keeps the family's limits, given all the nights before it.
   claim every i, day in @days { keeps_limits(@trip, beds_after(@trip, @days[..i]), day) }
+  // Every day keeps to the news, and a wait is never taken for a rest, or a rest for a wait.
+  claim every day in @days { heeds_news(@trip.news, day) }
+  claim every i, day in @days { is_rightly_named(@trip, beds_after(@trip, @days[..i]), day) }
 
 spec fn beds_after(trip: Trip, days: [Day]) -> [Place] { trip.beds + days.map(day => day.walk.to) }
 
@@ -42,8 +50,26 @@ spec fn keeps_limits(trip: Trip, beds: [Place], day: Day) -> Bool {
     and day.minutes <= 60 * (limits.day_hours + extra_hours)
 }
 
-// Lays out these walks from tomorrow on, and then waits at the airstrip for the flight. There is no
-// itinerary if they break a limit, end somewhere else or leave no spare day.
+spec fn heeds_news(news: News, day: Day) -> Bool {
+  (walk, date) = (day.walk, day.date.day_number())
+  arrives = walk.from != walk.to
+
+  not (walk.path.has(:lungta_la) and is_barred(news, :lungta_la, date))
+    and not (arrives and walk.to == :high_camp and is_barred(news, :lungta_la, date + 1))
+    and not (arrives and is_barred(news, walk.to, date))
+}
+
+spec fn is_rightly_named(trip: Trip, beds: [Place], day: Day) -> Bool {
+  is_beyond_pass = day.walk.from is :chiso_pani | :marpo | :syaubari
+  if day.kind is :rest | :wait {
+    (day.kind == :wait) == (is_beyond_pass or not is_rest_due(beds, trip.limits))
+  } else {
+    true
+  }
+}
+
+// Lays out these walks from tomorrow on, and then stays at the airstrip for the flight. There is no
+// itinerary if they break a limit, go against the news, end somewhere else or leave no spare day.
 pub fn Itinerary.of(trip: Trip, route: [Walk]) -> Itinerary? {
   claim if result is some(itinerary) { itinerary.trip == trip }
   claim if result is some(itinerary) {
@@ -59,10 +85,10 @@ pub fn Itinerary.of(trip: Trip, route: [Walk]) -> Itinerary? {
     invariant every at, day in days { (day.kind == :spare) == (at == days_left - 1) }
 
     walk = if i < route.size { route[i] } else { Walk.staying_at(airstrip) }
-    if not trip.allows(walk, rest.strain_of(beds, trip.limits)) { return none }
-    (is_last, is_on_trail) = (i == days_left - 1, i < route.size)
-    kind = kind_of(is_last, is_on_trail, walk.is_stay())
-    date = days_after(trip.today, i + 1)
+    (strain, date) = (rest.strain_of(beds, trip.limits), days_after(trip.today, i + 1))
+    if not trip.allows(walk, strain) or not trip.is_open(walk, date) { return none }
+    is_last = i == days_left - 1
+    kind = kind_of(is_last, walk.is_stay(), walk.to == airstrip, trip.calls_for_rest(strain))
     next = Day { date, kind, walk, minutes: trip.minutes_for(walk) }
 
     // What `allows` has just checked is all that the claim asks of this day.
@@ -74,11 +100,12 @@ pub fn Itinerary.of(trip: Trip, route: [Walk]) -> Itinerary? {
   Itinerary { trip, days }
 }
 
-table kind_of(is_last: Bool, is_on_trail: Bool, is_stay: Bool) -> Kind {
-  true | _     | _     => :spare
-  _    | false | _     => :in_hand
-  _    | _     | true  => :rest
-  _    | _     | false => :walking
+table kind_of(is_last: Bool, is_stay: Bool, is_at_airstrip: Bool, needs_rest: Bool) -> Kind {
+  true | _     | _    | _     => :spare
+  _    | false | _    | _     => :walking
+  _    | _     | true | _     => :in_hand
+  _    | _     | _    | true  => :rest
+  _    | _     | _    | false => :wait
 }
 
 pub fn Itinerary.tomorrow(self) -> Day { @days[0] }
@@ -88,8 +115,9 @@ pub fn Itinerary.count(self, kind: Kind) -> Int { @days.count(day => day.kind ==
 // The sum that the page shows comes to the days that are left.
 pub proof fn days_add_up(itinerary: Itinerary) {
   claim itinerary.count(:spare) == 1
-  claim itinerary.count(:walking) + itinerary.count(:rest) + itinerary.count(:in_hand) + 1
-    == itinerary.trip.days_left()
+
+  spec on_trail = itinerary.count(:walking) + itinerary.count(:rest) + itinerary.count(:wait)
+  claim on_trail + itinerary.count(:in_hand) + 1 == itinerary.trip.days_left()
 }
 
 // Whoever is due a rest tonight neither sleeps higher tomorrow nor crosses the pass.
@@ -97,4 +125,13 @@ pub proof fn tired_guest_goes_no_higher(itinerary: Itinerary) {
   require is_rest_due(itinerary.trip.beds, itinerary.trip.limits)
   claim itinerary.tomorrow().walk.to.height <= itinerary.trip.tonight().height
   claim if itinerary.trip.tonight().is_lodge() { not itinerary.tomorrow().walk.crosses_pass() }
+}
+
+// This is the harm, notice by notice. On a date that one covers, nobody sets foot on a closed pass,
+// and the only guest in a full lodge is one who woke up there.
+pub proof fn nobody_is_turned_away(itinerary: Itinerary, day: Day, notice: Notice) {
+  require itinerary.days.has(day) and itinerary.trip.news.notices.has(notice)
+  require notice.first <= day.date and if notice.until is :date(last) { day.date <= last }
+  claim if notice.place == :lungta_la { not day.walk.path.has(:lungta_la) }
+  claim if day.walk.to == notice.place { day.walk.from == notice.place }
 }

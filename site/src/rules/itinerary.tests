@@ -1,4 +1,4 @@
-import ./fixtures { march, trip_from }
+import ./fixtures { closed, closed_from, full, march, trip_from }
 import ./limits { Limits }
 
 fn through(trip: Trip, stops: [Place]) -> Itinerary? {
@@ -18,7 +18,7 @@ test "the days run from tomorrow to the spare day before the flight" {
   itinerary = through(trip_from(rested, 6), [:phedi] + crossing) else panic("refused")
   expect itinerary.trip.flight == march(17)
   expect itinerary.days.map(day => (Int(day.date.day), day.kind, day.minutes)) == [
-    (11, :rest, 0), (12, :walking, 480), (13, :walking, 360), (14, :walking, 150),
+    (11, :wait, 0), (12, :walking, 480), (13, :walking, 360), (14, :walking, 150),
     (15, :in_hand, 0), (16, :spare, 0),
   ]
 }
@@ -61,4 +61,45 @@ test "the pass day may take two hours more than the others, at the guest's own p
 test "even a fast walker doesn't cross from below Phedi" {
   trip = trip_from([:dhunga_odar, :dhunga_odar], 9, pace: 80)
   expect through(trip, crossing) is none
+}
+
+fn fits_with(notice: Notice, beds: [Place], stops: [Place]) -> Bool {
+  through(trip_from(beds, 9, notices: [notice]), stops) is not none
+}
+
+test "the pass isn't crossed on a closed date" {
+  expect not fits_with(closed(11, 11), rested, crossing)
+  expect not fits_with(closed_from(11), rested, crossing)
+  expect fits_with(closed(10, 10), rested, crossing)
+  expect fits_with(closed_from(12), rested, crossing)
+  expect fits_with(closed(11, 11), rested, [:phedi] + crossing)
+}
+
+test "nobody is sent up to High Camp before a closed date, but whoever is there may stay" {
+  expect not fits_with(closed(12, 12), rested, [:high_camp, :high_camp] + crossing)
+  expect fits_with(closed(11, 11), rested, [:high_camp] + crossing)
+  expect fits_with(closed(11, 12), [:high_camp], [:high_camp, :high_camp] + crossing)
+}
+
+test "nobody arrives at a full lodge, but they may walk through it or keep their bed" {
+  expect not fits_with(full(:chiso_pani, 11, 11), rested, crossing)
+  expect fits_with(full(:marpo, 11, 20), rested, crossing)
+  expect fits_with(full(:chiso_pani, 12, 20), rested, [:chiso_pani] + crossing)
+}
+
+test "a night in the same bed is a wait unless a rest is due, and always is beyond the pass" {
+  stops: List<Place> = [:phedi, :phedi, :chiso_pani] + crossing + [:hawa_tar]
+  itinerary = through(trip_from([:phedi], 8), stops) else panic("refused")
+  expect itinerary.days.map(day => day.kind)
+    == [:rest, :wait, :walking, :wait, :walking, :walking, :in_hand, :spare]
+
+  beyond = through(trip_from([:chiso_pani], 4), crossing) else panic("refused")
+  expect beyond.tomorrow().kind == :wait
+}
+
+test "a wait starts the count toward a rest again" {
+  trip = trip_from([:dobhan, :seto_gompa, :bhojpatra], 9)
+  onward: List<Place> = [:nilo_tal, :dhunga_odar, :phedi, :phedi] + crossing
+  expect through(trip, onward) is none
+  expect through(trip, [:bhojpatra] + onward)?.tomorrow().kind == :wait
 }

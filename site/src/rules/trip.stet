@@ -1,14 +1,22 @@
 // What we know of a guest's trek, and which walks the family would let them make.
 import time { Date }
+import ./diary { days_after }
 import ./limits { Limits, day_climb, early_start_hours }
+import ./news { News }
 import ./pace { Pace, minutes_at }
 import ./rest { Strain }
 import ./trail { Place }
 import ./walks { Walk }
 
 // The beds are those of consecutive nights, and the last is tonight's.
-pub data Trip { today: Date, flight: Date, beds: List<Place>, pace: Pace, limits: Limits }
-  where not @beds.is_empty()
+pub data Trip {
+  today: Date,
+  flight: Date,
+  beds: List<Place>,
+  pace: Pace,
+  limits: Limits,
+  news: News,
+} where not @beds.is_empty()
 
 pub fn Trip.tonight(self) -> Place { @beds[@beds.size - 1] }
 
@@ -39,4 +47,21 @@ pub fn Trip.objection_to(self, walk: Walk) -> Objection? {
 pub fn Trip.allows(self, walk: Walk, strain: Strain) -> Bool {
   if walk.from != strain.bed or @objection_to(walk) is not none { return false }
   not strain.needs_rest(@limits) or walk.stays_within(walk.from.height)
+}
+
+// Whether the news lets them make this walk on that date. Whoever stays keeps their bed.
+pub fn Trip.is_open(self, walk: Walk, date: Date) -> Bool {
+  if walk.crosses_pass() and @news.bars(trail.pass, date) { return false }
+  if walk.is_stay() { return true }
+  if walk.to == trail.last_before_pass and @news.bars(trail.pass, days_after(date, 1)) {
+    return false
+  }
+
+  not @news.bars(walk.to, date)
+}
+
+// Whether another night in the same bed is a rest, and not a wait. Beyond the pass no walk climbs,
+// so nobody has to rest.
+pub fn Trip.calls_for_rest(self, strain: Strain) -> Bool {
+  strain.needs_rest(@limits) and strain.bed.stretch != :far_side
 }

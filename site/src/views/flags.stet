@@ -6,6 +6,7 @@ import ./words { days }
 table kind_name(kind: Kind) -> Str {
   :walking => "walking"
   :rest    => "resting"
+  :wait    => "waiting"
   :in_hand => "in hand"
   :spare   => "spare"
 }

@@ -52,6 +52,7 @@ fn describe(day: Day) -> Text {
     :walking if day.walk.crosses_pass() => "{lodge}, over the pass"
     :walking => lodge
     :rest => "Rest at {lodge}"
+    :wait => "Wait at {lodge}"
     :in_hand => "In hand at {lodge}"
     :spare => "Spare day at {lodge}"
   }
