@@ -7,6 +7,7 @@ import ./itinerary { Itinerary }
 import ./limits { Limits }
 import ./news { News }
 import ./pace { pace_of }
+import ./rest { is_rest_due }
 import ./search { Prospect }
 import ./trail { Way }
 import ./trip { Trip }
@@ -150,6 +151,9 @@ pub type Outlook {
   // A way that is called too long needs more days than are left.
   claim if @pass is :too_long(needed) { needed > @trip.days_left() }
   claim if @lower is :too_long(needed) { needed > @trip.days_left() }
+  // Only the pass is called closed, and only if a notice says so until further notice.
+  claim if @pass is :closed(from) { @trip.news.closed_from() == from }
+  claim @lower is not :closed(_)
 
 fn Outlook.of(trip: Trip) -> Outlook {
   proved require trip.tonight() != trail.airstrip
@@ -167,15 +171,27 @@ pub fn Outlook.prospect(self, way: Way) -> read Prospect {
 
 pub fn Outlook.is_over_pass(self) -> Bool { @trip.tonight().stretch == :far_side }
 
-pub type Verdict = go_on | head_back | rest | lower_loop | walk_down | move_flight | find_a_pony
+pub type Verdict =
+  | go_on
+  | head_back
+  | rest
+  | wait
+  | lower_loop
+  | walk_down
+  | move_flight
+  | find_a_pony
 
 pub fn Outlook.verdict(self) -> Verdict {
-  claim (result is :go_on | :head_back | :rest | :walk_down) == (@pass is :fits(_, _))
+  claim (result is :go_on | :head_back | :rest | :wait | :walk_down) == (@pass is :fits(_, _))
   claim (result == :lower_loop) == (@pass is not :fits(_, _) and @lower is :fits(_, _))
-  claim (result == :rest) == (@pass is :fits(plan, _) and plan.days[0].walk.to == @trip.tonight())
 
   spec is_on_loop = @trip.tonight() is :gurans_danda | :mahabhir | :kodobari
   spec is_beyond_pass = @trip.tonight() is :chiso_pani | :marpo | :syaubari
+  spec stays = @pass is :fits(plan, _) and plan.days[0].walk.to == @trip.tonight()
+  spec has_to_rest = is_rest_due(@trip.beds, @trip.limits) and not is_beyond_pass
+  claim (result == :rest) == (stays and has_to_rest)
+  claim (result == :wait) == (stays and not has_to_rest)
+
   spec walks_for_pass = @pass is :fits(plan, _) and plan.days[0].kind == :walking
   claim (result == :head_back) == (walks_for_pass and is_on_loop)
   claim (result == :walk_down) == (walks_for_pass and is_beyond_pass)
@@ -189,6 +205,7 @@ pub fn Outlook.verdict(self) -> Verdict {
 
   if @pass is :fits(itinerary, _) {
     if itinerary.tomorrow().kind == :rest { return :rest }
+    if itinerary.tomorrow().kind == :wait { return :wait }
 
     // From the lower loop, the only way to the pass is back through the fork.
     if @trip.tonight().stretch == :foothills { return :head_back }
@@ -196,14 +213,14 @@ pub fn Outlook.verdict(self) -> Verdict {
   }
 
   if @lower is :fits(_, _) { return :lower_loop }
-  if @pass is :too_hard(_) and @lower is :too_hard(_) { :find_a_pony } else { :move_flight }
+  if @pass is :too_long(_) or @lower is :too_long(_) { :move_flight } else { :find_a_pony }
 }
 
 // The way that the page shows under its verdict.
 pub fn Outlook.advised_way(self) -> Way {
   spec shown = @prospect(result)
   claim match @verdict() {
-    :go_on | :head_back | :rest | :walk_down => result == :over_pass and shown == @pass
+    :go_on | :head_back | :rest | :wait | :walk_down => result == :over_pass and shown == @pass
     :lower_loop => result == :lower_loop and shown == @lower
     :move_flight => shown is :too_long(_)
     :find_a_pony => shown is :too_hard(_)
@@ -215,6 +232,7 @@ pub fn Outlook.advised_way(self) -> Way {
   }
 
   match (@pass, @lower) {
+    (:closed(_), _) => :lower_loop
     (:fits(_, _), _) | (_, :too_hard(_)) => :over_pass
     (:too_long(over), :too_long(around)) if over <= around => :over_pass
     else => :lower_loop

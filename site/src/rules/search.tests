@@ -104,6 +104,7 @@ test "the search needs as few days as trying every route does" (
       expect not model_arrives(trip, way, trip.beds, needed - 2)
     }
     :too_hard(stage) => expect not model_allows(trip, [:dobhan], stage)
+    :closed(_) => panic("there is no news")
   }
 }
 

@@ -22,6 +22,8 @@ pub fn Trip.tonight(self) -> Place { @beds[@beds.size - 1] }
 
 pub fn Trip.is_resting_today(self) -> Bool { @beds.get(@beds.size - 2) == @tonight() }
 
+pub fn Trip.without_news(self) -> Trip { Trip { ..self, news: News() } }
+
 pub fn Trip.strain(self) -> Strain { rest.strain_of(@beds, @limits) }
 
 // Today is over, and the plane leaves at dawn, so neither of those days counts.

@@ -35,6 +35,7 @@ table summary(verdict: Verdict) -> Str {
   :go_on       => "The pass fits"
   :head_back   => "The pass fits"
   :rest        => "The pass fits, after a rest"
+  :wait        => "The pass fits, after a wait"
   :lower_loop  => "The pass doesn't fit"
   :walk_down   => "The pass is behind you"
   :move_flight => "There isn't time"
@@ -69,6 +70,7 @@ table headline(verdict: Verdict, next_lodge: Str) -> Text {
   :go_on       | _ => "Go on to {next_lodge}."
   :head_back   | _ => "For the pass, head back toward {fork.title}."
   :rest        | _ => "Rest here at {next_lodge}."
+  :wait        | _ => "Wait here at {next_lodge}."
   :lower_loop  | _ => "Take the lower loop."
   :walk_down   | _ => "Walk down to {next_lodge}."
   :move_flight | _ => "Move your flight."
@@ -115,5 +117,6 @@ fn describe_prospect(subject: Str, trip: Trip, prospect: Prospect) -> Text {
     :too_hard(stage) =>
       "{subject} is too much at your pace: {stage.from.title} to {stage.to.title} would take you "
         + "{duration(trip.minutes_for(stage))}, and we allow {trip.hours_allowed(stage)} hours."
+    :closed(_) => "{subject} is closed until further notice."
   }
 }

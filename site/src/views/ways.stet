@@ -60,6 +60,7 @@ view Plan(prospect: Prospect) {
           "{stage.to.title}."
         </p>
       }
+      :closed(_) => <p>"A later flight wouldn't help, since the pass is closed until further notice."</p>
     }
   </div>
 }
