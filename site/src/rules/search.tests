@@ -1,10 +1,11 @@
-import ./fixtures { trip_from }
+import ./fixtures { full, trip_from }
 import ./limits { Limits }
+import ./news { Notice }
 import ./trail { Place }
 
 fn stops(trip: Trip, way: Way) -> List<Place> {
   itinerary = prospect(trip, way).itinerary() else return []
-  itinerary.days.filter(day => day.kind is :walking | :rest).map(day => day.walk.to)
+  itinerary.days.filter(day => day.kind is :walking | :rest | :wait).map(day => day.walk.to)
 }
 
 const due_a_rest: List<Place> = [:dobhan, :seto_gompa, :nak_kharka]
@@ -121,6 +122,166 @@ test "a plan that fits tonight still fits on each evening that it's followed" (
     tomorrow = prospect(trip, way).itinerary()?.tomorrow() else panic("it no longer fits")
     expect model_allows(trip, trip.beds, tomorrow.walk)
     trip = Trip { ..trip, today: tomorrow.date, beds: trip.beds + [tomorrow.walk.to] }
+  }
+
+  expect trip.days_left() >= 1
+}
+
+// The model goes on, from the ticket's words. Its days count from tonight, which is day 0.
+fn model_is_barred(trip: Trip, place: Place, day: Int) -> Bool {
+  date = trip.today.day_number() + day
+  trip.news.notices.any(notice => {
+    last = if notice.until is :date(end) { end.day_number() } else { date }
+    notice.place == place and notice.first.day_number() <= date <= last
+  })
+}
+
+fn model_heeds(trip: Trip, walk: Walk, day: Int) -> Bool {
+  not (walk.path.has(:lungta_la) and model_is_barred(trip, :lungta_la, day))
+    and not (walk.to == :high_camp and model_is_barred(trip, :lungta_la, day + 1))
+    and not model_is_barred(trip, walk.to, day)
+}
+
+data ModelPlan { stops: List<Place> = [], effort: Int = 0, waits: List<Int> = [] }
+
+fn ModelPlan.rank(self) -> (Int, Int, Int) { (@effort, @waits.size, @waits.sum()) }
+
+// Every plan that starts like this one and is at the airstrip within so many days. It may stay in
+// any bed on any night.
+fn model_plans(trip: Trip, way: Way, plan: ModelPlan, days: Int) -> List<ModelPlan> {
+  (beds, day) = (trip.beds + plan.stops, plan.stops.size + 1)
+  bed = beds[beds.size - 1]
+  if not model_arrives(trip, way, beds, days - plan.stops.size) { return [] }
+  if bed == airstrip { return [plan] }
+
+  var stay = ModelPlan { ..plan, stops: plan.stops + [bed], effort: plan.effort + 300 * 300 }
+  if bed.stretch == :far_side or not model_needs_rest(beds, trip.limits) {
+    stay.waits.push(bed.height)
+  }
+
+  var found = model_plans(trip, way, stay, days)
+  for walk in walks.ahead(bed, way) {
+    if not model_allows(trip, beds, walk) or not model_heeds(trip, walk, day) { continue }
+    minutes = (walk.family_minutes * trip.pace + 499) / 500 * 5
+    climb = if walk.to.height > 3000 { max(0, walk.to.height - bed.height) } else { 0 }
+    effort = plan.effort + 300 * 300 + minutes * minutes + climb * climb
+    found += model_plans(
+      trip,
+      way,
+      ModelPlan { ..plan, stops: plan.stops + [walk.to], effort },
+      days,
+    )
+  }
+
+  found
+}
+
+type FewDays = Int where 0 <= it <= 3
+type Mishap = full | closed | closed_for_good
+data Upset { mishap: Mishap, day: SomeDays, days_earlier: FewDays, days_later: FewDays }
+type Upsets = List<Upset> where it.size <= 4
+
+// Notices that are drawn blindly seldom touch a plan, so these are put in its way.
+fn notices_against(usual: [Place], upsets: [Upset]) -> List<Notice> {
+  crossing = usual.find_where(stop => stop.stretch == :far_side) else 0
+  upsets.filter_map(upset => {
+    at = if upset.mishap == :full { upset.day % usual.size } else { crossing }
+    (first, last) = (11 + at - upset.days_earlier, 11 + at + upset.days_later)
+    if last > 31 or usual[at] == airstrip { return none }
+    match upset.mishap {
+      :full => full(usual[at], first, last)
+      :closed => fixtures.closed(first, last)
+      :closed_for_good => fixtures.closed_from(last - upset.days_earlier)
+    }
+  })
+}
+
+fn upset_trip(
+  beds: [Place],
+  pace: SomePace,
+  limits: Limits,
+  way: Way,
+  upsets: [Upset],
+  slack: Int,
+) -> Trip? {
+  least = try days_without_news(trip_from(beds, 0, pace, limits), way)
+  usual = stops(trip_from(beds, least + slack, pace, limits), way)
+  if usual.is_empty() { return none }
+  trip_from(beds, least + slack, pace, limits, notices_against(usual, upsets))
+}
+
+test "with news, the plan is the one that trying every route and every wait would pick" (
+  nights: [Lodge; 2],
+  pace: SomePace,
+  limits: Limits,
+  way: Way,
+  upsets: Upsets,
+  slack: FewDays,
+) {
+  set_time_limit(120s)
+  trip = upset_trip(nights, pace, limits, way, upsets, slack) else return
+  plans = model_plans(trip, way, ModelPlan {}, trip.days_left() - 1)
+  :fits(_, needed) = prospect(trip, way) else {
+    expect plans.is_empty()
+    return
+  }
+
+  expect plans.map(plan => plan.stops.size + 1).min() == needed
+  (chosen, usual) = (stops(trip, way), stops(trip.without_news(), way))
+  if plans.any(plan => plan.stops == usual) { expect chosen == usual }
+  expect plans.first_where(plan => plan.stops == chosen)?.rank()
+    == plans.map(plan => plan.rank()).min()
+}
+
+test "with news, the least days are the model's, and a pass that's called closed can't be crossed" (
+  nights: [Lodge; 2],
+  pace: SomePace,
+  limits: Limits,
+  way: Way,
+  upsets: Upsets,
+) {
+  set_time_limit(120s)
+  trip = upset_trip(nights, pace, limits, way, upsets, 0) else return
+  match prospect(trip, way) {
+    :fits(_, needed) | :too_long(needed) => {
+      expect model_plans(trip, way, ModelPlan {}, needed - 2).is_empty()
+      later = Trip { ..trip, flight: days_after(trip.today, needed + 1) }
+      expect prospect(later, way) is :fits(_, least) and least == needed
+    }
+    :closed(from) => expect not model_crosses(trip, trip.beds, from)
+    :too_hard(_) => panic("news made the way too hard")
+  }
+}
+
+// Whether any run of walks and stays is over the pass before that date.
+fn model_crosses(trip: Trip, beds: [Place], before: Date) -> Bool {
+  (bed, day) = (beds[beds.size - 1], beds.size - trip.beds.size + 1)
+  if bed.stretch == :far_side { return true }
+  if days_after(trip.today, day) >= before { return false }
+
+  model_crosses(trip, beds + [bed], before) or walks.ahead(bed, :over_pass).any(walk => {
+    model_allows(trip, beds, walk)
+      and model_heeds(trip, walk, day)
+      and model_crosses(trip, beds + [walk.to], before)
+  })
+}
+
+test "a plan that the news has bent still fits on each evening that it's followed" (
+  nights: [Lodge; 2],
+  pace: SomePace,
+  limits: Limits,
+  way: Way,
+  upsets: Upsets,
+  slack: SomeDays,
+) {
+  var trip = upset_trip(nights, pace, limits, way, upsets, slack) else return
+  if prospect(trip, way) is not :fits(_, _) { return }
+  while trip.tonight() != airstrip {
+    tomorrow = prospect(trip, way).itinerary()?.tomorrow() else panic("it no longer fits")
+    expect model_allows(trip, trip.beds, tomorrow.walk)
+    expect tomorrow.walk.is_stay() or model_heeds(trip, tomorrow.walk, 1)
+    (today, beds) = (tomorrow.date, trip.beds + [tomorrow.walk.to])
+    trip = Trip { ..trip, today, beds, news: trip.news.as_of(today) }
   }
 
   expect trip.days_left() >= 1
