@@ -18,6 +18,7 @@ claim never uses Storage.set except [
   guest.change_health,
   guest.change_trek,
   guest.set_limits,
+  guest.change_news,
 ]
 
 view Page() {

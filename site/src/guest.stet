@@ -1,4 +1,5 @@
-// What the page remembers: today's date, the guest's answers and the family's limits.
+// What the page remembers: today's date, the guest's answers, and the family's limits and news.
+import json
 import locale
 import storage
 import tab
@@ -8,10 +9,12 @@ import ./rules/advice { Answers, advise }
 import ./rules/diary { Diary, Lodge, Minutes }
 import ./rules/health { Health, Symptom }
 import ./rules/limits { Limits, read_limits }
+import ./rules/news { News, Notice }
 import ./rules/trail { Place, Way }
 
 live saved_answers = storage.slot("answers", Answers {})
 live saved_limits = storage.slot("limits", some(Limits {}), from_text: read_saved_limits)
+live saved_news = storage.slot("news", some(News()), from_text: read_saved_news)
 
 // This isn't saved, so every opening of the page asks afresh.
 var has_said_well = false
@@ -19,11 +22,16 @@ var has_said_well = false
 pub var today = local_date()
 pub live answers = @saved_answers.value.with_report(illness.report).in_page(@has_said_well)
 pub live limits = @saved_limits.value
-pub live advice = advise(@answers, @limits, @today)
+pub live news = @saved_news.value?.as_of(@today)
+pub live notices = @news?.notices else []
+pub live advice = advise(@answers, @limits, @news, @today)
 
 // Limits that can't be read are none. If the slot's default stood in for them, nobody would have
 // chosen it, and choosing the usual ones would be no change to save.
 fn read_saved_limits(text: Str) -> Limits?? { some(read_limits(text)) }
+
+// So is news that can't be read.
+fn read_saved_news(text: Str) -> News?? { some(json.try_decode<News>(text)) }
 
 // The guest may look at a way other than the one that's advised, until they change an answer.
 var chosen_way: Way? = none
@@ -138,3 +146,18 @@ pub fn fill_trek(new_diary: Diary, new_flight: Date?) {
 pub fn ask_about_health_again() { change_health(it => it.ask_again()) }
 
 pub fn set_limits(chosen: Limits) { @saved_limits.set(chosen) }
+
+fn change_news(change: pure fn(edit News?)) { @saved_news.change(it => change(edit it)) }
+
+// This replaces news that can't be read, and forgets the notices that are over.
+pub fn add_notice(notice: Notice) {
+  date = @today
+  change_news(it => it = News { notices: (it?.as_of(date).notices else []) + [notice] })
+}
+
+pub fn remove_notice(notice: Notice) {
+  change_news(it => if edit it is some(saved) { saved.remove(notice) })
+}
+
+// Another tab may have added a notice a moment ago, and this doesn't erase it.
+pub fn confirm_no_news() { change_news(it => if it is none { it = News() }) }

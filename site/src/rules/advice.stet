@@ -61,6 +61,7 @@ pub type Question =
   | flight_gone
   | flight_too_far
   | limits
+  | news
 
 // There's no way down to give until we know where they are.
 pub type Advice =
@@ -70,8 +71,8 @@ pub type Advice =
   | arrived
   | plan(Outlook)
 
-// The limits are none if those that were saved can't be read.
-pub fn advise(answers: Answers, limits: Limits?, today: Date) -> Advice {
+// The limits and the news are each none if what was saved can't be read.
+pub fn advise(answers: Answers, limits: Limits?, news: News?, today: Date) -> Advice {
   // Whoever is ill is sent to help and gets no plan, whatever else they have said.
   claim (result is :get_help(_)) == answers.health.is_ill()
   claim if result is :get_help(none) { answers.diary.place_on(today) is none }
@@ -81,7 +82,8 @@ pub fn advise(answers: Answers, limits: Limits?, today: Date) -> Advice {
       and every i in 1..walk.path.size { walk.path[i].height < walk.path[i - 1].height }
   }
 
-  // A plan is for someone who felt well today, and is made from their answers and these limits.
+  // A plan is for someone who felt well today, and is made from their answers, these limits and
+  // this news.
   claim if result is :plan(outlook) {
     answers.health.is_well_on(today)
       and outlook.trip.today == today
@@ -89,6 +91,7 @@ pub fn advise(answers: Answers, limits: Limits?, today: Date) -> Advice {
       and outlook.trip.beds == answers.diary.beds(today)
       and outlook.trip.pace == pace_of(answers.diary.timings(today))
       and limits == outlook.trip.limits
+      and news == outlook.trip.news
   }
 
   // Whoever is well is asked about a night that's in doubt, and given no advice until there's none.
@@ -104,14 +107,17 @@ pub fn advise(answers: Answers, limits: Limits?, today: Date) -> Advice {
   }
 
   // There is a plan just when they're well and on the trail, have told us enough, and we know the
-  // limits.
+  // limits and the news.
   spec has_told_enough = is_settled
     and answers.diary.lodge_on(today) != trail.airstrip
     and diary.goes_back_far_enough(answers.diary.beds(today))
     and answers.flight is some(date)
     and 1 <= date.day_number() - today.day_number() <= furthest_flight
   claim (result is :plan(_))
-    == (answers.health.is_well_on(today) and has_told_enough and limits is not none)
+    == (answers.health.is_well_on(today)
+      and has_told_enough
+      and limits is not none
+      and news is not none)
 
   // Nobody else is told that the airstrip is just outside.
   claim (result is :arrived)
@@ -136,8 +142,15 @@ pub fn advise(answers: Answers, limits: Limits?, today: Date) -> Advice {
   if flight > diary.days_after(today, furthest_flight) { return :ask(:flight_too_far) }
 
   chosen = limits else return :ask(:limits)
+  heard = news else return :ask(:news)
   pace = pace_of(answers.diary.timings(today))
-  :plan(Outlook.of(Trip { today, flight, beds, pace, limits: chosen, news: News() }))
+  :plan(Outlook.of(Trip { today, flight, beds, pace, limits: chosen, news: heard }))
+}
+
+// Someone who is ill is told the same with any news, even if it can't be read, as with none.
+pub proof fn news_never_changes_help(answers: Answers, limits: Limits?, news: News?, today: Date) {
+  require answers.health.is_ill()
+  claim advise(answers, limits, news, today) == advise(answers, limits, News(), today)
 }
 
 pub type Outlook {

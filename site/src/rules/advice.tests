@@ -1,5 +1,5 @@
 import ./diary { Lodge, days_after }
-import ./fixtures { march, trip_from }
+import ./fixtures { full, march, trip_from }
 import ./rest
 import ./trail { Place }
 
@@ -15,7 +15,7 @@ fn answers_of(beds: [Place], flight: Date?) -> Answers {
 }
 
 fn advice_for(beds: [Place], flight: Date?) -> Advice {
-  advise(answers_of(beds, flight), Limits {}, march(10))
+  advise(answers_of(beds, flight), Limits {}, News(), march(10))
 }
 
 fn verdict_of(advice: Advice) -> Verdict? {
@@ -109,11 +109,11 @@ test "each way's plan goes that way, sleeps in lodges, and rests only when a res
 test "someone who can't reach the next lodge in a day gets no itinerary" {
   var answers = answers_of([:okharbot, :dobhan], march(30))
   answers.diary.set_minutes(march(10), 600)
-  expect verdict_of(advise(answers, Limits {}, march(10))) == :find_a_pony
+  expect verdict_of(advise(answers, Limits {}, News(), march(10))) == :find_a_pony
 }
 
 test "each answer that's missing or can't be right is asked for" {
-  expect advise(Answers {}, Limits {}, march(10)) == :ask(:health)
+  expect advise(Answers {}, Limits {}, News(), march(10)) == :ask(:health)
   expect advice_for([], march(20)) == :ask(:tonight)
   expect advice_for([:seto_gompa, :bhojpatra], march(20)) == :ask(:earlier_nights)
   expect advice_for([:dobhan], none) == :ask(:flight)
@@ -130,7 +130,7 @@ test "a doubt about any night stops the advice, even at the airstrip or with the
       date = days_after(march(10), days)
       answers.diary.set_lodge(date, tonight)
       answers.diary.set_place(date, :marpo)
-      expect advise(answers, Limits {}, march(10))
+      expect advise(answers, Limits {}, News(), march(10))
         == :settle(Doubt { date, lodge: tonight, place: :marpo })
     }
   }
@@ -138,10 +138,22 @@ test "a doubt about any night stops the advice, even at the airstrip or with the
 
 test "feeling well yesterday doesn't count today, but feeling ill does" {
   var answers = answers_of([:dobhan], march(30))
-  expect advise(answers, Limits {}, march(11)) == :ask(:health)
+  expect advise(answers, Limits {}, News(), march(11)) == :ask(:health)
   answers.health.report_ill()
   answers.health.report_well(march(11))
 
   // Yesterday's lodge says nothing about which way is down from today's.
-  expect advise(answers, Limits {}, march(11)) == :get_help(none)
+  expect advise(answers, Limits {}, News(), march(11)) == :get_help(none)
+}
+
+test "news that can't be read stops a plan, but not the way to help or the end of the trail" {
+  var answers = answers_of([:dobhan, :nak_kharka], march(30))
+  expect advise(answers, Limits {}, none, march(10)) == :ask(:news)
+  expect advise(answers_of([:hawa_tar], none), Limits {}, none, march(10)) == :arrived
+
+  answers.health.report_ill()
+  for heard in [none, some(News { notices: [full(:seto_gompa, 10, 12)] })] {
+    expect advise(answers, Limits {}, heard, march(10)) is :get_help(some(walk))
+      and walk.path == [:nak_kharka, :bhojpatra, :seto_gompa]
+  }
 }

@@ -38,10 +38,11 @@ pub fn Notice.of(place: Place?, first: Date?, until: Until?, today: Date) -> Not
   subject = place else fail Refusal.no_lodge
   if subject == trail.airstrip { fail Refusal.never_full }
   from = first else fail Refusal.no_first
-  check_date(from, today)
+  if from < today { fail Refusal.past }
+  check_reach(from, today)
   match until {
     some(:date(last)) => {
-      check_date(last, today)
+      check_reach(last, today)
       if last < from { fail Refusal.backwards }
       Notice { place: subject, first: from, until: :date(last) }
     }
@@ -54,8 +55,7 @@ pub fn Notice.of(place: Place?, first: Date?, until: Until?, today: Date) -> Not
   }
 }
 
-fn check_date(date: Date, today: Date) {
-  if date < today { fail Refusal.past }
+fn check_reach(date: Date, today: Date) {
   if date.day_number() - today.day_number() > furthest_notice { fail Refusal.too_far }
 }
 

@@ -11,7 +11,7 @@ test "a new notice's dates run from today to 30 days ahead" {
   expect entered(Place.phedi, 0, 30) == full(:phedi, 1, 31)
   expect entered(Place.phedi, 30, 30) == full(:phedi, 31, 31)
   expect entered(trail.pass, -1, 3) fails Refusal.past
-  expect entered(trail.pass, 3, -1) fails Refusal.past
+  expect entered(trail.pass, 3, -1) fails Refusal.backwards
   expect entered(trail.pass, 3, 31) fails Refusal.too_far
   expect entered(trail.pass, 31, 31) fails Refusal.too_far
   expect entered(trail.pass, 4, 3) fails Refusal.backwards

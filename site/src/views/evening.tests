@@ -28,6 +28,43 @@ pub fn set_flight(tab: BrowserTab, flight: Str) {
   tab.press("enter")
 }
 
+pub fn reopen(tab: BrowserTab) {
+  tab.reload()
+  tab.click("All well")
+}
+
+pub fn open_news(tab: BrowserTab) {
+  if not tab.is_visible("Add the notice") { tab.click(css(".news summary")) }
+}
+
+// These dates are days in March. A closure with no last one is until further notice.
+pub fn close_pass(tab: BrowserTab, first: Int, last: Int?) {
+  open_news(tab)
+  tab.click("The pass is closed")
+  tab.type("First date", in_march(first))
+  match last {
+    some(day) => tab.type("Last date", in_march(day))
+    none => tab.click("Until further notice")
+  }
+
+  tab.click("Add the notice")
+}
+
+pub fn fill_lodge(tab: BrowserTab, lodge: Str, first: Int, last: Int) {
+  open_news(tab)
+  tab.click("A lodge is full")
+  tab.type("Which lodge?", lodge)
+  tab.type("First full night", in_march(first))
+  tab.type("Last full night", in_march(last))
+  tab.click("Add the notice")
+}
+
+fn in_march(day: Int) -> Text { "2027-03-{day.zero_pad(2)}" }
+
+pub const up_to_phedi: List<Str> = [
+  "phedi", "dhunga_odar", "nilo_tal", "nak_kharka", "nak_kharka", "seto_gompa", "dobhan",
+]
+
 pub fn withdraw(tab: BrowserTab) {
   tab.click("Nobody is ill now")
   tab.click("Withdraw the report")

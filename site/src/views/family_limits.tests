@@ -1,5 +1,5 @@
 import test_tabs { BrowserTab, css, open_tab }
-import ./evening { answer, has_plan, shown }
+import ./evening { answer, has_plan, reopen, shown }
 
 with test_tabs
 
@@ -53,11 +53,6 @@ fn at_dobhan() -> BrowserTab {
   tab.type("Nightly gain", "300")
   expect shown(tab, ".verdict h2") == ["Take the lower loop."]
   tab
-}
-
-fn reopen(tab: BrowserTab) {
-  tab.reload()
-  tab.click("All well")
 }
 
 fn is_waiting_for_limits(tab: BrowserTab) -> Bool {

@@ -9,11 +9,11 @@ const groups: List<(Stretch, Text)> = [
 ]
 
 // What a select needs to choose a lodge, or none.
-pub view LodgeOptions() {
+pub view LodgeOptions(leaving_out: Place? = none) {
   <option value="">"Choose a lodge"</option>
   for (stretch, title) in groups key title {
     <optgroup label={title}>
-      for lodge in Place.all if lodge.stretch == stretch {
+      for lodge in Place.all if lodge.stretch == stretch and lodge != leaving_out {
         <option value={lodge.name}>"{lodge.title}, {metres(lodge.height)}"</option>
       }
     </optgroup>

@@ -5,6 +5,7 @@ import ../guest
 import ../rules/diary { days_after }
 import ./family_limits { FamilyLimits }
 import ./nights { NightsQuestion }
+import ./trail_news { TrailNews }
 import ./words { day_name }
 
 pub view Questions() {
@@ -13,6 +14,7 @@ pub view Questions() {
     <NightsQuestion/>
     <FlightQuestion/>
     <FamilyLimits/>
+    <TrailNews/>
     <button
       class="start-again"
       disabled={guest.is_blank and guest.advice == :ask(:health)}

@@ -15,6 +15,7 @@ table request(question: Question) -> (Text, Text) {
   :flight_gone    => ("That flight has already left.", "Choose a date after today.")
   :flight_too_far => ("Is that the right date?", "We plan up to {furthest_flight} days ahead.")
   :limits         => ("What are the family's limits?", "The saved limits couldn't be read. Set them again under the questions, or choose our usual ones there.")
+  :news           => ("Is there news from the trail?", "The saved news couldn't be read. Add the notices again under the questions, or confirm there that there's none.")
 }
 
 pub view Request(question: Question) {
