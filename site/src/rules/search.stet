@@ -108,7 +108,8 @@ fn choices(trip: Trip, way: Way, strain: Strain, date: Date) -> List<Walk> {
   allowed
 }
 
-fn closed_from(trip: Trip, way: Way) -> Date? {
+// The date from which this way is closed until further notice.
+pub fn closed_from(trip: Trip, way: Way) -> Date? {
   if way == :over_pass { trip.news.closed_from() } else { none }
 }
 

@@ -1,5 +1,6 @@
 .walking { --cloth: #b8402c; --print: white }
 .rest { --cloth: #2a66ad; --print: white }
+.wait { --cloth: #8347b5; --print: white }
 .in_hand { --cloth: #2f7a4d; --print: white }
 .spare { --cloth: #f0bf3a; --print: #33260a }
 

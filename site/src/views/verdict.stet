@@ -1,9 +1,10 @@
 // The family's answer, in a headline and a few sentences.
+import time { Date }
 import ../rules/advice { Outlook, Question, Verdict, furthest_flight }
-import ../rules/itinerary { Day }
+import ../rules/itinerary { Day, Itinerary }
 import ../rules/limits { thin_air }
-import ../rules/search { Prospect }
-import ../rules/trail { fork }
+import ../rules/search
+import ../rules/trail { Way, fork }
 import ../rules/trip { Trip }
 import ./words { day_name, days, duration, metres }
 
@@ -32,36 +33,39 @@ pub view Arrived() {
   <p>"The airstrip is just outside. Have another cup of tea."</p>
 }
 
-table summary(verdict: Verdict) -> Str {
-  :go_on       => "The pass fits"
-  :head_back   => "The pass fits"
-  :rest        => "The pass fits, after a rest"
-  :wait        => "The pass fits, after a wait"
-  :lower_loop  => "The pass doesn't fit"
-  :walk_down   => "The pass is behind you"
-  :move_flight => "There isn't time"
-  :find_a_pony => "The days are too long for you"
+table summary(verdict: Verdict, is_over_pass: Bool) -> Str {
+  :go_on       | _     => "The pass fits"
+  :head_back   | _     => "The pass fits"
+  :rest        | _     => "The pass fits, after a rest"
+  :wait        | false => "The pass fits, after a wait"
+  :wait        | true  => "The pass is behind you"
+  :lower_loop  | _     => "The pass doesn't fit"
+  :walk_down   | _     => "The pass is behind you"
+  :move_flight | _     => "There isn't time"
+  :find_a_pony | _     => "The days are too long for you"
 }
 
 pub view Answer(outlook: Outlook) {
   verdict = outlook.verdict()
-  tomorrow = outlook.prospect(outlook.advised_way()).itinerary()?.tomorrow()
+  plan = outlook.prospect(outlook.advised_way()).itinerary()
 
-  <p class="eyebrow {verdict.name}">{summary(verdict)}</p>
-  <h2>{headline(verdict, tomorrow?.walk.to.title else "")}</h2>
-  if tomorrow is some(day) {
-    if describe_today(outlook.trip, day) is some(words) { <p class="today">{words}</p> }
-    <p class="tomorrow">{describe_tomorrow(outlook.trip, day)}</p>
+  <p class="eyebrow {verdict.name}">{summary(verdict, outlook.is_over_pass())}</p>
+  <h2>{headline(verdict, plan?.tomorrow().walk.to.title else "")}</h2>
+  if plan is some(itinerary) {
+    if describe_today(outlook.trip, itinerary.tomorrow()) is some(words) {
+      <p class="today">{words}</p>
+    }
+    <p class="tomorrow">{describe_tomorrow(itinerary)}</p>
   }
   <p class="reason">
     if outlook.is_over_pass() {
-      {describe_prospect("The walk down", outlook.trip, outlook.pass)}
+      {describe_prospect("The walk down", outlook, :over_pass)}
     } else {
-      {describe_prospect("The pass", outlook.trip, outlook.pass)}
-      if tomorrow is none {
-        " " {describe_prospect("The lower loop", outlook.trip, outlook.lower)}
+      {describe_prospect("The pass", outlook, :over_pass)}
+      if plan is none {
+        " " {describe_prospect("The lower loop", outlook, :lower_loop)}
       } else if verdict == :head_back and outlook.lower is :fits(_, needed) {
-        " Or finish the lower loop, which needs at least {days(needed)} with the spare one."
+        " Or finish the lower loop, which needs {least_days(outlook.trip, :lower_loop, needed)}."
       }
     }
   </p>
@@ -80,9 +84,9 @@ table headline(verdict: Verdict, next_lodge: Str) -> Text {
 
 // After midnight, a guest may give the bed that they're in as tonight's, and take "tomorrow" for
 // the coming morning. That would skip a rest, so the dates are spelled out, unless they're going
-// down.
+// down. A wait has a date of its own, and mustn't be called a rest.
 fn describe_today(trip: Trip, tomorrow: Day) -> Text? {
-  if not trip.is_resting_today() { return none }
+  if not trip.is_resting_today() or tomorrow.kind == :wait { return none }
 
   today = "Today, {day_name(trip.today)}, counts as a rest day"
   if tomorrow.walk.is_stay() { return "{today}, and {day_name(tomorrow.date)} is another." }
@@ -90,14 +94,22 @@ fn describe_today(trip: Trip, tomorrow: Day) -> Text? {
   "{today}, so don't set off before {day_name(tomorrow.date)}."
 }
 
-fn describe_tomorrow(trip: Trip, day: Day) -> Text {
+fn describe_tomorrow(itinerary: Itinerary) -> Text {
+  day = itinerary.tomorrow()
   walk = day.walk
-  if walk.is_stay() { return reason_to_rest(trip) }
+  if day.kind == :wait { return reason_to_wait(itinerary) }
+  if walk.is_stay() { return reason_to_rest(itinerary.trip) }
 
   crossing = if walk.crosses_pass() { "start before dawn to cross the pass. You " } else { "" }
   direction = if walk.gain() > 0 { "higher" } else { "lower" }
   "Tomorrow you {crossing}walk for {duration(day.minutes)} and sleep at {walk.to.title}, "
     + "{metres(walk.gain().abs())} {direction} than tonight."
+}
+
+fn reason_to_wait(itinerary: Itinerary) -> Text {
+  onward = itinerary.days.first_where(day => day.kind == :walking) else panic("a wait never ends")
+  "Because of the trail news, you wait at {onward.walk.from.title} tomorrow, "
+    + "and set off on {day_name(onward.date)}."
 }
 
 fn reason_to_rest(trip: Trip) -> Text {
@@ -111,13 +123,30 @@ fn reason_to_rest(trip: Trip) -> Text {
   }
 }
 
-fn describe_prospect(subject: Str, trip: Trip, prospect: Prospect) -> Text {
-  match prospect {
+fn describe_prospect(subject: Str, outlook: Outlook, way: Way) -> Text {
+  trip = outlook.trip
+  match outlook.prospect(way) {
     :fits(_, needed) | :too_long(needed) =>
-      "{subject} needs at least {days(needed)} with the spare one, and you have {trip.days_left()}."
-    :too_hard(stage) =>
-      "{subject} is too much at your pace: {stage.from.title} to {stage.to.title} would take you "
-        + "{duration(trip.minutes_for(stage))}, and we allow {trip.hours_allowed(stage)} hours."
-    :closed(_) => "{subject} is closed until further notice."
+      "{subject} needs {least_days(trip, way, needed)}, and you have {trip.days_left()}."
+    :too_hard(
+      stage
+    ) => "{subject} is too much at your pace: {stage.from.title} to {stage.to.title} would take you "
+      + "{duration(trip.minutes_for(stage))}, and we allow {trip.hours_allowed(stage)} hours."
+      + if search.closed_from(trip, way) is some(from) { " It's also {closure(from)}." } else { "" }
+    :closed(from) if from <= trip.today => "{subject} is closed until further notice."
+    :closed(from) => "{subject} is {closure(from)}, and you can't cross it before then."
   }
+}
+
+fn closure(from: Date) -> Text { "closed from {day_name(from)} until further notice" }
+
+fn least_days(trip: Trip, way: Way, needed: Int) -> Text {
+  quoted = "at least {days(needed)} with the spare one"
+  if not trip.news.is_empty()
+      and search.days_without_news(trip, way) is some(usual)
+      and usual < needed {
+    return "{quoted}, or {usual} without the news"
+  }
+
+  quoted
 }
