@@ -1,5 +1,5 @@
 import test_tabs { css, open_blank_tab, open_tab, wait }
-import ./views/evening { answer, shown }
+import ./views/evening { answer, close_pass, fill_lodge, shown }
 
 with test_tabs
 
@@ -24,6 +24,25 @@ test "a printout has the plan and not the questions" {
   expect tab.is_visible("All well")
   tab.set_printing(true)
   expect tab.is_visible("Fly out at dawn") and not tab.is_visible("All well")
+}
+
+test "the notices are printed with the plan, and are easy to enter and remove on a phone" {
+  set_time_limit(120s)
+  tab = answer(["dobhan"], "2027-03-30")
+  tab.resize(320, 800)
+  close_pass(tab, 10, 13)
+  fill_lodge(tab, "gurans_danda", 10, 24)
+  expect not tab.overflows_horizontally(css("html"))
+  for control in [".news li:last-child button", ".news form button", ".news select"] {
+    expect tab.bounding_box(css(control)).height >= 44.0
+  }
+
+  tab.set_printing(true)
+  expect tab.is_visible(css(".notices")) and not tab.is_visible("Add the notice")
+  expect shown(tab, ".notices li") == [
+    "The pass is closed from Wed Mar 10 to Sat Mar 13",
+    "Gurans Danda is full from Wed Mar 10 to Wed Mar 24",
+  ]
 }
 
 test "a guest who asks every evening, and does as they're told, makes their flight" {

@@ -160,4 +160,6 @@ pub fn remove_notice(notice: Notice) {
 }
 
 // Another tab may have added a notice a moment ago, and this doesn't erase it.
-pub fn confirm_no_news() { change_news(it => if it is none { it = News() }) }
+pub fn confirm_no_news() {
+  change_news(it => if it is none { it = News() })
+}

@@ -1,6 +1,7 @@
 // What the family says to someone who isn't ill.
 import ../guest
 import ./doubt { DoubtChoices, DoubtRequest }
+import ./notices { Notices }
 import ./verdict { Answer, Arrived, Request }
 import ./visitors { Visitors }
 import ./ways { Ways }
@@ -17,7 +18,10 @@ pub view Counsel() {
       }
     </div>
     if guest.advice is :settle(doubt) { <DoubtChoices key={doubt.date} doubt={doubt}/> }
-    if guest.advice is :plan(outlook) { <Ways outlook={outlook}/> }
+    if guest.advice is :plan(outlook) {
+      if not outlook.trip.news.is_empty() { <Notices notices={outlook.trip.news.notices}/> }
+      <Ways outlook={outlook}/>
+    }
     if guest.is_blank { <Visitors/> }
   </section>
 }

@@ -179,3 +179,15 @@ test "so do the days to finish the loop, for a guest who is told to head back" {
   for lodge in ["mahabhir", "kodobari"] { fill_lodge(tab, lodge, 2, 2) }
   expect reason(tab).ends_with("needs at least 4 days with the spare one, or 3 without the news.")
 }
+
+test "the notices are shown with the advice, on either tab, even if no way fits" {
+  tab = answer(at_seto_gompa, "2027-03-03")
+  expect tab.count(css(".notices")) == 0
+  close_pass(tab, 1, none)
+  fill_lodge(tab, "marpo", 2, 2)
+  for _ in 0..2 {
+    expect shown(tab, ".counsel .notices li")
+      == ["The pass is closed from Mon Mar 1 until further notice", "Marpo is full on Tue Mar 2"]
+    look_at_the_pass(tab)
+  }
+}

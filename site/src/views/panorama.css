@@ -36,8 +36,9 @@ polyline { fill: none; stroke-linecap: round; stroke-linejoin: round }
 .choosable:hover .glow { fill: var(--lamp); opacity: 0.3 }
 .choosable:hover :is(.hut, .name) { fill: var(--lamp) }
 
-.stay circle { fill: #b8402c; stroke: #fff6e2; stroke-width: 1.5 }
+.stay :is(circle, rect) { fill: #b8402c; stroke: #fff6e2; stroke-width: 1.5 }
 .stay.rest circle { fill: #2a66ad }
+.stay.wait rect { fill: #8347b5 }
 .stay text { fill: white; font-size: 11.5px; font-weight: 700; text-anchor: middle }
 
 /* A phone has room for larger marks, but only for the names that matter most. */

@@ -2,7 +2,8 @@
 import ../guest
 import ../rules/itinerary { Day }
 import ../rules/trail { Place }
-import ./layout { label_spot, points, x_of, y_of }
+import ./layout { MarkSpots, label_spot, mark_spots, points, x_of, y_of }
+import ./notices { Sign }
 import ./scenery { Scenery }
 import ./words { metres }
 
@@ -35,9 +36,9 @@ pub view Panorama() {
   </svg>
 }
 
-fn is_on_trail(day: Day) -> Bool { day.kind is :walking | :rest }
+fn is_on_trail(day: Day) -> Bool { day.kind is :walking | :rest | :wait }
 
-// The stays are the days of the plan that end at this place. Their dates hang below it in a row.
+// The stays are the days of the plan that end at this place. Their dates hang from it in a row.
 // A click on it is a short cut for choosing tonight's lodge from the list, or for saying where
 // someone who is ill is now.
 view Spot(place: Place, beds: [Place], stays: [Day]) {
@@ -45,7 +46,7 @@ view Spot(place: Place, beds: [Place], stays: [Day]) {
   here = if guest.advice is :get_help(way_down) { way_down?.from } else { beds.last() }
   is_here = here == place
   can_choose = (is_ill or beds.is_empty()) and place.is_lodge()
-  label = label_spot(place.stretch)
+  (label, spots) = (label_spot(place.stretch), mark_spots(place))
 
   <g
     class="spot {place.name}"
@@ -67,16 +68,39 @@ view Spot(place: Place, beds: [Place], stays: [Day]) {
       if guest.advice is :get_help(some(way_down)) and way_down.to == place {
         <path class="health-post" d="M10-2h5v5h5v5h-5v5h-5V8H5V3h5Z"/>
       }
-      for i, day in stays key day.date {
+      <Dates stays={stays} first_row={if is_here { 1 } else { 0 }} spots={spots}/>
+      // No lodge turns away someone who is ill.
+      if not is_ill and guest.notices.any(notice => notice.place == place) {
         <g
-          class="stay {day.kind.name}"
-          transform="translate(0 {21 * (if is_here { i + 1 } else { i })})"
+          class="notice"
+          transform="translate({spots.sign_x} {spots.sign_y}) scale({if place.is_lodge() { 0.8 } else { 1.1 }})"
         >
-          <circle r="10"/>
-          <text y="4">"{day.date.day}"</text>
+          <Sign place={place}/>
         </g>
       }
       <text class="name" x={label.x} y={label.y} text-anchor={label.anchor}>{place.title}</text>
     </g>
   </g>
+}
+
+// The waits at a lodge come last, and share one mark, since a month of them wouldn't fit.
+view Dates(stays: [Day], first_row: Int, spots: MarkSpots) {
+  others = stays.filter(day => day.kind != :wait)
+  waits = stays.filter(day => day.kind == :wait).map(day => day.date.day)
+
+  for i, day in others key day.date {
+    <g class="stay {day.kind.name}" transform="translate(0 {spots.step * (first_row + i)})">
+      <circle r="10"/>
+      <text y="4">"{day.date.day}"</text>
+    </g>
+  }
+  if waits.first() is some(first) and waits.last() is some(last) {
+    (x, width) = if waits.size == 1 { (0, 20) } else { (spots.lean, 44) }
+    <g class="stay wait" transform="translate({x} {spots.step * (first_row + others.size)})">
+      <rect x={-width / 2} y="-10" width={width} height="20" rx="10"/>
+      <text y="4">
+        {if waits.size == 1 { "{first}" } else { "{first}–{last}" }}
+      </text>
+    </g>
+  }
 }

@@ -1,5 +1,5 @@
 import test_tabs { BrowserTab, css, open_tab }
-import ./evening { answer, shown }
+import ./evening { answer, close_pass, fill_lodge, shown }
 
 with test_tabs
 
@@ -58,6 +58,43 @@ test "the name of tonight's lodge is never cut off" {
       tab.type("Tonight", lodge.name)
       (name, frame) = (tab.bounding_box(css(".tonight .name")), tab.bounding_box(css(".panorama")))
       expect frame.x <= name.x and name.x + name.width <= frame.x + frame.width
+    }
+  }
+}
+
+test "waits have a mark of their own, which a run of them shares" {
+  tab = answer(["seto_gompa", "dobhan"], "2027-03-20")
+  close_pass(tab, 5, 12)
+  expect stays(tab)[..2] == ["Seto Gompa 2–5", "Bhojpatra 6"]
+  expect shown(tab, ".stay.wait") == ["2–5"] and shown(tab, ".stay.rest") == ["10"]
+
+  // They have to reach Chiso Pani on the 13th, and can't leave it on the 14th.
+  for lodge in ["marpo", "syaubari"] { fill_lodge(tab, lodge, 14, 14) }
+  fill_lodge(tab, "chiso_pani", 14, 20)
+  expect stays(tab).has("Chiso Pani 13 14") and shown(tab, ".stay.wait") == ["2–5", "14"]
+}
+
+test "each place that has a notice is marked, except while someone is ill" {
+  tab = open_tab("/")
+  close_pass(tab, 20, none)
+  for night in [2, 9] { fill_lodge(tab, "nilo_tal", night, night) }
+  expect shown(tab, ".spot:has(.notice) .name") == ["Nilo Tal", "Lungta La"]
+  tab.click(css(".news li:first-child button"))
+  expect shown(tab, ".spot:has(.notice) .name") == ["Nilo Tal"]
+  tab.click("Someone is ill")
+  expect tab.count(css(".notice")) == 0
+}
+
+test "a month of waiting stays in the picture" {
+  set_time_limit(120s)
+  tab = answer(["dobhan"], "2027-05-20")
+  close_pass(tab, 1, 31)
+  for width in [360, 1200] {
+    tab.resize(width, 800)
+    for lodge in ["tallo_bazar", "simalghat", "okharbot", "kodobari"] {
+      tab.type("Tonight", lodge)
+      (mark, frame) = (tab.bounding_box(css(".tonight .wait")), tab.bounding_box(css(".panorama")))
+      expect frame.x <= mark.x and mark.y + mark.height <= frame.y + frame.height
     }
   }
 }

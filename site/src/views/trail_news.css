@@ -14,8 +14,8 @@ form { display: grid; grid-template-columns: minmax(0, 1fr); gap: 0.6rem }
 }
 
 /* Each of these is large enough for a thumb. */
-button, select, input[type="date"], label:has([type="radio"], [type="checkbox"]) { min-height: 2.75rem }
-label:has([type="radio"], [type="checkbox"]) { align-items: center }
+button, select, input[type="date"] { min-height: 2.75rem }
+label:has([type="radio"], [type="checkbox"]) { padding-block: 0.7rem }
 .list button { flex: none; width: 2.75rem }
 
-.list li { justify-content: space-between }
+.list li { flex-wrap: nowrap; justify-content: space-between }

@@ -3,6 +3,8 @@ import ./evening { answer, close_pass, fill_lodge, open_news, pass_midnight, sho
 
 with test_tabs
 
+const remove_phedi = "Remove: Phedi is full on Tue\u{a0}Mar\u{a0}2"
+
 fn listed(tab: BrowserTab) -> List<Text> {
   open_news(tab)
   shown(tab, ".news li")
@@ -73,8 +75,8 @@ test "any one notice can be removed, even if another says the same" {
   tab.click(css(".news li:nth-child(2) button"))
   expect listed(tab)
     == ["The pass is closed from Tue Mar 9 until further notice", "Phedi is full on Tue Mar 2"]
-  tab.click("Remove: The pass is closed from Tue Mar 9 until further notice")
-  tab.click("Remove: Phedi is full on Tue Mar 2")
+  tab.click("Remove: The pass is closed from Tue\u{a0}Mar\u{a0}9 until further notice")
+  tab.click(remove_phedi)
   tab.reload()
   expect listed(tab).is_empty() and shown(tab, ".news p")[0].starts_with("There's no news")
 }
@@ -91,7 +93,7 @@ test "a tab that hasn't yet heard of a notice doesn't lose it by adding or remov
     fill_lodge(tab, "marpo", 3, 3)
     expect listed(tab) == listed(other) + ["Marpo is full on Wed Mar 3"]
   } else {
-    tab.click("Remove: Phedi is full on Tue Mar 2")
+    tab.click(remove_phedi)
     expect listed(tab) == listed(other)[..1]
   }
 }

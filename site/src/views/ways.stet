@@ -60,7 +60,9 @@ view Plan(prospect: Prospect) {
           "{stage.to.title}."
         </p>
       }
-      :closed(_) => <p>"A later flight wouldn't help, since the pass is closed until further notice."</p>
+      :closed(_) => <p>
+        "A later flight wouldn't help, since the pass is closed until further notice."
+      </p>
     }
   </div>
 }
