@@ -1,5 +1,5 @@
 import test_tabs { css, open_blank_tab, open_tab, wait }
-import ./views/evening { answer, close_pass, fill_lodge, shown }
+import ./views/evening { answer, close_pass, fill_lodge, pass_midnight, shown, up_to_phedi }
 
 with test_tabs
 
@@ -61,6 +61,28 @@ test "a guest who asks every evening, and does as they're told, makes their flig
     "Walk down to Marpo.", "Walk down to Hawa Tar.", "Stay where you are.",
   ]
   expect tab.is_visible("Today is Sun Mar 7. Planes leave Hawa Tar at dawn.")
+}
+
+test "so does one who waits for the pass to open, and nothing is said of news that's over" {
+  set_time_limit(120s)
+  tab = answer(up_to_phedi, "2027-03-08")
+  close_pass(tab, 2, 3)
+  var advice = shown(tab, ".verdict h2")
+  for lodge in ["phedi", "high_camp", "chiso_pani", "marpo"] {
+    pass_midnight([tab])
+    tab.click("All well")
+    tab.type("Tonight", lodge)
+    advice += shown(tab, ".verdict h2")
+  }
+
+  expect advice == [
+    "Wait here at Phedi.",
+    "Go on to High Camp.",
+    "Go on to Chiso Pani.",
+    "Walk down to Marpo.",
+    "Walk down to Hawa Tar.",
+  ]
+  expect tab.count(css(".notices, .notice")) == 0
 }
 
 test "the date is brought up to date as soon as the page is looked at again" {

@@ -191,3 +191,11 @@ test "the notices are shown with the advice, on either tab, even if no way fits"
     look_at_the_pass(tab)
   }
 }
+
+test "a guest who would wait on the loop for the pass is still told how to finish the loop" {
+  tab = answer(["kodobari"], "2027-03-30")
+  close_pass(tab, 1, 20)
+  expect headline(tab) == "Wait here at Kodobari."
+  expect reason(tab)
+    .ends_with("Or finish the lower loop, which needs at least 2 days with the spare one.")
+}

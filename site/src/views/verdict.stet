@@ -48,6 +48,7 @@ table summary(verdict: Verdict, is_over_pass: Bool) -> Str {
 pub view Answer(outlook: Outlook) {
   verdict = outlook.verdict()
   plan = outlook.prospect(outlook.advised_way()).itinerary()
+  is_leaving_loop = verdict is :head_back | :wait and outlook.trip.tonight().stretch == :foothills
 
   <p class="eyebrow {verdict.name}">{summary(verdict, outlook.is_over_pass())}</p>
   <h2>{headline(verdict, plan?.tomorrow().walk.to.title else "")}</h2>
@@ -64,7 +65,7 @@ pub view Answer(outlook: Outlook) {
       {describe_prospect("The pass", outlook, :over_pass)}
       if plan is none {
         " " {describe_prospect("The lower loop", outlook, :lower_loop)}
-      } else if verdict == :head_back and outlook.lower is :fits(_, needed) {
+      } else if is_leaving_loop and outlook.lower is :fits(_, needed) {
         " Or finish the lower loop, which needs {least_days(outlook.trip, :lower_loop, needed)}."
       }
     }
