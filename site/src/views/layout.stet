@@ -49,7 +49,12 @@ pub data MarkSpots { step: Int, lean: Int, sign_x: Int, sign_y: Int }
 // The dates hang below a lodge, unless its name is there or they would fall off the picture.
 pub fn mark_spots(place: Place) -> MarkSpots {
   match (place, place.stretch) {
-    (:tallo_bazar | :simalghat, _) | (_, :foothills) => MarkSpots { step: -21, lean: 0, sign_x: -17, sign_y: 2 }
+    (:tallo_bazar | :simalghat, _) | (_, :foothills) => MarkSpots {
+      step: -21,
+      lean: 0,
+      sign_x: -17,
+      sign_y: 2,
+    }
     (_, :summit) => MarkSpots { step: 21, lean: 0, sign_x: 0, sign_y: 0 }
     (_, :far_side) => MarkSpots { step: 21, lean: -12, sign_x: 5, sign_y: -17 }
     else => MarkSpots { step: 21, lean: 12, sign_x: 0, sign_y: -17 }
