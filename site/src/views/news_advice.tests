@@ -1,6 +1,6 @@
 // What the page says once there's news.
 import test_tabs { BrowserTab, css }
-import ./evening { answer, close_pass, fill_lodge, set_flight, shown, up_to_phedi }
+import ./evening { answer, close_pass, fill_lodge, pass_midnight, set_flight, shown, up_to_phedi }
 
 with test_tabs
 
@@ -198,4 +198,17 @@ test "a guest who would wait on the loop for the pass is still told how to finis
   expect headline(tab) == "Wait here at Kodobari."
   expect reason(tab)
     .ends_with("Or finish the lower loop, which needs at least 2 days with the spare one.")
+}
+
+// In the small hours "tonight" can mean the bed that they're in, and "tomorrow" the coming morning.
+test "whoever asks again just after midnight isn't sent down a day early to a full lodge" {
+  tab = answer(["chiso_pani"], "2027-03-06")
+  for lodge in ["marpo", "syaubari"] { fill_lodge(tab, lodge, 2, 2) }
+  pass_midnight([tab])
+  tab.click("All well")
+  tab.type("Tonight", "chiso_pani")
+  expect said(tab)[1..3] == [
+    "Walk down to Marpo.",
+    "Marpo is full tonight, Tue Mar 2, so don't set off before Wed Mar 3.",
+  ]
 }

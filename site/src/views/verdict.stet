@@ -85,14 +85,17 @@ table headline(verdict: Verdict, next_lodge: Str) -> Text {
 
 // After midnight, a guest may give the bed that they're in as tonight's, and take "tomorrow" for
 // the coming morning. That would skip a rest, so the dates are spelled out, unless they're going
-// down. A wait has a date of its own, and mustn't be called a rest.
+// down to a lodge that has room today. A wait has a date of its own, and mustn't be called a rest.
 fn describe_today(trip: Trip, tomorrow: Day) -> Text? {
   if not trip.is_resting_today() or tomorrow.kind == :wait { return none }
 
   today = "Today, {day_name(trip.today)}, counts as a rest day"
   if tomorrow.walk.is_stay() { return "{today}, and {day_name(tomorrow.date)} is another." }
-  if tomorrow.walk.stays_within(trip.tonight().height) { return none }
-  "{today}, so don't set off before {day_name(tomorrow.date)}."
+
+  warning = "so don't set off before {day_name(tomorrow.date)}."
+  if not tomorrow.walk.stays_within(trip.tonight().height) { return "{today}, {warning}" }
+  if not trip.news.bars(tomorrow.walk.to, trip.today) { return none }
+  "{tomorrow.walk.to.title} is full tonight, {day_name(trip.today)}, {warning}"
 }
 
 fn describe_tomorrow(itinerary: Itinerary) -> Text {
