@@ -1,5 +1,6 @@
 import ./diary { Lodge, days_after }
 import ./fixtures { full, march, trip_from }
+import ./news { Notice }
 import ./rest
 import ./trail { Place }
 
@@ -45,13 +46,21 @@ test "beyond the pass, no earlier nights would change the plan" (
   pace: SomePace,
   limits: Limits,
   days_left: SomeDays,
+  last_full_nights: [SomeDate; 2],
 ) {
+  all_full: List<Notice> = [
+    full(:marpo, 11, last_full_nights[0]),
+    full(:syaubari, 11, last_full_nights[1]),
+  ]
   for tonight in Place.all.filter(place => place.stretch == :far_side and place != trail.airstrip) {
-    told = Outlook.of(trip_from([tonight], days_left, pace, limits))
-    beds: List<Place> = [earlier[0], earlier[1], earlier[2], tonight]
-    whole = Outlook.of(trip_from(beds, days_left, pace, limits))
-    expect told.verdict() == whole.verdict()
-    expect told.pass.itinerary()?.days == whole.pass.itinerary()?.days
+    for count in 0..=all_full.size {
+      notices = all_full[..count]
+      told = Outlook.of(trip_from([tonight], days_left, pace, limits, notices))
+      beds: List<Place> = [earlier[0], earlier[1], earlier[2], tonight]
+      whole = Outlook.of(trip_from(beds, days_left, pace, limits, notices))
+      expect told.verdict() == whole.verdict()
+      expect told.pass.itinerary()?.days == whole.pass.itinerary()?.days
+    }
   }
 }
 
@@ -63,6 +72,7 @@ fn is_onward(walk: Walk) -> Bool {
 }
 
 type SomePace = Int where 80 <= it <= 170
+type SomeDate = Int where 11 <= it <= 16
 type SomeDays = Int where 0 <= it <= 25
 
 test "a walk toward the pass is called going on just when no step of it goes back" (

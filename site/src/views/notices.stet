@@ -1,8 +1,8 @@
 // How the notices are shown with a plan, and on the mountain.
 import time { Date }
 import ../rules/news { Notice }
-import ./words { day_name }
 import ../rules/trail { Place }
+import ./words { day_name }
 
 pub fn describe(notice: Notice) -> Text {
   subject = if notice.place == trail.pass {

@@ -71,10 +71,8 @@ view Spot(place: Place, beds: [Place], stays: [Day]) {
       <Dates stays={stays} first_row={if is_here { 1 } else { 0 }} spots={spots}/>
       // No lodge turns away someone who is ill.
       if not is_ill and guest.notices.any(notice => notice.place == place) {
-        <g
-          class="notice"
-          transform="translate({spots.sign_x} {spots.sign_y}) scale({if place.is_lodge() { 0.8 } else { 1.1 }})"
-        >
+        size = if place.is_lodge() { 0.8 } else { 1.1 }
+        <g class="notice" transform="translate({spots.sign_x} {spots.sign_y}) scale({size})">
           <Sign place={place}/>
         </g>
       }

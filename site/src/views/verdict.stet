@@ -132,11 +132,13 @@ fn describe_prospect(subject: Str, outlook: Outlook, way: Way) -> Text {
   match outlook.prospect(way) {
     :fits(_, needed) | :too_long(needed) =>
       "{subject} needs {least_days(trip, way, needed)}, and you have {trip.days_left()}."
-    :too_hard(
-      stage
-    ) => "{subject} is too much at your pace: {stage.from.title} to {stage.to.title} would take you "
-      + "{duration(trip.minutes_for(stage))}, and we allow {trip.hours_allowed(stage)} hours."
-      + if search.closed_from(trip, way) is some(from) { " It's also {closure(from)}." } else { "" }
+    :too_hard(stage) => {
+      words = "{subject} is too much at your pace: {stage.from.title} to {stage.to.title} would "
+        + "take you {duration(trip.minutes_for(stage))}, and we allow "
+        + "{trip.hours_allowed(stage)} hours."
+      from = search.closed_from(trip, way) else return words
+      "{words} It's also {closure(from)}."
+    }
     :closed(from) if from <= trip.today => "{subject} is closed until further notice."
     :closed(from) => "{subject} is {closure(from)}, and you can't cross it before then."
   }
