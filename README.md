@@ -77,6 +77,7 @@ only until a reload.
 
 "Go on" never sends anyone back along the lower loop. A guest on the loop whose walk tomorrow is for
 the pass is told to head back toward Dobhan and, if the loop fits too, the days needed to finish it.
+One who waits there for the pass is told those days as well.
 
 Of the routes that fit, the page picks the one with the easiest days and the smallest climbs, so it
 may use more days than the least that it quotes. It plans for a flight up to 90 days away.
@@ -101,7 +102,8 @@ that lodge to choose again, or to turn round.
 
 The date is the device's, and changes at midnight. So in the small hours, the bed that a guest is in
 is last night's. If they give it as tonight's too, that makes today a rest day, and any advice to
-climb or to rest says so, with both dates.
+climb or to rest says so, with both dates. So does advice to go down to a lodge that's full today.
+Advice to wait gives the date to set off. The page knows only the news that the family has entered.
 
 ## What's proved
 
@@ -114,14 +116,22 @@ those on the page's handlers, which are in site/src/app.stet and site/src/illnes
   limits on hours and height. The claims take the fixed numbers (3,000 m, 700 m, two hours more and
   80%) from the code, so that those are right is only tested.
 - **Days.** Every itinerary has one day for each date between today and the flight, and ends with
-  its only spare day, at the airstrip. Its days of walking, rest and in hand, and the spare one, add
-  up to the days that are left.
+  its only spare day, at the airstrip. Its days of walking, rest, waiting and in hand, and the spare
+  one, add up to the days that are left.
+- **News.** No itinerary crosses the pass on a closed date, sends anyone up to High Camp on the eve
+  of one, or arrives at a lodge on a night that it's full. What's proved above holds however the news
+  bends it. A night in the same bed on the trail is called a wait exactly when rule 10 says so, and
+  otherwise a rest. No wait is at the airstrip.
+- **Notices.** A new one is accepted exactly when rule 8 allows it, and says what was entered.
+  Removing one leaves all the others. Dropping those that are over frees no date from today on.
+  That the form and the saved list use these rightly is only tested.
 - **Who gets a plan.** One is made exactly when the guest felt well today, has no night in doubt,
-  isn't at the airstrip, has given enough nights and flies in 1 to 90 days, and the limits could be
-  read. It uses their flight and those limits. Nights that go back to one below 3,000 m are always
-  enough, and so are 21. Only a guest who is well and at the airstrip, with no night in doubt, is
-  told that they've arrived. A saved "All well" doesn't count in a page that hasn't been told it.
-  Keeping track of that, and telling whether the limits could be read, are only tested.
+  isn't at the airstrip, has given enough nights and flies in 1 to 90 days, and the limits and the
+  news could be read. It uses their flight, those limits and that news. Nights that go back to one
+  below 3,000 m are always enough, and so are 21. Only a guest who is well and at the airstrip, with
+  no night in doubt, is told that they've arrived. A saved "All well" doesn't count in a page that
+  hasn't been told it. Keeping track of that, and telling whether the limits and the news could be
+  read, are only tested.
 - **Nights in doubt.** Recording a place leaves every night and walking time as it was. Whoever is
   well and has a night in doubt is asked about one, and no plan counts a bed other than the place
   that's recorded for its date. Giving a night's lodge settles that doubt and no other, and keeping
@@ -133,19 +143,21 @@ those on the page's handlers, which are in site/src/app.stet and site/src/illnes
 - **Pace.** A plan uses the guest's own: their time over the family's for the walks that they timed
   in the last 21 days, rounded up to a whole percentage, and at least 80%. Finding the walk between
   two nights' lodges is only tested.
-- **The verdict.** If the search found time for the pass, it's to rest exactly when tomorrow's bed is
-  tonight's. Otherwise it's to head back from the loop, to walk down from beyond the pass, and to go
-  on from anywhere else. If only the lower loop fits, it's that. If neither does, it's to move the
-  flight when some way lacks only days, and otherwise to find a pony.
+- **The verdict.** If the search found time for the pass, it's to stay exactly when tomorrow's bed is
+  tonight's: to rest if a rest is due short of the pass, and else to wait. Otherwise it's to head back
+  from the loop, to walk down from beyond the pass, and to go on from anywhere else. If only the
+  lower loop fits, it's that. If neither does, it's to move the flight when some way lacks only days,
+  and otherwise to find a pony. A pass that the search calls closed doesn't count as lacking days.
 - **The advised way** is the one that the verdict speaks of. When the flight has to move, it's the
   way that moves it least, by the days that the search quotes.
 - **Illness.** The advice for someone who has reported it is always to get help, and never an
   itinerary. Once they've chosen a place today or given tonight's lodge, the way to help starts
   there, the place coming first. It goes lower at each step, and ends at the first health post that
-  it reaches. Putting the report and its copy together loses no symptom, and adds none.
+  it reaches. Putting the report and its copy together loses no symptom, and adds none. The advice
+  is the same with any news, or with news that can't be read, as with none.
 - **Withdrawing a report.** No handler, action or task erases the saved report except after a yes to
-  "Is nobody ill?". The page saves only through five short functions, which app.stet lists, and the
-  one that amends the report always leaves a report. The proof stops at those five: that each saves
+  "Is nobody ill?". The page saves only through six short functions, which app.stet lists, and the
+  one that amends the report always leaves a report. The proof stops at those six: that each saves
   to the right place, and that the report is read back, is only tested. It also rests on Stet's
   experimental model of a page.
 
@@ -153,16 +165,21 @@ those on the page's handlers, which are in site/src/app.stet and site/src/illnes
 
 - The search isn't proved. Its route is checked on every call, by the only function that can make an
   itinerary, and it's that check which is proved. A bad route would be a panic, and not a plan.
+- The pass is only called closed if some notice closes it until further notice.
 - Saved limits, lodges and walking times are checked against their ranges as they're read, and the
-  limits for all three being there. Damage that turns one allowed value into another goes unseen.
+  limits for all three being there. A saved notice has to have all its parts, and its last date has
+  to be from 0 to 30 days after its first. Damage that turns one allowed value into another goes
+  unseen.
 
 ## What's only tested
 
 - That the search finds a route whenever there is one, and the least days that it quotes. These are
-  compared with a slow model that tries every choice of stops and rests. Neither turns back midway.
-- That it picks the gentlest route, and that a plan still fits on each evening that it's followed.
-- That the plan for the pass crosses it and the one for the loop doesn't, that nobody sleeps on the
-  pass, and that a rest is only planned when it's due.
+  compared with a slow model that tries every choice of stops, rests and waits. Neither turns back
+  midway. The same goes for a pass that's called closed, and for the days without the news.
+- That it picks the gentlest route, with the fewest and lowest waits among equals, and keeps the plan
+  without news where it can. That a plan still fits on each evening that it's followed.
+- That the plan for the pass crosses it and the one for the loop doesn't, and that nobody sleeps on
+  the pass.
 - That beyond the pass, tonight's lodge is enough, and earlier nights wouldn't change the stops.
 - That "Go on" is said only of a walk in which no step goes back.
 - That someone between lodges isn't sent uphill. The page's directions are followed from every lodge
@@ -172,6 +189,9 @@ those on the page's handlers, which are in site/src/app.stet and site/src/illnes
 - That a place and a doubt outlast reloads and midnight, and that each opening of the page asks how
   everyone is. Both are tried with drawn runs of two tabs.
 - That no plan is made with other limits when a character or the end of the saved ones is cut out.
+- That notices outlast reloads and clearing, reach other tabs and change none of a guest's answers.
+  That saved news can't be read once a character or its end is cut out, and that the help screen
+  looks the same whatever the news.
 - All else that the page shows and saves: its sentences, the table, the flags, the picture, which
   way's tab is open, the change of date, and full storage.
 
