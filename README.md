@@ -119,9 +119,9 @@ those on the page's handlers, which are in site/src/app.stet and site/src/illnes
   its only spare day, at the airstrip. Its days of walking, rest, waiting and in hand, and the spare
   one, add up to the days that are left.
 - **News.** No itinerary crosses the pass on a closed date, sends anyone up to High Camp on the eve
-  of one, or arrives at a lodge on a night that it's full. What's proved above holds however the news
-  bends it. A night in the same bed on the trail is called a wait exactly when rule 10 says so, and
-  otherwise a rest. No wait is at the airstrip.
+  of one, or arrives at a lodge on a night that it's full. What's proved above holds however the
+  news bends it. A night in the same bed on the trail is called a wait exactly when rule 10 says so,
+  and otherwise a rest. No wait is at the airstrip.
 - **Notices.** A new one is accepted exactly when rule 8 allows it, and says what was entered.
   Removing one leaves all the others. Dropping those that are over frees no date from today on.
   That the form and the saved list use these rightly is only tested.

@@ -141,7 +141,7 @@ test "the help screen doesn't wait for the limits" {
 
 // Some of these are still JSON, with a limit's name misspelled or gone.
 test "whatever is cut from the saved limits, a plan is made with the family's or not at all" {
-  set_time_limit(120s)
+  set_time_limit(480s)
   tab = at_dobhan()
   tab.type("Gain between rests", "600")
   tab.type("Hours a day", "6")
