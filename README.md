@@ -69,8 +69,9 @@ only until a reload.
    the pass is closed the next day. Nobody arrives to sleep at a lodge on a night that it's full.
    They may walk through it, and whoever slept there the night before keeps their bed. No plan turns
    back midway, so someone who is already at High Camp may be kept there through a closure, however
-   long. News changes no night, walking time or pace, and never the way to help. No lodge turns away
-   someone who is ill, so the help screen neither shows the news nor waits for it.
+   long. The rule for High Camp only looks one day ahead, so a plan may also arrive earlier and stay
+   there. News changes no night, walking time or pace, and never the way to help. No lodge turns
+   away someone who is ill, so the help screen neither shows the news nor waits for it.
 10. **Waits.** A plan may wait at any lodge on its way. A wait is another night in the same bed when
     no rest is due, or anywhere beyond the pass. It starts the count toward a rest again. Days in
     hand stay at the airstrip.
@@ -102,8 +103,8 @@ that lodge to choose again, or to turn round.
 
 The date is the device's, and changes at midnight. So in the small hours, the bed that a guest is in
 is last night's. If they give it as tonight's too, that makes today a rest day, and any advice to
-climb or to rest says so, with both dates. So does advice to go down to a lodge that's full today.
-Advice to wait gives the date to set off. The page knows only the news that the family has entered.
+climb or to rest says so, with both dates. Advice to wait gives the date to set off, and so does
+advice to go down to a lodge that's still full today.
 
 ## What's proved
 
