@@ -65,16 +65,32 @@ only until a reload.
    confirms that there's none. Either way, the notices that were there are lost. News that's deleted
    outright looks like none, and a change that the browser refused to save lasts only until a
    reload, and only in that tab.
-9. **Plans and the news.** Nobody crosses on a closed date, or is sent up to sleep at High Camp when
-   the pass is closed the next day. Nobody arrives to sleep at a lodge on a night that it's full.
-   They may walk through it, and whoever slept there the night before keeps their bed. No plan turns
-   back midway, so someone who is already at High Camp may be kept there through a closure, however
-   long. The rule for High Camp only looks one day ahead, so a plan may also arrive earlier and stay
-   there. News changes no night, walking time or pace, and never the way to help. No lodge turns
-   away someone who is ill, so the help screen neither shows the news nor waits for it.
+9. **Plans and the news.** Nobody crosses on a closed date. A plan that sends someone up to High Camp
+   doesn't have them sleep there on the eve of any closed date, on the night that they arrive or on
+   a later one. Whoever is at High Camp tonight may stay, and since no plan turns back midway, they
+   may be kept there through a closure, however long. Nobody arrives to sleep at a lodge on a night
+   that it's full. They may walk through it, and whoever slept there the night before keeps their
+   bed. News changes no night, walking time or pace, and never the way to help. No lodge turns away
+   someone who is ill, so the help screen neither shows the news nor waits for it.
 10. **Waits.** A plan may wait at any lodge on its way. A wait is another night in the same bed when
     no rest is due, or anywhere beyond the pass. It starts the count toward a rest again. Days in
     hand stay at the airstrip.
+11. **The reminder.** Where the page asks "Where are you sleeping tonight?", it first repeats the
+    first day of the last plan that it gave yesterday, on the way that it advised, whichever way the
+    guest was looking at. So it comes after "All well", and after any night in doubt. A walk has its
+    time and its change in height, and over the pass it says to start before dawn. A night in the
+    same bed is a rest or a wait, as it was in the plan. Its button gives that lodge as tonight's,
+    just as the list does, and nothing else about it changes an answer. It stays all day, whenever
+    tonight has no lodge, outlasts reloads and shows in other tabs. There's none if the page gave no
+    plan yesterday, or if its last verdict then was to move the flight or ask about a pony. A tab
+    that's out of sight gives no plan. The advice is kept with the night on which it was given, so it
+    goes when that night's lodge is changed, and when the page is cleared for the next guest. Undo
+    brings it back with the answers.
+12. **A reminder that's out of date.** Rules 1 to 3 and 9 outrank the reminder. If its walk would now
+    break one, because the news, the limits or the guest's answers have changed since, the page says
+    what it had advised, and to ask the family before setting off. It then has no button. The same
+    goes for a walk that can't be checked, because the limits or the news can't be read or an earlier
+    night is missing. A rest or a wait is always repeated.
 
 "Go on" never sends anyone back along the lower loop. A guest on the loop whose walk tomorrow is for
 the pass is told to head back toward Dobhan and, if the loop fits too, the days needed to finish it.
