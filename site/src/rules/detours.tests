@@ -49,6 +49,12 @@ test "a guest who is already at High Camp waits there" {
     == "rest wait wait chiso_pani marpo hawa_tar"
 }
 
+test "a guest who would be held at High Camp by a full lodge until a closure waits below it" {
+  trip =
+    trip_from([:phedi, :phedi], 12, pace: 120, notices: [full(:chiso_pani, 12, 12), closed(13, 15)])
+  expect stops(prospect(trip, :over_pass)).starts_with("wait wait wait wait high_camp chiso_pani")
+}
+
 test "the lower loop waits for a bed too, and takes no notice of the pass" {
   notices: List<Notice> = [closed_from(10), full(:gurans_danda, 11, 12), full(:mahabhir, 11, 12)]
   expect stops(prospect(trip_from([:dobhan], 9, notices: notices), :lower_loop))

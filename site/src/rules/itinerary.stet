@@ -32,7 +32,7 @@ pub type Itinerary { pub readonly trip: Trip, pub readonly days: List<Day> }
   // Every day keeps the family's limits, given all the nights before it.
   claim every i, day in @days { keeps_limits(@trip, beds_after(@trip, @days[..i]), day) }
   // Every day keeps to the news, and a wait is never taken for a rest, or a rest for a wait.
-  claim every day in @days { heeds_news(@trip.news, day) }
+  claim every i, day in @days { heeds_news(@trip.news, @days[..i], day) }
   claim every i, day in @days { is_rightly_named(@trip, beds_after(@trip, @days[..i]), day) }
 
 spec fn beds_after(trip: Trip, days: [Day]) -> [Place] { trip.beds + days.map(day => day.walk.to) }
@@ -50,12 +50,13 @@ spec fn keeps_limits(trip: Trip, beds: [Place], day: Day) -> Bool {
     and day.minutes <= 60 * (limits.day_hours + extra_hours)
 }
 
-spec fn heeds_news(news: News, day: Day) -> Bool {
+spec fn heeds_news(news: News, earlier: [Day], day: Day) -> Bool {
   (walk, date) = (day.walk, day.date.day_number())
   arrives = walk.from != walk.to
+  was_sent = arrives or earlier.any(other => other.walk.from != other.walk.to)
 
   not (walk.path.has(:lungta_la) and is_barred(news, :lungta_la, date))
-    and not (arrives and walk.to == :high_camp and is_barred(news, :lungta_la, date + 1))
+    and not (was_sent and walk.to == :high_camp and is_barred(news, :lungta_la, date + 1))
     and not (arrives and is_barred(news, walk.to, date))
 }
 
@@ -86,7 +87,8 @@ pub fn Itinerary.of(trip: Trip, route: [Walk]) -> Itinerary? {
 
     walk = if i < route.size { route[i] } else { Walk.staying_at(airstrip) }
     (strain, date) = (rest.strain_of(beds, trip.limits), days_after(trip.today, i + 1))
-    if not trip.allows(walk, strain) or not trip.is_open(walk, date) { return none }
+    has_set_off = days.any(day => not day.walk.is_stay())
+    if not trip.allows(walk, strain) or not trip.is_open(walk, date, has_set_off) { return none }
     is_last = i == days_left - 1
     kind = kind_of(is_last, walk.is_stay(), walk.to == airstrip, trip.calls_for_rest(strain))
     next = Day { date, kind, walk, minutes: trip.minutes_for(walk) }
@@ -134,4 +136,16 @@ pub proof fn nobody_is_turned_away(itinerary: Itinerary, day: Day, notice: Notic
   require notice.first <= day.date and if notice.until is :date(last) { day.date <= last }
   claim if notice.place == :lungta_la { not day.walk.path.has(:lungta_la) }
   claim if day.walk.to == notice.place { day.walk.from == notice.place }
+}
+
+// So is this. Someone who isn't at High Camp tonight never wakes up there to a closed pass.
+pub proof fn nobody_is_sent_up_to_sit_out(itinerary: Itinerary, at: Int, notice: Notice) {
+  require 0 <= at < itinerary.days.size and itinerary.trip.tonight() != :high_camp
+  require itinerary.trip.news.notices.has(notice) and notice.place == :lungta_la
+
+  spec day = itinerary.days[at]
+
+  require notice.first <= day.date and if notice.until is :date(last) { day.date <= last }
+
+  claim day.walk.from != :high_camp
 }

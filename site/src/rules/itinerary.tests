@@ -81,6 +81,19 @@ test "nobody is sent up to High Camp before a closed date, but whoever is there 
   expect fits_with(closed(11, 12), [:high_camp], [:high_camp, :high_camp] + crossing)
 }
 
+test "nor is anyone who was sent up kept there before a closed date, to rest or to wait" {
+  for beds in [rested, [:nak_kharka, :nak_kharka, :dhunga_odar, :phedi]] {
+    expect not fits_with(closed(13, 13), beds, [:high_camp, :high_camp, :high_camp] + crossing)
+    expect fits_with(closed(14, 14), beds, [:high_camp, :high_camp] + crossing)
+  }
+}
+
+test "whoever leaves High Camp and comes back has been sent up like anyone else" {
+  down_and_up: List<Place> = [:phedi, :high_camp, :high_camp, :high_camp]
+  expect not fits_with(closed(14, 14), [:high_camp, :high_camp], down_and_up + crossing)
+  expect fits_with(closed(16, 16), [:high_camp, :high_camp], down_and_up + crossing)
+}
+
 test "nobody arrives at a full lodge, but they may walk through it or keep their bed" {
   expect not fits_with(full(:chiso_pani, 11, 11), rested, crossing)
   expect fits_with(full(:marpo, 11, 20), rested, crossing)

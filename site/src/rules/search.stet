@@ -101,11 +101,12 @@ fn choices(trip: Trip, way: Way, strain: Strain, date: Date) -> List<Walk> {
   is_closed = closed_from(trip, way) is some(from) and from <= date
   if is_closed and strain.bed.stretch != :far_side { return [] }
 
-  ahead = walks.ahead(strain.bed, way)
-  var allowed = ahead.filter(walk => trip.allows(walk, strain) and trip.is_open(walk, date))
+  var allowed = walks.ahead(strain.bed, way).filter(walk => trip.allows(walk, strain))
   may_wait = not trip.news.is_empty() and strain.bed != airstrip
   if may_wait or strain.needs_rest(trip.limits) { allowed.push(Walk.staying_at(strain.bed)) }
-  allowed
+
+  // No route comes back to a lodge that it has left.
+  allowed.filter(walk => trip.is_open(walk, date, strain.bed != trip.tonight()))
 }
 
 // The date from which this way is closed until further notice.

@@ -136,6 +136,12 @@ fn model_is_barred(trip: Trip, place: Place, day: Int) -> Bool {
   })
 }
 
+fn model_may_stay(trip: Trip, bed: Place, day: Int) -> Bool {
+  bed != :high_camp
+    or trip.tonight() == :high_camp
+    or not model_is_barred(trip, :lungta_la, day + 1)
+}
+
 fn model_heeds(trip: Trip, walk: Walk, day: Int) -> Bool {
   not (walk.path.has(:lungta_la) and model_is_barred(trip, :lungta_la, day))
     and not (walk.to == :high_camp and model_is_barred(trip, :lungta_la, day + 1))
@@ -147,7 +153,7 @@ data ModelPlan { stops: List<Place> = [], effort: Int = 0, waits: List<Int> = []
 fn ModelPlan.rank(self) -> (Int, Int, Int) { (@effort, @waits.size, @waits.sum()) }
 
 // Every plan that starts like this one and is at the airstrip within so many days. It may stay in
-// any bed on any night.
+// any bed on any night that the rule for High Camp allows.
 fn model_plans(trip: Trip, way: Way, plan: ModelPlan, days: Int) -> List<ModelPlan> {
   (beds, day) = (trip.beds + plan.stops, plan.stops.size + 1)
   bed = beds[beds.size - 1]
@@ -159,7 +165,8 @@ fn model_plans(trip: Trip, way: Way, plan: ModelPlan, days: Int) -> List<ModelPl
     stay.waits.push(bed.height)
   }
 
-  var found = model_plans(trip, way, stay, days)
+  var found = List<ModelPlan>()
+  if model_may_stay(trip, bed, day) { found += model_plans(trip, way, stay, days) }
   for walk in walks.ahead(bed, way) {
     if not model_allows(trip, beds, walk) or not model_heeds(trip, walk, day) { continue }
     minutes = (walk.family_minutes * trip.pace + 499) / 500 * 5
@@ -259,7 +266,8 @@ fn model_crosses(trip: Trip, beds: [Place], before: Date) -> Bool {
   if bed.stretch == :far_side { return true }
   if days_after(trip.today, day) >= before { return false }
 
-  model_crosses(trip, beds + [bed], before) or walks.ahead(bed, :over_pass).any(walk => {
+  if model_may_stay(trip, bed, day) and model_crosses(trip, beds + [bed], before) { return true }
+  walks.ahead(bed, :over_pass).any(walk => {
     model_allows(trip, beds, walk)
       and model_heeds(trip, walk, day)
       and model_crosses(trip, beds + [walk.to], before)

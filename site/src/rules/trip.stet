@@ -51,15 +51,16 @@ pub fn Trip.allows(self, walk: Walk, strain: Strain) -> Bool {
   not strain.needs_rest(@limits) or walk.stays_within(walk.from.height)
 }
 
-// Whether the news lets them make this walk on that date. Whoever stays keeps their bed.
-pub fn Trip.is_open(self, walk: Walk, date: Date) -> Bool {
+// Whether the news lets them make this walk on that date. Whoever stays keeps their bed, but only
+// someone who hasn't left tonight's may be at High Camp on the eve of a closed date.
+pub fn Trip.is_open(self, walk: Walk, date: Date, has_set_off: Bool) -> Bool {
   if walk.crosses_pass() and @news.bars(trail.pass, date) { return false }
-  if walk.is_stay() { return true }
+  if walk.is_stay() and not has_set_off { return true }
   if walk.to == trail.last_before_pass and @news.bars(trail.pass, days_after(date, 1)) {
     return false
   }
 
-  not @news.bars(walk.to, date)
+  walk.is_stay() or not @news.bars(walk.to, date)
 }
 
 // Whether another night in the same bed is a rest, and not a wait. Beyond the pass no walk climbs,

@@ -119,6 +119,46 @@ test "a long closure is waited out as low as it can be" {
     == ["9 walking + 1 resting + 4 waiting + 3 in hand + 1 spare = 18 days before your flight"]
 }
 
+// At this pace the pass is too far from Phedi, and a rest falls due at High Camp.
+fn slow_at_phedi() -> BrowserTab {
+  tab = answer(up_to_phedi, "2027-03-20")
+  tab.type("Your time today", "180")
+  tab
+}
+
+test "nobody is sent up to High Camp early to sit out a closure" {
+  tab = slow_at_phedi()
+  close_pass(tab, 4, 8)
+  expect headline(tab) == "Wait here at Phedi."
+  expect lines(tab)[..8] == [
+    "Tue Mar 2: Wait at Phedi", "Wed Mar 3: Wait at Phedi", "Thu Mar 4: Wait at Phedi",
+    "Fri Mar 5: Wait at Phedi", "Sat Mar 6: Wait at Phedi", "Sun Mar 7: Wait at Phedi",
+    "Mon Mar 8: High Camp", "Tue Mar 9: Chiso Pani, over the pass",
+  ]
+  expect reason(tab)
+    == "The pass needs at least 11 days with the spare one, or 6 without the news, and you have 18."
+}
+
+test "they still go up if they can rest there and be over before it closes" {
+  tab = slow_at_phedi()
+  close_pass(tab, 5, 8)
+  expect headline(tab) == "Go on to High Camp."
+  expect lines(tab)[..3] == [
+    "Tue Mar 2: High Camp",
+    "Wed Mar 3: Rest at High Camp",
+    "Thu Mar 4: Chiso Pani, over the pass",
+  ]
+}
+
+test "whoever is at High Camp tonight stays there through a closure" {
+  tab = answer(["high_camp"] + up_to_phedi, "2027-03-20")
+  close_pass(tab, 3, 5)
+  expect lines(tab)[..5] == [
+    "Tue Mar 2: Rest at High Camp", "Wed Mar 3: Wait at High Camp", "Thu Mar 4: Wait at High Camp",
+    "Fri Mar 5: Wait at High Camp", "Sat Mar 6: Chiso Pani, over the pass",
+  ]
+}
+
 test "a guest walks through a full lodge" {
   tab = answer(at_seto_gompa, "2027-03-15")
   fill_lodge(tab, "bhojpatra", 2, 2)
