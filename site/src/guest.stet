@@ -10,6 +10,7 @@ import ./rules/diary { Diary, Lodge, Minutes }
 import ./rules/health { Health, Symptom }
 import ./rules/limits { Limits, read_limits }
 import ./rules/news { News, Notice }
+import ./rules/reminder { keep_advice }
 import ./rules/trail { Place, Way }
 
 live saved_answers = storage.slot("answers", Answers {})
@@ -126,6 +127,17 @@ pub fn set_place(place: Lodge) {
 }
 
 pub fn set_flight(date: Date?) { change_trek((_, flight) => flight = date) }
+
+// Only advice that someone could see has been given. A tab that was out of sight overnight still
+// has yesterday's date when it comes back, and may have made a new plan with this morning's news.
+task keep_the_advice_for_tomorrow {
+  run while tab.visible
+  restart on @advice
+
+  :plan(outlook) = @advice else return
+  if outlook.trip.today != local_date() { return }
+  change_trek((diary, flight) => keep_advice(edit diary, flight, outlook))
+}
 
 pub live is_blank = is_blank_trek(@answers.diary, @answers.flight)
 

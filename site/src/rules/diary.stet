@@ -1,4 +1,5 @@
-// Where a guest has slept, how long each day's walk took them, and where they were while ill.
+// Where a guest has slept, how long each day's walk took them, what they were advised each evening,
+// and where they were while ill.
 import json { Json }
 import time { Date }
 import ./limits { Limits, thin_air }
@@ -13,15 +14,23 @@ const nights_listed = 21
 pub type Lodge = Place where it.is_lodge()
 pub type Minutes = Int where 1 <= it <= 24 * 60
 
-// The minutes are those of the walk that ended at this lodge.
-pub data Night { lodge: Lodge, minutes: Minutes? = none }
+// The first day of a plan.
+pub type Advised = walk(to: Lodge, minutes: Minutes) | rest | wait
+
+// The minutes are those of the walk that ended at this lodge. The advice was given here, for the
+// next day. It's part of the night so that it can't outlast it, and be taken for another guest's.
+pub data Night { lodge: Lodge, minutes: Minutes? = none, advised: Advised? = none }
 
 // The places are the last that were chosen on the help screen, on each date.
 pub type Diary { nights: Map<Date, Night> = Map(), places: Map<Date, Lodge> = Map() }
 
 pub Diary is Json
 
-pub fn Diary.new() -> Diary { Diary {} }
+pub fn Diary.new() -> Diary {
+  claim every date: Date { result.advised_after(date) is none }
+
+  Diary {}
+}
 
 pub fn days_after(date: Date, days: Int) -> Date { Date.from_day_number(date.day_number() + days) }
 
@@ -32,12 +41,14 @@ pub fn Diary.lodge_on(self, date: Date) -> Place? {
 
 pub fn Diary.minutes_on(self, date: Date) -> Minutes? { @nights.get(date)?.minutes }
 
+pub fn Diary.advised_after(self, date: Date) -> Advised? { @nights.get(date)?.advised }
+
 pub fn Diary.walk_on(self, date: Date) -> Walk? {
   walks.between(try @lodge_on(days_after(date, -1)), try @lodge_on(date))
 }
 
 // This settles any doubt about that night. If it's another lodge, the walks to and from it become
-// other walks, so their times are forgotten.
+// other walks, so their times are forgotten, and so is the advice that was given there.
 pub fn Diary.set_lodge(edit self, date: Date, lodge: Place?) {
   claim @lodge_on(date) == lodge and @place_on(date) == lodge
   claim every other: Date {
@@ -49,6 +60,10 @@ pub fn Diary.set_lodge(edit self, date: Date, lodge: Place?) {
   }
 
   claim if lodge == old @lodge_on(date) { identical(@nights, old @nights) }
+  claim if lodge != old @lodge_on(date) { @advised_after(date) is none }
+  claim every other: Date {
+    other == date or @advised_after(other) == (old self).advised_after(other)
+  }
 
   _ = @places.swap_remove(date)
   if lodge == @lodge_on(date) { return }
@@ -68,6 +83,26 @@ pub fn Diary.set_minutes(edit self, date: Date, minutes: Minutes?) {
   claim every night: Date { @lodge_on(night) == (old self).lodge_on(night) }
 
   if edit @nights.get(date) is some(night) { night.minutes = minutes }
+}
+
+pub fn Diary.set_advised(edit self, date: Date, advised: Advised?) {
+  claim if @lodge_on(date) is not none { @advised_after(date) == advised }
+  claim every other: Date {
+    other == date or @advised_after(other) == (old self).advised_after(other)
+  }
+
+  claim @has_answers_of(old self)
+
+  if edit @nights.get(date) is some(night) { night.advised = advised }
+}
+
+// Whether the guest has said the same in both: every lodge, walking time and place.
+pub spec fn Diary.has_answers_of(self, other: Diary) -> Bool {
+  every date: Date {
+    @lodge_on(date) == other.lodge_on(date)
+      and @minutes_on(date) == other.minutes_on(date)
+      and @place_on(date) == other.place_on(date)
+  }
 }
 
 // Where they last said that they were on that date, or else that night's lodge.

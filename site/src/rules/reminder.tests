@@ -1,0 +1,69 @@
+// The plans here are given on March 10.
+import ./advice { Answers, advise }
+import ./diary { days_after }
+import ./fixtures { closed, march }
+import ./limits { Limits }
+import ./news { News, Notice }
+import ./trail { Place }
+
+fn answers_of(beds: [Place], flight: Int) -> Answers {
+  var answers = Answers { flight: march(flight) }
+  answers.health.report_well(march(10))
+  for i, bed in beds {
+    answers.diary.set_lodge(days_after(march(10), i + 1 - beds.size), bed)
+  }
+
+  answers
+}
+
+fn outlook_for(answers: Answers, notices: List<Notice> = []) -> Outlook {
+  :plan(outlook) = advise(answers, Limits {}, News { notices }, march(10)) else panic("no plan")
+  outlook
+}
+
+// Their answers once the plan has been given.
+fn after_evening(take answers: Answers, notices: List<Notice> = []) -> Answers {
+  outlook = outlook_for(answers, notices)
+  keep_advice(edit answers.diary, answers.flight, outlook)
+  answers
+}
+
+fn kept(answers: Answers) -> Advised? { answers.diary.advised_after(march(10)) }
+
+const at_seto_gompa: List<Place> = [:dobhan, :seto_gompa]
+const at_phedi: List<Place> = [:dobhan, :seto_gompa, :nak_kharka, :nak_kharka, :nilo_tal, :phedi]
+
+test "the first day on the advised way is kept with the night" {
+  expect kept(after_evening(answers_of(at_seto_gompa, 24))) == :walk(:bhojpatra, 150)
+  expect kept(after_evening(answers_of(at_seto_gompa, 17))) == :walk(:dobhan, 165)
+  expect kept(after_evening(answers_of(at_seto_gompa + [:nak_kharka], 24))) == :rest
+  expect kept(after_evening(answers_of(at_phedi, 24), [closed(11, 12)])) == :wait
+}
+
+test "a later verdict that has no plan takes the earlier advice away" {
+  var answers = after_evening(answers_of(at_seto_gompa, 24))
+  answers.flight = march(14)
+  expect kept(after_evening(answers)) is none
+}
+
+test "advice isn't kept with answers that it wasn't made from" {
+  outlook = outlook_for(answers_of(at_seto_gompa, 24))
+  for others in [
+    Answers {},
+    answers_of(at_seto_gompa, 17),
+    answers_of([:okharbot, :seto_gompa], 24),
+  ] {
+    var diary = copy others.diary
+    keep_advice(edit diary, others.flight, outlook)
+    expect diary == others.diary
+  }
+}
+
+test "the advice goes if that night's lodge is changed, but not if it's given again" {
+  var answers = after_evening(answers_of(at_seto_gompa, 24))
+  answers.diary.set_lodge(march(10), :seto_gompa)
+  answers.diary.set_lodge(march(11), :bhojpatra)
+  expect kept(answers) == :walk(:bhojpatra, 150)
+  answers.diary.set_lodge(march(10), :sallaghari)
+  expect kept(answers) is none
+}
