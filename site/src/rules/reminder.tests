@@ -1,10 +1,8 @@
 // The plans here are given on March 10.
-import ./advice { Answers, advise }
-import ./diary { days_after }
+import ./diary { Lodge }
 import ./fixtures { closed, march }
-import ./limits { Limits }
-import ./news { News, Notice }
-import ./trail { Place }
+import ./news { Notice }
+import ./trail { Place, Way }
 
 fn answers_of(beds: [Place], flight: Int) -> Answers {
   var answers = Answers { flight: march(flight) }
@@ -66,4 +64,39 @@ test "the advice goes if that night's lodge is changed, but not if it's given ag
   expect kept(answers) == :walk(:bhojpatra, 150)
   answers.diary.set_lodge(march(10), :sallaghari)
   expect kept(answers) is none
+}
+
+fn on_morning(take answers: Answers, date: Date) -> Day? {
+  answers.health.report_well(date)
+  day_to_repeat(answers, date)
+}
+
+type SomeFlight = Int where 11 <= it <= 31
+type SomeMinutes = Int where 60 <= it <= 600
+
+test "the morning's day is the evening's first, and is repeated on no other date" (
+  nights: [Lodge; 2],
+  flight: SomeFlight,
+  minutes: SomeMinutes?,
+  limits: Limits,
+  is_closed: Bool,
+) {
+  var answers = answers_of([:dobhan, nights[0], nights[1]], flight)
+  if minutes is some(time) { answers.diary.set_minutes(march(10), time) }
+  notices: List<Notice> = if is_closed { [closed(11, 14)] } else { [] }
+  :plan(outlook) = advise(answers, limits, News { notices }, march(10)) else return
+  keep_advice(edit answers.diary, answers.flight, outlook)
+
+  planned = outlook.prospect(outlook.advised_way()).itinerary()?.tomorrow()
+  expect on_morning(answers, march(11)) == planned
+  for other in [9, 10, 12] { expect on_morning(answers, march(other)) is none }
+}
+
+// Only a walk's ends are kept. Nobody is planned for more than 11 hours, at 80% of our times.
+test "each walk that a plan could hold is found again from its ends" {
+  for from in Place.all.filter(place => place.is_lodge()) {
+    for walk in Way.all.flat_map(way => walks.ahead(from, way)) {
+      if walk.family_minutes * 80 <= 11 * 60 * 100 { expect walks.between(from, walk.to) == walk }
+    }
+  }
 }

@@ -2,12 +2,14 @@
 import ../guest
 import ./doubt { DoubtChoices, DoubtRequest }
 import ./notices { Notices }
+import ./reminder { Reminder }
 import ./verdict { Answer, Arrived, Request }
 import ./visitors { Visitors }
 import ./ways { Ways }
 
 pub view Counsel() {
   <section class="counsel panel" aria-label="Advice" tabindex="-1">
+    if guest.reminder is some(day) { <Reminder day={day}/> }
     <div class="verdict" role="status">
       match guest.advice {
         :ask(question) => <Request question={question}/>

@@ -1,0 +1,34 @@
+// What the family advised last evening for today.
+import ../guest
+import ../rules/itinerary { Day }
+import ./words { day_name, duration, metres }
+
+pub view Reminder(day: Day) {
+  lodge = day.walk.to
+
+  <section class="reminder" aria-labelledby="reminder-title">
+    <p class="eyebrow">"Last evening's advice for {day_name(day.date)}"</p>
+    <h2 id="reminder-title">"Today you {deed(day)}."</h2>
+    if day.kind == :walking { <p class="detail">{describe_walk(day)}</p> }
+    <button class="primary" on.click={guest.set_lodge(day.date, lodge)}>
+      "We're at {lodge.title}"
+    </button>
+  </section>
+}
+
+fn deed(day: Day) -> Text {
+  lodge = day.walk.to.title
+  match day.kind {
+    :walking => "walk to {lodge}"
+    :wait => "wait at {lodge}"
+    else => "rest at {lodge}"
+  }
+}
+
+fn describe_walk(day: Day) -> Text {
+  walk = day.walk
+  crossing = if walk.crosses_pass() { "Start before dawn to cross the pass. " } else { "" }
+  direction = if walk.gain() > 0 { "higher" } else { "lower" }
+  "{crossing}It takes {duration(day.minutes)} from {walk.from.title}, and you sleep "
+    + "{metres(walk.gain().abs())} {direction} than last night."
+}

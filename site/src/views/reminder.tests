@@ -1,0 +1,227 @@
+// The plans here are given on Monday, March 1, and looked for the next morning.
+import test_tabs { BrowserTab, css, open_tab, wait }
+import ./evening {
+  answer, close_pass, pass_midnight, reopen, set_flight, shown, up_to_phedi, withdraw,
+}
+
+with test_tabs
+
+const at_seto_gompa: List<Str> = ["seto_gompa", "dobhan"]
+const asks_for_tonight = "Where are you sleeping tonight?"
+
+const to_bhojpatra: List<Text> = [
+  "Today you walk to Bhojpatra.",
+  "It takes 2 h 30 from Seto Gompa, and you sleep 270 m higher than last night.",
+  "We're at Bhojpatra",
+]
+
+fn reminded(tab: BrowserTab) -> List<Text> { shown(tab, ".reminder > :not(.eyebrow)") }
+
+fn headline(tab: BrowserTab) -> Text { shown(tab, ".verdict h2").join("") }
+
+fn has_only_the_question(tab: BrowserTab) -> Bool {
+  shown(tab, ".counsel h2") == [asks_for_tonight]
+}
+
+fn next_morning(tab: BrowserTab) {
+  pass_midnight([tab])
+  tab.click("All well")
+}
+
+test "a walk is repeated before the question, and its button gives tonight's lodge" {
+  tab = answer(at_seto_gompa, "2027-03-15")
+  expect reminded(tab).is_empty()
+  next_morning(tab)
+  expect reminded(tab) == to_bhojpatra and tab.value("Tonight") == ""
+  expect shown(tab, ".reminder .eyebrow") == ["Last evening's advice for Tue Mar 2"]
+  expect shown(tab, ".counsel h2") == ["Today you walk to Bhojpatra.", asks_for_tonight]
+
+  tab.click("We're at Bhojpatra")
+  expect tab.value("Tonight") == "bhojpatra" and reminded(tab).is_empty()
+  expect headline(tab) == "Go on to Nak Kharka."
+  next_morning(tab)
+  expect reminded(tab) == [
+    "Today you walk to Nak Kharka.",
+    "It takes 2 h from Bhojpatra, and you sleep 200 m higher than last night.",
+    "We're at Nak Kharka",
+  ]
+}
+
+test "a rest is repeated" {
+  tab = answer(["nak_kharka"] + at_seto_gompa, "2027-03-14")
+  next_morning(tab)
+  expect reminded(tab) == ["Today you rest at Nak Kharka.", "We're at Nak Kharka"]
+  tab.click("We're at Nak Kharka")
+  expect headline(tab) == "Go on to Nilo Tal."
+}
+
+test "the pass day is repeated after a reload and in a second tab, until any lodge is chosen" {
+  tab = answer(up_to_phedi, "2027-03-08")
+  over_the_pass: List<Text> = [
+    "Today you walk to Chiso Pani.",
+    "Start before dawn to cross the pass. It takes 8 h from Phedi, and you sleep 260 m lower than "
+      + "last night.",
+    "We're at Chiso Pani",
+  ]
+  next_morning(tab)
+  expect reminded(tab) == over_the_pass
+  reopen(tab)
+  other = open_tab("/")
+  other.click("All well")
+  expect reminded(tab) == over_the_pass and reminded(other) == over_the_pass
+
+  tab.type("Tonight", "high_camp")
+  for open in [tab, other] {
+    expect shown(open, ".counsel h2") == ["Rest here at High Camp."]
+  }
+}
+
+test "a wait is repeated" {
+  family = open_tab("/")
+  close_pass(family, 2, 3)
+  family.close()
+  tab = answer(up_to_phedi, "2027-03-08")
+  expect headline(tab) == "Wait here at Phedi."
+  next_morning(tab)
+  expect reminded(tab) == ["Today you wait at Phedi.", "We're at Phedi"]
+}
+
+test "it's for the way that was advised, and not the one that was looked at" {
+  tab = answer(at_seto_gompa, "2027-03-15")
+  tab.click(css("[role=tab]:last-child"))
+  next_morning(tab)
+  expect reminded(tab) == to_bhojpatra
+}
+
+test "it's for the last plan of the evening" {
+  tab = answer(at_seto_gompa, "2027-03-15")
+  set_flight(tab, "2027-03-08")
+  expect headline(tab) == "Take the lower loop."
+  next_morning(tab)
+  expect reminded(tab) == [
+    "Today you walk to Dobhan.",
+    "It takes 2 h 45 from Seto Gompa, and you sleep 490 m lower than last night.",
+    "We're at Dobhan",
+  ]
+}
+
+test "there's none if the last verdict had no plan" {
+  verdict = each("Move your flight.", "Ask us about a pony.", "Stay where you are.")
+  tab = answer(at_seto_gompa, "2027-03-15")
+  match verdict {
+    "Move your flight." => set_flight(tab, "2027-03-05")
+    "Ask us about a pony." => tab.type("Your time today", "840")
+    else => tab.type("Tonight", "hawa_tar")
+  }
+
+  expect headline(tab) == verdict
+  next_morning(tab)
+  expect has_only_the_question(tab)
+}
+
+test "there's none after a day without a plan" {
+  tab = answer(at_seto_gompa, "2027-03-15")
+  pass_midnight([tab])
+  next_morning(tab)
+  expect has_only_the_question(tab)
+}
+
+test "the next guest isn't reminded, even if their answers are the same" {
+  tab = answer(at_seto_gompa, "2027-03-15")
+  next_morning(tab)
+  tab.click("Clear for the next guest")
+  tab.click("All well")
+  expect has_only_the_question(tab)
+
+  // The list only offers last night once a later night has a lodge.
+  tab.type("Tonight", "bhojpatra")
+  tab.type("Last night", "seto_gompa")
+  tab.type("2 nights ago", "dobhan")
+  tab.type("Tonight", "")
+  set_flight(tab, "2027-03-15")
+  expect has_only_the_question(tab)
+}
+
+test "Undo brings it back with the guest's answers, and so does taking back tonight's lodge" {
+  tab = answer(at_seto_gompa, "2027-03-15")
+  next_morning(tab)
+  tab.click("Clear for the next guest")
+  tab.click("Undo")
+  tab.click("All well")
+  expect reminded(tab) == to_bhojpatra
+  tab.click("We're at Bhojpatra")
+  tab.type("Tonight", "")
+  expect reminded(tab) == to_bhojpatra
+}
+
+test "it changes no answer, and its button saves just what the list would" {
+  tab = answer(at_seto_gompa, "2027-03-15")
+  tab.type("Your time today", "300")
+  next_morning(tab)
+  before = tab.stored(:local, "answers")
+  reopen(tab)
+  expect reminded(tab)[1].starts_with("It takes 3 h from Seto Gompa")
+  expect tab.stored(:local, "answers") == before
+  expect (tab.value("Tonight"), tab.value("Last night")) == ("", "seto_gompa")
+  expect (tab.value("Your time yesterday"), tab.value("Flight date")) == ("300", "2027-03-15")
+
+  tab.click("We're at Bhojpatra")
+  by_button = tab.stored(:local, "answers")
+  tab.store(:local, "answers", before)
+  tab.type("Tonight", "bhojpatra")
+  expect tab.stored(:local, "answers") == by_button
+}
+
+test "it waits for All well, and isn't shown to anyone who is ill" {
+  tab = answer(at_seto_gompa, "2027-03-15")
+  pass_midnight([tab])
+  expect shown(tab, ".counsel h2") == ["First, how is everyone?"]
+  tab.click("All well")
+  tab.click("Someone is ill")
+  expect not tab.screen().contains("Today you")
+  withdraw(tab)
+  tab.click("All well")
+  expect tab.screen().contains("Today you") and reminded(tab) == to_bhojpatra
+}
+
+test "someone who went down ill in the night isn't sent on from the bed that they left" {
+  tab = answer(at_seto_gompa, "2027-03-15")
+  tab.click("Someone is ill")
+  tab.type("Where are you now?", "dobhan")
+  pass_midnight([tab])
+  withdraw(tab)
+  tab.click("All well")
+  expect shown(tab, ".counsel h2") == ["Where did you sleep on Mon Mar 1?"]
+  if each(true, false) {
+    tab.click("Change to Dobhan")
+    expect has_only_the_question(tab)
+  } else {
+    tab.click("Keep Seto Gompa")
+    expect reminded(tab) == to_bhojpatra
+  }
+}
+
+test "a plan that's made out of sight isn't given, even when its tab comes back the next day" {
+  tab = answer(at_seto_gompa, "2027-03-15")
+  is_moved_in_the_morning = each(true, false)
+  tab.hide()
+  if is_moved_in_the_morning { wait(24h) }
+  other = open_tab("/")
+  set_flight(other, "2027-03-08")
+  other.close()
+  if not is_moved_in_the_morning { wait(24h) }
+  tab.show()
+  tab.click("All well")
+  expect reminded(tab) == to_bhojpatra
+}
+
+test "answers that were saved before there were reminders open, and get one from their next plan" {
+  tab = open_tab("/")
+  nights = `{"2027-02-28":{"lodge":"dobhan"},"2027-03-01":{"lodge":"seto_gompa"}}`
+  tab.store(:local, "answers", `{"flight":"2027-03-15","diary":{"nights":` + nights + "}}")
+  asks_again = each(true, false)
+  if asks_again { reopen(tab) }
+  next_morning(tab)
+  expect tab.value("Last night") == "seto_gompa"
+  expect if asks_again { reminded(tab) == to_bhojpatra } else { has_only_the_question(tab) }
+}
