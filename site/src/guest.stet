@@ -10,7 +10,7 @@ import ./rules/diary { Diary, Lodge, Minutes }
 import ./rules/health { Health, Symptom }
 import ./rules/limits { Limits, read_limits }
 import ./rules/news { News, Notice }
-import ./rules/reminder { day_to_repeat, keep_advice }
+import ./rules/reminder { day_to_repeat, keep_advice, snag_in }
 import ./rules/trail { Place, Way }
 
 live saved_answers = storage.slot("answers", Answers {})
@@ -27,6 +27,7 @@ pub live news = @saved_news.value?.as_of(@today)
 pub live notices = @news?.notices else []
 pub live advice = advise(@answers, @limits, @news, @today)
 pub live reminder = day_to_repeat(@answers, @today)
+pub live snag = if @reminder is some(day) { snag_in(day, @answers.diary, @limits, @news) } else { none }
 
 // Limits that can't be read are none. If the slot's default stood in for them, nobody would have
 // chosen it, and choosing the usual ones would be no change to save.

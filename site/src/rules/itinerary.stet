@@ -50,7 +50,7 @@ spec fn keeps_limits(trip: Trip, beds: [Place], day: Day) -> Bool {
     and day.minutes <= 60 * (limits.day_hours + extra_hours)
 }
 
-spec fn heeds_news(news: News, earlier: [Day], day: Day) -> Bool {
+pub spec fn heeds_news(news: News, earlier: [Day], day: Day) -> Bool {
   (walk, date) = (day.walk, day.date.day_number())
   arrives = walk.from != walk.to
   was_sent = arrives or earlier.any(other => other.walk.from != other.walk.to)

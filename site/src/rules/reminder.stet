@@ -1,10 +1,14 @@
 // What is kept of an evening's plan, and what is said of it the next day.
 import time { Date }
 import ./advice { Answers, Outlook, advise }
-import ./diary { Advised, Diary, days_after }
-import ./itinerary { Day }
-import ./limits { Limits }
+import ./diary { Advised, Diary, days_after, goes_back_far_enough }
+import ./itinerary { Day, heeds_news }
+import ./limits { Limits, day_climb, early_start_hours }
 import ./news { News }
+import ./pace { pace_of }
+import ./rest { is_rest_due }
+import ./trail { last_before_pass }
+import ./trip { Trip }
 import ./walks { Walk }
 
 // The first day on the advised way. There's none if no way fits.
@@ -97,4 +101,63 @@ pub proof fn only_where_tonight_is_asked(
   require day_to_repeat(answers, today) is not none
   claim answers.health.is_well_on(today) and not answers.health.is_ill()
   claim if advise(answers, limits, news, today) returns said { said == :ask(:tonight) }
+}
+
+// Why last evening's walk mustn't simply be repeated.
+pub type Snag = news | limits | unchecked
+
+// The news, the limits and the guest's earlier nights and times may all have changed overnight.
+pub fn snag_in(day: Day, diary: Diary, limits: Limits?, news: News?) -> Snag? {
+  spec walk = day.walk
+  spec beds = diary.beds(days_after(day.date, -1))
+  spec pace = pace_of(diary.timings(days_after(day.date, -1)))
+  spec extra_hours = if walk.path.has(:lungta_la) { early_start_hours } else { 0 }
+
+  // Staying in bed breaks no rule, and a walk is only repeated if it still keeps them all.
+  claim if walk.from == walk.to { result is none }
+  claim if result is none and walk.from != walk.to {
+    news is some(heard)
+      and heeds_news(heard, [], day)
+      and limits is some(chosen)
+      and goes_back_far_enough(beds)
+      and beds.last() == walk.from
+      and walk.to.height - walk.from.height <= chosen.nightly_gain
+      and (not is_rest_due(beds, chosen)
+        or walk.path.all(place => place.height <= walk.from.height))
+      and walk.path.all(place => place.height <= walk.from.height + day_climb)
+      and walk.family_minutes * pace <= 6000 * (chosen.day_hours + extra_hours)
+  }
+
+  if day.walk.is_stay() { return none }
+  trip = trip_on_eve(day.date, diary, limits, news) else return some(:unchecked)
+  if not trip.is_open(day.walk, day.date, false) { return some(:news) }
+  if not trip.allows(day.walk, trip.strain()) { return some(:limits) }
+  if day.walk.to == last_before_pass and would_sit_out_closure(trip) { return some(:news) }
+  none
+}
+
+// The trip as it stood the evening before, by what we know now. No rule for a single day looks at
+// the flight, so any date will do for that.
+fn trip_on_eve(date: Date, diary: Diary, limits: Limits?, news: News?) -> Trip? {
+  eve = days_after(date, -1)
+  beds = diary.beds(eve)
+  if not goes_back_far_enough(beds) { return none }
+  pace = pace_of(diary.timings(eve))
+  Trip { today: eve, flight: date, beds, pace, limits: try limits, news: try news }
+}
+
+// Whether a rest or a full lodge would keep someone who goes up to High Camp tomorrow there until
+// the pass closes. Whoever is too slow to cross at all would be sent down, and not kept there.
+fn would_sit_out_closure(trip: Trip) -> Bool {
+  onward = walks.ahead(last_before_pass, :over_pass).filter(walk => trip.objection_to(walk) is none)
+  if onward.is_empty() { return false }
+
+  var strain = trip.strain(), date = days_after(trip.today, 1)
+  loop {
+    (strain, date) = (strain.after(last_before_pass, trip.limits), days_after(date, 1))
+    if trip.news.bars(trail.pass, date) { return true }
+    if onward.any(walk => trip.allows(walk, strain) and trip.is_open(walk, date, true)) {
+      return false
+    }
+  }
 }

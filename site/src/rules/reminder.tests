@@ -1,6 +1,6 @@
 // The plans here are given on March 10.
 import ./diary { Lodge }
-import ./fixtures { closed, march }
+import ./fixtures { closed, closed_from, full, march }
 import ./news { Notice }
 import ./trail { Place, Way }
 
@@ -74,7 +74,7 @@ fn on_morning(take answers: Answers, date: Date) -> Day? {
 type SomeFlight = Int where 11 <= it <= 31
 type SomeMinutes = Int where 60 <= it <= 600
 
-test "the morning's day is the evening's first, and is repeated on no other date" (
+test "the morning's day is the evening's first, has no snag, and is for no other date" (
   nights: [Lodge; 2],
   flight: SomeFlight,
   minutes: SomeMinutes?,
@@ -89,6 +89,10 @@ test "the morning's day is the evening's first, and is repeated on no other date
 
   planned = outlook.prospect(outlook.advised_way()).itinerary()?.tomorrow()
   expect on_morning(answers, march(11)) == planned
+  if planned is some(day) {
+    expect snag_in(day, answers.diary, limits, News { notices }) is none
+  }
+
   for other in [9, 10, 12] { expect on_morning(answers, march(other)) is none }
 }
 
@@ -99,4 +103,41 @@ test "each walk that a plan could hold is found again from its ends" {
       if walk.family_minutes * 80 <= 11 * 60 * 100 { expect walks.between(from, walk.to) == walk }
     }
   }
+}
+
+// The snag in a walk on March 11, from the last of these beds.
+fn snag_for(beds: [Place], to: Place, notices: List<Notice>, minutes: Int = 0) -> Snag? {
+  var diary = answers_of(beds, 31).diary
+  if minutes > 0 { diary.set_minutes(march(10), minutes) }
+  walk = walks.between(beds[beds.size - 1], to) else panic("no walk")
+  day = Day { date: march(11), kind: :walking, walk, minutes: walk.family_minutes }
+  snag_in(day, diary, Limits {}, News { notices })
+}
+
+test "only news that bars the walk itself is a snag" {
+  expect snag_for(at_phedi, :chiso_pani, [closed(11, 11)]) == :news
+  expect snag_for(at_phedi, :chiso_pani, [full(:chiso_pani, 11, 11)]) == :news
+  harmless: List<Notice> = [closed_from(12), full(:high_camp, 11, 11), full(:chiso_pani, 12, 12)]
+  expect snag_for(at_phedi, :chiso_pani, harmless) is none
+  expect snag_for(at_seto_gompa, :bhojpatra, [closed_from(11)]) is none
+}
+
+test "the walk up to High Camp is only repeated if they can be over before the pass closes" {
+  rested = at_phedi + [:phedi]
+  expect snag_for(rested, :high_camp, [closed(11, 11)]) is none
+  expect snag_for(rested, :high_camp, [closed(12, 12)]) == :news
+  expect snag_for(rested, :high_camp, [closed_from(13)]) is none
+  expect snag_for(rested, :high_camp, [full(:chiso_pani, 12, 14), closed(15, 15)]) == :news
+  expect snag_for(rested, :high_camp, [full(:chiso_pani, 12, 14), closed(16, 16)]) is none
+
+  // These guests are due a rest when they get there.
+  expect snag_for(at_phedi, :high_camp, [closed(13, 13)]) == :news
+  expect snag_for(at_phedi, :high_camp, [closed(14, 14)]) is none
+  expect snag_for(at_phedi, :high_camp, [], minutes: 600) is none
+}
+
+test "a rest that turns out to be due, a slower pace and a missing night are snags" {
+  expect snag_for([:dobhan, :seto_gompa, :nak_kharka], :nilo_tal, []) == :limits
+  expect snag_for(at_phedi, :chiso_pani, [], minutes: 345) == :limits
+  expect snag_for([:seto_gompa], :bhojpatra, []) == :unchecked
 }

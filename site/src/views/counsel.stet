@@ -9,7 +9,7 @@ import ./ways { Ways }
 
 pub view Counsel() {
   <section class="counsel panel" aria-label="Advice" tabindex="-1">
-    if guest.reminder is some(day) { <Reminder day={day}/> }
+    if guest.reminder is some(day) { <Reminder day={day} snag={guest.snag}/> }
     <div class="verdict" role="status">
       match guest.advice {
         :ask(question) => <Request question={question}/>

@@ -1,18 +1,26 @@
 // What the family advised last evening for today.
 import ../guest
 import ../rules/itinerary { Day }
+import ../rules/reminder { Snag }
+import ./notices { Notices }
 import ./words { day_name, duration, metres }
 
-pub view Reminder(day: Day) {
+pub view Reminder(day: Day, snag: Snag?) {
   lodge = day.walk.to
 
   <section class="reminder" aria-labelledby="reminder-title">
     <p class="eyebrow">"Last evening's advice for {day_name(day.date)}"</p>
-    <h2 id="reminder-title">"Today you {deed(day)}."</h2>
-    if day.kind == :walking { <p class="detail">{describe_walk(day)}</p> }
-    <button class="primary" on.click={guest.set_lodge(day.date, lodge)}>
-      "We're at {lodge.title}"
-    </button>
+    if snag is some(reason) {
+      <h2 id="reminder-title">"Ask us before you set off."</h2>
+      <p class="detail">"We told you to {deed(day)}, but {explain(reason)}."</p>
+      if reason == :news { <Notices notices={guest.notices}/> }
+    } else {
+      <h2 id="reminder-title">"Today you {deed(day)}."</h2>
+      if day.kind == :walking { <p class="detail">{describe_walk(day)}</p> }
+      <button class="primary" on.click={guest.set_lodge(day.date, lodge)}>
+        "We're at {lodge.title}"
+      </button>
+    }
   </section>
 }
 
@@ -31,4 +39,10 @@ fn describe_walk(day: Day) -> Text {
   direction = if walk.gain() > 0 { "higher" } else { "lower" }
   "{crossing}It takes {duration(day.minutes)} from {walk.from.title}, and you sleep "
     + "{metres(walk.gain().abs())} {direction} than last night."
+}
+
+table explain(snag: Snag) -> Str {
+  :news      => "the trail news now rules that out"
+  :limits    => "that would break the family's limits, as they and your answers now stand"
+  :unchecked => "we can't check that while the limits, the news or an earlier night is missing"
 }

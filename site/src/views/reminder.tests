@@ -1,7 +1,7 @@
 // The plans here are given on Monday, March 1, and looked for the next morning.
 import test_tabs { BrowserTab, css, open_tab, wait }
 import ./evening {
-  answer, close_pass, pass_midnight, reopen, set_flight, shown, up_to_phedi, withdraw,
+  answer, close_pass, fill_lodge, pass_midnight, reopen, set_flight, shown, up_to_phedi, withdraw,
 }
 
 with test_tabs
@@ -224,4 +224,70 @@ test "answers that were saved before there were reminders open, and get one from
   next_morning(tab)
   expect tab.value("Last night") == "seto_gompa"
   expect if asks_again { reminded(tab) == to_bhojpatra } else { has_only_the_question(tab) }
+}
+
+fn warning(tab: BrowserTab) -> List<Text> {
+  expect not tab.screen().contains("Today you") and tab.count(css(".reminder button")) == 0
+  shown(tab, ".reminder :is(h2, .detail, li)")
+}
+
+test "nobody is reminded to cross a pass that has closed overnight" {
+  tab = answer(up_to_phedi, "2027-03-08")
+  next_morning(tab)
+  usual = reminded(tab)
+  close_pass(tab, 2, 3)
+  expect warning(tab) == [
+    "Ask us before you set off.",
+    "We told you to walk to Chiso Pani, but the trail news now rules that out.",
+    "The pass is closed from Tue Mar 2 to Wed Mar 3",
+  ]
+  tab.click(css(".news li button"))
+  expect reminded(tab) == usual
+}
+
+test "nor to go up to High Camp, if they would now sit out a closure there" {
+  tab = answer(up_to_phedi, "2027-03-20")
+  tab.type("Your time today", "180")
+  next_morning(tab)
+  close_pass(tab, 5, 8)
+  expect reminded(tab)[0] == "Today you walk to High Camp."
+  close_pass(tab, 4, 8)
+  expect warning(tab)[1]
+    == "We told you to walk to High Camp, but the trail news now rules that out."
+}
+
+test "nor to climb more than the limits now allow" {
+  tab = answer(["bhojpatra", "bhojpatra"] + at_seto_gompa, "2027-03-09")
+  expect headline(tab) == "Go on to Nilo Tal."
+  next_morning(tab)
+  tab.click("The family's limits")
+  tab.type("Nightly gain", "450")
+  expect warning(tab)[1]
+    == "We told you to walk to Nilo Tal, but that would break the family's limits, "
+      + "as they and your answers now stand."
+}
+
+test "a walk isn't repeated while the news or the limits can't be read, but a rest is" {
+  (lost, is_resting) = (each("news", "limits"), each(true, false))
+  tab = answer(
+    if is_resting { ["nak_kharka"] + at_seto_gompa } else { at_seto_gompa },
+    "2027-03-15",
+  )
+  next_morning(tab)
+  tab.store(:local, lost, "damaged")
+  if is_resting {
+    expect reminded(tab)[0] == "Today you rest at Nak Kharka."
+  } else {
+    expect warning(tab)[1].starts_with("We told you to walk to Bhojpatra, but we can't check that")
+  }
+}
+
+test "changes in the morning that would only alter the plan leave the reminder as it was given" {
+  tab = answer(at_seto_gompa, "2027-03-15")
+  next_morning(tab)
+  set_flight(tab, "2027-03-08")
+  close_pass(tab, 2, none)
+  fill_lodge(tab, "nak_kharka", 2, 5)
+  tab.type("Your time yesterday", "300")
+  expect reminded(tab) == to_bhojpatra
 }
