@@ -22,6 +22,13 @@ h1, h2 { font-family: var(--font-heading) }
   max-width: 86rem;
   margin-inline: auto;
   padding: clamp(1rem, 2.5vw, 2rem);
+  counter-reset: question;
+}
+
+/* In one column the advice comes last, so a reminder brings it up to follow the first question. */
+@media screen and (width < 62rem) {
+  .lodge:has(.reminder) .questions { display: contents }
+  .lodge:has(.reminder) :is(.welcome, .panorama, .question:first-child, .counsel) { order: -1 }
 }
 
 @media screen and (min-width: 62rem) {
@@ -64,7 +71,7 @@ h1, h2 { font-family: var(--font-heading) }
 
 .panel h2 { font-size: clamp(1.6rem, 3vw, 2.1rem); line-height: 1.15; outline: none }
 
-.questions { display: grid; grid-template-columns: minmax(0, 1fr); gap: 1.25rem; counter-reset: question }
+.questions { display: grid; grid-template-columns: minmax(0, 1fr); gap: 1.25rem }
 
 .question {
   display: grid;

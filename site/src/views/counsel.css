@@ -1,2 +1,2 @@
 .verdict { display: grid; gap: 0.4rem }
-.counsel { outline: none }
+.counsel, .verdict { outline: none }

@@ -10,7 +10,7 @@ import ./ways { Ways }
 pub view Counsel() {
   <section class="counsel panel" aria-label="Advice" tabindex="-1">
     if guest.reminder is some(day) { <Reminder day={day} snag={guest.snag}/> }
-    <div class="verdict" role="status">
+    <div id="verdict" class="verdict" role="status" tabindex="-1">
       match guest.advice {
         :ask(question) => <Request question={question}/>
         :settle(doubt) => <DoubtRequest doubt={doubt}/>

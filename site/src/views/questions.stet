@@ -48,13 +48,20 @@ task take_away_undo {
 view HealthQuestion() {
   live is_well = guest.answers.health.is_well_on(guest.today)
 
+  fn say_well() {
+    guest.report_well()
+    if guest.reminder is none { return }
+    Window.focus("reminder")
+    Window.scroll_into_view("reminder")
+  }
+
   <section class="question" class.answered={@is_well}>
     <h2>"How is everyone feeling?"</h2>
     <p class="muted">
       "A headache, nausea, dizziness or anything else counts as ill, however mild."
     </p>
     <div class="choices">
-      <button id="all-well" aria-pressed={@is_well} on.click={guest.report_well()}>
+      <button id="all-well" aria-pressed={@is_well} on.click={say_well()}>
         <Icon name={icons.smile}/>"All well"
       </button>
       <button on.click={guest.report_ill()}>

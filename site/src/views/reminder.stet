@@ -3,23 +3,26 @@ import ../guest
 import ../rules/itinerary { Day }
 import ../rules/reminder { Snag }
 import ./notices { Notices }
-import ./words { day_name, duration, metres }
+import ./words { duration, metres }
 
 pub view Reminder(day: Day, snag: Snag?) {
-  lodge = day.walk.to
+  // On a phone the advice now goes back below the questions, so the focus follows it.
+  fn arrive() {
+    guest.set_lodge(day.date, day.walk.to)
+    Window.focus("verdict")
+  }
 
-  <section class="reminder" aria-labelledby="reminder-title">
-    <p class="eyebrow">"Last evening's advice for {day_name(day.date)}"</p>
+  <section id="reminder" class="reminder" aria-labelledby="reminder-title" tabindex="-1">
     if snag is some(reason) {
+      <p class="eyebrow">"Something has changed"</p>
       <h2 id="reminder-title">"Ask us before you set off."</h2>
       <p class="detail">"We told you to {deed(day)}, but {explain(reason)}."</p>
       if reason == :news { <Notices notices={guest.notices}/> }
     } else {
+      <p class="eyebrow">"Last evening's advice"</p>
       <h2 id="reminder-title">"Today you {deed(day)}."</h2>
       if day.kind == :walking { <p class="detail">{describe_walk(day)}</p> }
-      <button class="primary" on.click={guest.set_lodge(day.date, lodge)}>
-        "We're at {lodge.title}"
-      </button>
+      <button class="primary" on.click={arrive()}>"We're at {day.walk.to.title}"</button>
     }
   </section>
 }

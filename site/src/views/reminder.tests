@@ -33,7 +33,7 @@ test "a walk is repeated before the question, and its button gives tonight's lod
   expect reminded(tab).is_empty()
   next_morning(tab)
   expect reminded(tab) == to_bhojpatra and tab.value("Tonight") == ""
-  expect shown(tab, ".reminder .eyebrow") == ["Last evening's advice for Tue Mar 2"]
+  expect shown(tab, ".reminder .eyebrow") == ["Last evening's advice"]
   expect shown(tab, ".counsel h2") == ["Today you walk to Bhojpatra.", asks_for_tonight]
 
   tab.click("We're at Bhojpatra")
@@ -290,4 +290,28 @@ test "changes in the morning that would only alter the plan leave the reminder a
   fill_lodge(tab, "nak_kharka", 2, 5)
   tab.type("Your time yesterday", "300")
   expect reminded(tab) == to_bhojpatra
+}
+
+fn is_in_view(tab: BrowserTab, selector: Str, height: Int) -> Bool {
+  box = tab.bounding_box(css(selector))
+  box.y >= 0.0 and box.y + box.height <= F64(height)
+}
+
+test "on a phone it follows All well, with no need to scroll, and its button leads to the verdict" {
+  set_time_limit(120s)
+  (width, height) = each((320, 568), (390, 844))
+  answer(up_to_phedi, "2027-03-08").close()
+  wait(24h)
+  tab = open_tab("/")
+  tab.resize(width, height)
+  tab.click("All well")
+  expect is_in_view(tab, ".reminder", height) and tab.is_focused(css(".reminder"))
+  expect tab.bounding_box("All well").y < tab.bounding_box(css(".reminder")).y
+  expect tab.bounding_box(css(".verdict")).y < tab.bounding_box("Tonight").y
+  expect tab.bounding_box("We're at Chiso Pani").height >= 44.0
+  expect not tab.overflows_horizontally(css("html"))
+
+  tab.click("We're at Chiso Pani")
+  expect headline(tab) == "Walk down to Marpo." and is_in_view(tab, ".verdict", height)
+  expect tab.is_focused(css(".verdict"))
 }
