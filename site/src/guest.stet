@@ -60,8 +60,10 @@ task follow_the_date {
   run while tab.visible
 
   loop {
+    // This wakes on the minute, so that it isn't late for midnight.
+    now = Clock.now()
     @today = local_date()
-    await sleep(1m)
+    await sleep(now.round_down(1m) + 1m - now)
   }
 }
 

@@ -315,3 +315,15 @@ test "on a phone it follows All well, with no need to scroll, and its button lea
   expect headline(tab) == "Walk down to Marpo." and is_in_view(tab, ".verdict", height)
   expect tab.is_focused(css(".verdict"))
 }
+
+test "a page that's left open drops the reminder on the stroke of midnight" {
+  tab = answer(at_seto_gompa, "2027-03-15")
+  next_morning(tab)
+  tab.hide()
+  wait(Clock.now().round_down(24h) + 24h - 90s - Clock.now())
+  tab.show()
+  wait(89s)
+  expect reminded(tab) == to_bhojpatra
+  wait(2s)
+  expect reminded(tab).is_empty()
+}
