@@ -27,7 +27,12 @@ pub live news = @saved_news.value?.as_of(@today)
 pub live notices = @news?.notices else []
 pub live advice = advise(@answers, @limits, @news, @today)
 pub live reminder = day_to_repeat(@answers, @today)
-pub live snag = if @reminder is some(day) { snag_in(day, @answers.diary, @limits, @news) } else { none }
+
+pub live snag = if @reminder is some(day) {
+  snag_in(day, @answers.diary, @limits, @news)
+} else {
+  none
+}
 
 // Limits that can't be read are none. If the slot's default stood in for them, nobody would have
 // chosen it, and choosing the usual ones would be no change to save.

@@ -73,6 +73,17 @@ pub fn day_to_repeat(answers: Answers, today: Date) -> Day? {
     }
   }
 
+  // A walk is kept by its ends, so it has to be found again. Nothing else withholds a reminder.
+  spec is_asked = answers.health.is_well_on(today)
+    and answers.diary.lodge_on(today) is none
+    and every date: Date { answers.diary.doubt_on(date) is none }
+  claim if is_asked and advised is some(:rest | :wait) { result is not none }
+  claim if is_asked
+      and advised is some(:walk(to, _))
+      and answers.diary.lodge_on(last_night) is some(from) {
+    (result is none) == (walks.between(from, to) is none)
+  }
+
   if not answers.health.is_well_on(today) or answers.diary.next_doubt() is not none { return none }
   if answers.diary.lodge_on(today) is not none { return none }
 
