@@ -149,20 +149,7 @@ pub proof fn nobody_is_sent_up_to_sit_out(itinerary: Itinerary, at: Int, notice:
 
   claim day.walk.from != :high_camp
 
-  if at > 0 {
-    starts_where_it_slept(itinerary, at)
-    only_walks_change_beds(itinerary, at - 1)
-    prove heeds_news(itinerary.trip.news, itinerary.days[..at - 1], itinerary.days[at - 1])
-    prove is_barred(itinerary.trip.news, :lungta_la, itinerary.days[at - 1].date.day_number() + 1)
-  } else {
-    starts_where_it_slept(itinerary, 0)
-  }
-}
-
-proof fn starts_where_it_slept(itinerary: Itinerary, at: Int) {
-  require 0 <= at < itinerary.days.size
-  claim itinerary.days[at].walk.from
-    == if at == 0 { itinerary.trip.tonight() } else { itinerary.days[at - 1].walk.to }
+  if at > 0 { only_walks_change_beds(itinerary, at - 1) }
 }
 
 proof fn only_walks_change_beds(itinerary: Itinerary, at: Int) {
@@ -170,6 +157,5 @@ proof fn only_walks_change_beds(itinerary: Itinerary, at: Int) {
   claim itinerary.days[at].walk.from == itinerary.trip.tonight()
     or itinerary.days[..at].any(day => day.walk.from != day.walk.to)
 
-  starts_where_it_slept(itinerary, at)
   if at > 0 { only_walks_change_beds(itinerary, at - 1) }
 }
