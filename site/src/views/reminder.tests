@@ -327,3 +327,40 @@ test "a page that's left open drops the reminder on the stroke of midnight" {
   wait(2s)
   expect reminded(tab).is_empty()
 }
+
+test "two tabs that both show the plan keep the last one, whichever of them changed it" {
+  tabs = [answer(at_seto_gompa, "2027-03-15"), open_tab("/")]
+  tabs[1].click("All well")
+  set_flight(tabs[each(0, 1)], "2027-03-05")
+  set_flight(tabs[each(0, 1)], "2027-03-08")
+  pass_midnight(tabs)
+  tabs[0].click("All well")
+  for open in tabs { expect reminded(open)[0] == "Today you walk to Dobhan." }
+  tabs[1].click("Clear for the next guest")
+  tabs[0].click("All well")
+  for open in tabs { expect has_only_the_question(open) }
+}
+
+test "a tab that hasn't yet heard of the next guest can't leave its advice with their answers" {
+  next = open_tab("/", browser: "other")
+  next.type("Tonight", "seto_gompa")
+  next.type("Last night", "sallaghari")
+  theirs = next.stored(:local, "answers")
+
+  tab = answer(at_seto_gompa, "2027-03-15")
+  tab.store(:local, "answers", theirs, is_heard: false)
+  fill_lodge(tab, "bhojpatra", 2, 2)
+  expect tab.stored(:local, "answers") == theirs
+  next_morning(tab)
+  expect tab.value("Last night") == "seto_gompa" and has_only_the_question(tab)
+}
+
+test "advice that couldn't be saved is repeated until a reload" {
+  tab = answer(at_seto_gompa, "2027-03-05")
+  tab.set_storage_full(true)
+  set_flight(tab, "2027-03-15")
+  next_morning(tab)
+  expect reminded(tab) == to_bhojpatra
+  reopen(tab)
+  expect has_only_the_question(tab)
+}
