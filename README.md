@@ -4,7 +4,7 @@ A lodge family's adviser, for a made-up Himalayan trail. Say how everyone feels,
 how long the walks took you and when you fly out. It tells you to go on, rest, wait or take the lower
 loop, and gives a bed for every night until the flight. It plans around the family's news of snow on
 the pass and of lodges that are full. If nothing fits, it says which flight would. If anyone is ill,
-it stops planning and shows the way down to help.
+it stops planning and shows the way down to help. At breakfast, it reminds you of the day's walk.
 
 To see it at work, press "All well", choose one of the three other guests, and move their flight a
 day at a time. Your answers stay in your browser, so the next evening you only add one night.
@@ -81,16 +81,21 @@ only until a reload.
     time and its change in height, and over the pass it says to start before dawn. A night in the
     same bed is a rest or a wait, as it was in the plan. Its button gives that lodge as tonight's,
     just as the list does, and nothing else about it changes an answer. It stays all day, whenever
-    tonight has no lodge, outlasts reloads and shows in other tabs. There's none if the page gave no
-    plan yesterday, or if its last verdict then was to move the flight or ask about a pony. A tab
-    that's out of sight gives no plan. The advice is kept with the night on which it was given, so it
-    goes when that night's lodge is changed, and when the page is cleared for the next guest. Undo
-    brings it back with the answers.
+    tonight has no lodge, outlasts reloads and shows in other tabs. On a phone it comes straight
+    after the first question. There's none if the page gave no plan yesterday, or if its last verdict
+    then was to move the flight, to ask about a pony or to stay at the airstrip. A plan that's only
+    in a tab that's out of sight hasn't been given. The advice is kept with the night on which it was
+    given, so it goes for good when that night's lodge is changed. It goes when the page is cleared
+    for the next guest, and Undo brings it back with the answers. Without that clearing, the page
+    can't tell one guest from the next. It's also lost if a tab that still runs a version from before
+    reminders saves an answer, and on a reload if the browser refused to save it.
 12. **A reminder that's out of date.** Rules 1 to 3 and 9 outrank the reminder. If its walk would now
     break one, because the news, the limits or the guest's answers have changed since, the page says
-    what it had advised, and to ask the family before setting off. It then has no button. The same
-    goes for a walk that can't be checked, because the limits or the news can't be read or an earlier
-    night is missing. A rest or a wait is always repeated.
+    what it had advised, and to ask the family before setting off. It then has no button. That
+    includes a walk up to High Camp, if a rest or a full lodge would keep them there until the pass
+    closes. The same goes for a walk that can't be checked, because the limits or the news can't be
+    read or an earlier night is missing. A rest or a wait is always repeated. Other changes, such as
+    to the flight, leave the reminder as it was given, with last evening's time.
 
 "Go on" never sends anyone back along the lower loop. A guest on the loop whose walk tomorrow is for
 the pass is told to head back toward Dobhan and, if the loop fits too, the days needed to finish it.
@@ -135,10 +140,11 @@ those on the page's handlers, which are in site/src/app.stet and site/src/illnes
 - **Days.** Every itinerary has one day for each date between today and the flight, and ends with
   its only spare day, at the airstrip. Its days of walking, rest, waiting and in hand, and the spare
   one, add up to the days that are left.
-- **News.** No itinerary crosses the pass on a closed date, sends anyone up to High Camp on the eve
-  of one, or arrives at a lodge on a night that it's full. What's proved above holds however the
-  news bends it. A night in the same bed on the trail is called a wait exactly when rule 10 says so,
-  and otherwise a rest. No wait is at the airstrip.
+- **News.** No itinerary crosses the pass on a closed date, or arrives at a lodge on a night that it's
+  full. None has anyone sleep at High Camp on the eve of a closed date, unless they're there tonight
+  and haven't left it. What's proved above holds however the news bends it. A night in the same bed
+  on the trail is called a wait exactly when rule 10 says so, and otherwise a rest. No wait is at the
+  airstrip.
 - **Notices.** A new one is accepted exactly when rule 8 allows it, and says what was entered.
   Removing one leaves all the others. Dropping those that are over frees no date from today on.
   That the form and the saved list use these rightly is only tested.
@@ -167,6 +173,18 @@ those on the page's handlers, which are in site/src/app.stet and site/src/illnes
   and otherwise to find a pony. A pass that the search calls closed doesn't count as lacking days.
 - **The advised way** is the one that the verdict speaks of. When the flight has to move, it's the
   way that moves it least, by the days that the search quotes.
+- **Keeping the advice.** What's kept of a verdict is the first day on its advised way, or nothing if
+  it was to move the flight or find a pony. It's only kept with the nights and the flight that it was
+  made from, and keeping it changes no lodge, walking time or place. Changing a night's lodge forgets
+  its advice and no other's, and a cleared diary has none. That the page keeps each verdict that it
+  shows, and no other, is only tested.
+- **The reminder.** It's dated today, starts from last night's lodge, and says what was kept with that
+  night. There's only one when the page asks for tonight's lodge, and so never for someone who is
+  ill. Then there always is one if advice was kept, so long as a walk can be found again from its two
+  ends, which is only tested. A walk is only passed as it stands if it keeps rules 1 to 3 by the
+  present limits, nights and pace, crosses no closed pass, ends at no full lodge, and doesn't end at
+  High Camp on the eve of a closed date. That a later night there counts too, and that a walk is
+  passed when nothing has changed, are only tested.
 - **Illness.** The advice for someone who has reported it is always to get help, and never an
   itinerary. Once they've chosen a place today or given tonight's lodge, the way to help starts
   there, the place coming first. It goes lower at each step, and ends at the first health post that
@@ -183,10 +201,10 @@ those on the page's handlers, which are in site/src/app.stet and site/src/illnes
 - The search isn't proved. Its route is checked on every call, by the only function that can make an
   itinerary, and it's that check which is proved. A bad route would be a panic, and not a plan.
 - The pass is only called closed if some notice closes it until further notice.
-- Saved limits, lodges and walking times are checked against their ranges as they're read, and the
-  limits for all three being there. A saved notice has to have all its parts, and its last date has
-  to be from 0 to 30 days after its first. Damage that turns one allowed value into another goes
-  unseen.
+- Saved limits, lodges, walking times and advice are checked against their ranges as they're read,
+  and the limits for all three being there. A saved notice has to have all its parts, and its last
+  date has to be from 0 to 30 days after its first. Damage that turns one allowed value into another
+  goes unseen.
 
 ## What's only tested
 
@@ -209,6 +227,8 @@ those on the page's handlers, which are in site/src/app.stet and site/src/illnes
 - That notices outlast reloads and clearing, reach other tabs and change none of a guest's answers.
   That saved news can't be read once a character or its end is cut out, and that the help screen
   looks the same whatever the news.
+- That the reminder outlasts reloads, reaches other tabs, goes at midnight and on clearing, and is in
+  view on a phone. That its button saves just what the list would, and that showing it saves nothing.
 - All else that the page shows and saves: its sentences, the table, the flags, the picture, which
   way's tab is open, the change of date, and full storage.
 
