@@ -132,69 +132,80 @@ advice to go down to a lodge that's still full today.
 These hold for every input, unless the call panics. The claims are in site/src/rules, apart from
 those on the page's handlers, which are in site/src/app.stet and site/src/illness.stet.
 
-- **Walks.** Every walk follows the trail without skipping a place, and its time is the sum of its
-  legs' times in that direction. The trail's own heights and times are taken as given.
-- **Limits.** Every itinerary keeps rules 1 and 2, counting the nights already slept, and rule 3's
-  limits on hours and height. The claims take the fixed numbers (3,000 m, 700 m, two hours more and
-  80%) from the code, so that those are right is only tested.
+They share four gaps:
+
+- All but the last are about the advice that's worked out from the answers. That the page passes on
+  the right answers and date, and shows and saves what comes back, is only tested.
+- Every itinerary that's given keeps the rules, but it isn't proved that one is found whenever there
+  is one. So "doesn't fit", and the least days that are quoted, are only tested.
+- Only the nights that the guest has given are counted.
+- The trail's heights and times are taken as given. So are the fixed numbers in the code: 3,000 m,
+  700 m, two hours more, 80%, 90 days, and 21 days for the pace.
+
+What's proved is this:
+
+- **Walks.** Every walk follows the trail without skipping a place, and the family's time for it is
+  the sum of its legs' times in that direction.
+- **Limits.** Every itinerary keeps rules 1 and 2, and rule 3's limits on hours and height.
 - **Days.** Every itinerary has one day for each date between today and the flight, and ends with
   its only spare day, at the airstrip. Its days of walking, rest, waiting and in hand, and the spare
   one, add up to the days that are left.
 - **News.** No itinerary crosses the pass on a closed date, or arrives at a lodge on a night that it's
   full. None has anyone sleep at High Camp on the eve of a closed date, unless they're there tonight
-  and haven't left it. What's proved above holds however the news bends it. A night in the same bed
-  on the trail is called a wait exactly when rule 10 says so, and otherwise a rest. No wait is at the
-  airstrip.
+  and haven't left it. No news makes an itinerary break the limits or miscount the days.
+- **Waits.** Another night in the same bed on the trail is called a wait exactly when rule 10 says so,
+  and otherwise a rest. No wait is at the airstrip.
 - **Notices.** A new one is accepted exactly when rule 8 allows it, and says what was entered.
-  Removing one leaves all the others. Dropping those that are over frees no date from today on.
-  That the form and the saved list use these rightly is only tested.
-- **Who gets a plan.** One is made exactly when the guest felt well today, has no night in doubt,
-  isn't at the airstrip, has given enough nights and flies in 1 to 90 days, and the limits and the
-  news could be read. It uses their flight, those limits and that news. Nights that go back to one
-  below 3,000 m are always enough, and so are 21. Only a guest who is well and at the airstrip, with
-  no night in doubt, is told that they've arrived. A saved "All well" doesn't count in a page that
-  hasn't been told it. Keeping track of that, and telling whether the limits and the news could be
-  read, are only tested.
-- **Nights in doubt.** Recording a place leaves every night and walking time as it was. Whoever is
-  well and has a night in doubt is asked about one, and no plan counts a bed other than the place
-  that's recorded for its date. Giving a night's lodge settles that doubt and no other, and keeping
-  the lodge keeps every time. That the help screen's list and mountain do nothing but record a
-  place is only tested.
+  Removing one leaves all the others, though a double click on the page removes two (REVIEWS.md).
+  Dropping those that are over frees no date from today on.
+- **Who gets a verdict.** A guest gets one exactly when they felt well today, have no night in doubt,
+  aren't at the airstrip, have given enough nights and fly in 1 to 90 days, and the limits and the
+  news could be read. It uses their flight, those limits and that news, and may be that nothing fits.
+  Nights that go back to one below 3,000 m are always enough, and so are 21. Only a guest who is well
+  and at the airstrip, with no night in doubt, is told that they've arrived. A saved "All well" only
+  counts once someone has said it in that tab. Keeping track of that, and telling whether the limits
+  and the news could be read, are only tested.
+- **Nights in doubt.** Choosing a place leaves every night and walking time as it was. Whoever is
+  well and has a night in doubt is asked about one, and no plan counts a night that's in doubt.
+  Giving a night's lodge settles that doubt and no other, and keeping the lodge keeps every time.
 - **Nights.** A plan counts every night that was given, from tonight back to the first that's
   missing. The nights that the page didn't ask for can't change whether a rest is due, on any day of
-  the plan. That leaves out a guest who has given 21 nights, and one who is beyond the pass.
+  the plan. That isn't proved for a guest who has given 21 nights, or who is beyond the pass.
 - **Pace.** A plan uses the guest's own: their time over the family's for the walks that they timed
-  in the last 21 days, rounded up to a whole percentage, and at least 80%. Finding the walk between
-  two nights' lodges is only tested.
-- **The verdict.** If the search found time for the pass, it's to stay exactly when tomorrow's bed is
-  tonight's: to rest if a rest is due short of the pass, and else to wait. Otherwise it's to head back
-  from the loop, to walk down from beyond the pass, and to go on from anywhere else. If only the
-  lower loop fits, it's that. If neither does, it's to move the flight when some way lacks only days,
-  and otherwise to find a pony. A pass that the search calls closed doesn't count as lacking days.
+  in the last 21 days, rounded up to a whole percentage, and at least 80%. Which way they walked
+  between two lodges isn't proved, and is wrong from the lower loop to the far side (REVIEWS.md).
+- **The verdict.** If there's time for the pass and tomorrow's bed is tonight's, it's to rest when a
+  rest is due short of the pass, and otherwise to wait. If there's time and tomorrow is a walk, it's
+  to head back from the loop, to walk down from beyond the pass, and to go on from anywhere else. If
+  only the lower loop fits, it's to take that. If neither fits, it's to move the flight when some way
+  lacks only days, and otherwise to ask about a pony. A pass that can't be crossed before it closes
+  until further notice is never the reason to move a flight.
 - **The advised way** is the one that the verdict speaks of. When the flight has to move, it's the
-  way that moves it least, by the days that the search quotes.
-- **Keeping the advice.** What's kept of a verdict is the first day on its advised way, or nothing if
-  it was to move the flight or find a pony. It's only kept with the nights and the flight that it was
-  made from, and keeping it changes no lodge, walking time or place. Changing a night's lodge forgets
-  its advice and no other's, and a cleared diary has none. That the page keeps each verdict that it
-  shows, and no other, is only tested.
+  way that moves it least, by the days that are quoted.
+- **Keeping the advice.** What's kept for the morning is the first day on the advised way, or nothing
+  if the verdict was to move the flight or ask about a pony. It's only kept if the nights and the
+  flight are still those that it was made from, and keeping it changes no lodge, walking time or
+  place. Changing a night's lodge forgets that night's advice and no other's, and blank answers have
+  none. That the page keeps just the verdicts that it showed is only tested.
 - **The reminder.** It's dated today, starts from last night's lodge, and says what was kept with that
-  night. There's only one when the page asks for tonight's lodge, and so never for someone who is
-  ill. Then there always is one if advice was kept, so long as a walk can be found again from its two
-  ends, which is only tested. A walk is only passed as it stands if it keeps rules 1 to 3 by the
-  present limits, nights and pace, crosses no closed pass, ends at no full lodge, and doesn't end at
-  High Camp on the eve of a closed date. That a later night there counts too, and that a walk is
-  passed when nothing has changed, are only tested.
+  night. It only comes when the page asks for tonight's lodge, and so never to someone who is ill.
+  A rest or a wait that was kept is then always repeated. That a walk is repeated when nothing has
+  changed is only tested.
+- **A reminder that's out of date.** A walk is only repeated if, from last night's lodge, it keeps
+  rules 1 to 3 by the present limits, nights and pace. It crosses no closed pass, ends at no full
+  lodge, and doesn't end at High Camp on the eve of a closed date. That they wouldn't be kept there
+  until a later closure is only tested. Nothing checks that the guest is still at last night's lodge,
+  so one who went down ill after midnight can be reminded of a walk that breaks the limits from where
+  they are (REVIEWS.md).
 - **Illness.** The advice for someone who has reported it is always to get help, and never an
-  itinerary. Once they've chosen a place today or given tonight's lodge, the way to help starts
-  there, the place coming first. It goes lower at each step, and ends at the first health post that
-  it reaches. Putting the report and its copy together loses no symptom, and adds none. The advice
-  is the same with any news, or with news that can't be read, as with none.
-- **Withdrawing a report.** No handler, action or task erases the saved report except after a yes to
-  "Is nobody ill?". The page saves only through six short functions, which app.stet lists, and the
-  one that amends the report always leaves a report. The proof stops at those six: that each saves
-  to the right place, and that the report is read back, is only tested. It also rests on Stet's
-  experimental model of a page.
+  itinerary. The way to help starts from the place chosen today, or else from tonight's lodge, if
+  there's either. It goes lower at each step, and ends at the first health post that it reaches.
+  Putting the report and its copy together loses no symptom, and adds none. The advice is the same
+  with any news, or with news that can't be read, as with none.
+- **Withdrawing a report.** The page only erases the saved report of illness after a yes to "Is nobody
+  ill?", and changing a symptom always leaves a report. All saving goes through six short functions,
+  which app.stet lists. That each saves to the right place, and that the report is read back, is only
+  tested. This proof also rests on Stet's experimental model of a page.
 
 ## What's checked as it runs
 
