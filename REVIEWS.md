@@ -67,3 +67,68 @@ Each of these is as README.md says, and could hurt a guest.
   although the lower loop fits.
 - **Should deleted news be noticed?** If the browser loses the saved news outright, "Wait here at
   Phedi." becomes "Go on to Chiso Pani.", over the closed pass, without a word.
+
+## January 9, 2027, second review, at c83f501
+
+The code hasn't changed since the review above, so its four bugs are still open. I ran the released
+page in Chromium, with real keys and taps, and looked where that review didn't. Bugs 1 and 2 below
+came from the keyboard and from a clock that jumps.
+
+I found no bug in these: Back to a cached or a reloaded page, a frozen tab, blocked storage, quick
+double taps on six buttons at four sizes, whether each hut on the mountain takes its own tap, years
+of five digits, a three-page printout from dark mode, and 200 notices with a 90-day flight (50 ms for
+a new plan). The rules' 102 tests also pass as JavaScript. Inputs are written as in the review above.
+
+### Bugs, worst first
+
+1. **"Somewhere else" takes the first key as the answer, which can skip a rest day.**
+   - Input: Dhunga Odar, Nak Kharka, Seto Gompa, Dobhan, flight March 15. Report illness, and choose
+     Seto Gompa. On March 2, withdraw the report, press "All well", and give Dhunga Odar as tonight's.
+     The page asks where they slept on March 1. With the focus on "Somewhere else", and its list
+     closed, type "Nilo".
+   - Right: that night is Nilo Tal, as it is when the same keys are typed under "Last night". Rule 2
+     then gives "Rest here at Dhunga Odar.", after 1,390 m without a rest.
+   - Seen: the "N" saves Nak Kharka, and the question goes. That makes a rest day that nobody took,
+     and the verdict is "Go on to Phedi." Only the list of nights shows the wrong lodge. Likewise
+     "Seto" saves Simalghat, and the Down arrow always saves Tallo Bazar.
+2. **If the date jumps while the page is in view, it keeps the old one for up to a minute.** That
+   would happen on a laptop that sleeps and wakes without hiding the tab. I moved the page's clock,
+   and didn't suspend a machine.
+   - Input: Bhojpatra, Seto Gompa, Dobhan, flight March 15. Move the clock on 24 hours, and ten seconds
+     later change "Tonight" to Nak Kharka. When the page asks again, press "All well" and give Nak
+     Kharka.
+   - Right: it's March 2, so the page first asks how everyone is, and last night stays Bhojpatra. The
+     verdict is "Rest here at Nak Kharka.", for March 3. README.md says that the date is the device's.
+   - Seen: for 57 seconds it says "Today is Mon Mar 1", and plans on yesterday's "All well". Nak Kharka
+     replaces the night at Bhojpatra, so it ends up as two nights. The verdict is "Go on to Nilo
+     Tal.", which skips the rest. In the same minute, March 2's "Today you walk to Chiso Pani." still
+     shows on March 3, though the reminder must only ever be for today.
+
+### For the owner to decide
+
+Each of these may be meant, and could hurt a guest.
+
+- **Should "Go down now" come into view on a phone?** At 390 by 844, report illness at Nilo Tal,
+  scroll just far enough, and tick "Confused or hard to wake". The new headline and "This can kill
+  within hours" are above the top of the screen. The advice in view still ends "There is a health
+  post here in Nilo Tal.", and the page shows no way down from there.
+- **Should a slip on a lodge lose a slow guest's pace?** Seto Gompa, Dobhan, today's walk 6 h 15,
+  flight March 12, gives "Take the lower loop.", since the pass would take 9 h 40. Press Down and
+  then Up on "Tonight". The lodges are as they were, the time is gone, and "The pass fits". An earlier
+  ticket called the same loss a fault on the help screen.
+- **Should days in hand be offered "for snow, or for more rest" when they can't be used?** Up to
+  Phedi, flight March 7, with the pass closed from March 3 until further notice. The plan has one day
+  in hand, and says that. A guest who rests on March 2 is then told "Move your flight."
+- **Should news outlast a battery that gives out, as a report of illness does?** Up to Phedi, flight
+  March 8. Close the pass for March 2 to 3, and kill the browser three seconds later. On reopening,
+  "Wait here at Phedi." has become "Go on to Chiso Pani." After eight seconds the notice was kept. A
+  place chosen on the help screen is lost in the same way.
+- **Should the reminder say that a walk turns back?** Kodobari, Mahabhir, flight March 13. The
+  evening's "For the pass, head back toward Dobhan." becomes just "Today you walk to Mahabhir." A
+  guest who chose to finish the loop is 2 h 30 from the airstrip, the other way.
+- **Should a printout of the other way carry the advised way's verdict?** Seto Gompa, Dobhan, flight
+  March 20, with the pass closed March 5 to 12. Print the lower loop. The sheet says "Wait here at
+  Seto Gompa." and to set off on March 6, above a table that walks to Dobhan on March 2.
+- **Should a pace run out during a wait that the page advised?** Up to Phedi, today's walk 3 h 15,
+  flight April 10, with the pass closed March 2 to 22. The crossing is planned at 8 h 30. A guest who
+  does as told, and times no other walk, hears on March 22 that it takes 6 h 30.
