@@ -70,6 +70,11 @@ pub fn withdraw(tab: BrowserTab) {
   tab.click("Withdraw the report")
 }
 
+pub fn recover(tab: BrowserTab) {
+  withdraw(tab)
+  tab.click("All well")
+}
+
 pub fn has_plan(tab: BrowserTab) -> Bool { tab.count(css(".reason, .plan, .stay")) > 0 }
 
 // A hidden tab doesn't check the date each minute, so the night passes quickly.

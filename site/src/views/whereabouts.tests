@@ -1,14 +1,9 @@
 // Someone who is ill says where they are, and later withdraws the report.
 import test_tabs { BrowserTab, css, open_tab }
 import ../rules/trail { Place }
-import ./evening { answer, has_plan, night_label, pass_midnight, shown, withdraw }
+import ./evening { answer, has_plan, night_label, pass_midnight, recover, shown, withdraw }
 
 with test_tabs
-
-fn recover(tab: BrowserTab) {
-  withdraw(tab)
-  tab.click("All well")
-}
 
 fn headline(tab: BrowserTab) -> Text { shown(tab, ".verdict h2").join("") }
 
