@@ -1,0 +1,93 @@
+// Nobody is reminded of advice that was given before a report of illness, whatever happens between.
+import test_tabs { BrowserTab, css, open_tab }
+import ./evening { answer, fill_lodge, has_plan, pass_midnight, recover, shown, withdraw }
+
+with test_tabs
+
+// An event that has no control on the screen at the time is skipped.
+type Event = report | go_down | withdraw | say_well | keep_lodge | clear | undo | reload | midnight
+type Turns = List<(Bool, Event)> where it.size <= 4
+
+fn press(tab: BrowserTab, button: Str) {
+  if tab.is_visible(button) and tab.is_enabled(button) { tab.click(button) }
+}
+
+fn is_ill(tab: BrowserTab) -> Bool { tab.is_visible("Nobody is ill now") }
+
+test "there's a reminder just when a plan was shown since the last report" (
+  before: Turns,
+  after: Turns,
+) {
+  set_time_limit(120s)
+  tabs = [answer(["seto_gompa", "dobhan"], "2027-03-15"), open_tab("/")]
+  ending: List<(Bool, Event)> = [
+    (true, :withdraw), (true, :undo), (false, :undo), (true, :midnight), (true, :say_well),
+    (true, :keep_lodge),
+  ]
+
+  var is_advised = true, is_morning = false
+  for (is_first, event) in before + [(true, Event.report)] + after + ending {
+    tab = tabs[if is_first { 0 } else { 1 }]
+    match event {
+      :report => press(tab, "Someone is ill")
+      :go_down => if is_ill(tab) { tab.type("Where are you now?", "dobhan") }
+      :withdraw => if is_ill(tab) { withdraw(tab) }
+      :say_well => press(tab, "All well")
+      :keep_lodge => press(tab, "Keep Seto Gompa")
+      :clear => press(tab, "Clear for the next guest")
+      :undo => press(tab, "Undo")
+      :reload => tab.reload()
+      :midnight => if not is_morning {
+        pass_midnight(tabs)
+        is_morning = true
+      }
+    }
+
+    if is_ill(tab) { is_advised = false } else if has_plan(tab) { is_advised = true }
+    if not is_advised { expect tabs.all(open => open.count(css(".reminder")) == 0) }
+  }
+
+  // Answers that were cleared and not brought back take their advice with them.
+  if is_advised and tabs[0].value("Flight date") != "" {
+    expect shown(tabs[0], ".reminder h2") == ["Today you walk to Bhojpatra."]
+  }
+}
+
+test "Undo brings back the answers, but not advice from before a report in any tab" {
+  (tab, other) = (answer(["seto_gompa", "dobhan"], "2027-03-15"), open_tab("/"))
+  pass_midnight([tab, other])
+  tab.click("Clear for the next guest")
+  (reporting, is_undone_first) = (each(tab, other), each(true, false))
+  reporting.click("Someone is ill")
+  if is_undone_first { tab.click("Undo") }
+  withdraw(reporting)
+  if not is_undone_first { tab.click("Undo") }
+  tab.click("All well")
+  expect tab.value("Last night") == "seto_gompa"
+  expect shown(tab, ".counsel h2") == ["Where are you sleeping tonight?"]
+}
+
+test "nor does a tab that missed both the report and its withdrawal bring any back" {
+  is_undo = each(true, false)
+  tab = answer(["seto_gompa", "dobhan"], "2027-03-15")
+  if is_undo { tab.click("Clear for the next guest") }
+  other = open_tab("/", browser: "other")
+  other.store(:local, "answers", tab.stored(:local, "answers"))
+  other.click("Someone is ill")
+  withdraw(other)
+
+  tab.store(:local, "answers", other.stored(:local, "answers"), is_heard: false)
+  if is_undo { tab.click("Undo") } else { fill_lodge(tab, "bhojpatra", 2, 2) }
+  pass_midnight([tab])
+  tab.click("All well")
+  expect tab.value("Last night") == "seto_gompa"
+  expect shown(tab, ".counsel h2") == ["Where are you sleeping tonight?"]
+}
+
+test "a report that an earlier version saved, or that can't be read, cancels advice too" {
+  tab = answer(["seto_gompa", "dobhan"], "2027-03-15")
+  tab.store(:unsent, "illness", each(`{"report":{"ill":["confused"]}}`, "damaged"))
+  pass_midnight([tab])
+  recover(tab)
+  expect shown(tab, ".counsel h2") == ["Where are you sleeping tonight?"]
+}
