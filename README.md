@@ -89,6 +89,12 @@ only until a reload.
     for the next guest, and Undo brings it back with the answers. Without that clearing, the page
     can't tell one guest from the next. It's also lost if a tab that still runs a version from before
     reminders saves an answer, and on a reload if the browser refused to save it.
+
+    Any report of illness cancels, for good, the advice that was given before it. That holds for a
+    walk, a rest or a wait, with or without a place, and even if the report was a mistake. Undo
+    doesn't bring that advice back. A plan that's given after the withdrawal gets its reminder. The
+    page can't cancel for a report that it has no record of: one that was lost as rule 5 says, or
+    that an earlier version of the page both took and withdrew.
 12. **A reminder that's out of date.** Rules 1 to 3 and 9 outrank the reminder. If its walk would now
     break one, because the news, the limits or the guest's answers have changed since, the page says
     what it had advised, and to ask the family before setting off. It then has no button. That
@@ -194,9 +200,12 @@ What's proved is this:
 - **A reminder that's out of date.** A walk is only repeated if, from last night's lodge, it keeps
   rules 1 to 3 by the present limits, nights and pace. It crosses no closed pass, ends at no full
   lodge, and doesn't end at High Camp on the eve of a closed date. That they wouldn't be kept there
-  until a later closure is only tested. Nothing checks that the guest is still at last night's lodge,
-  so one who went down ill after midnight can be reminded of a walk that breaks the limits from where
-  they are (REVIEWS.md).
+  until a later closure is only tested. The page takes it that they're still at last night's lodge.
+- **Canceled advice.** Saving a report of illness among the answers, or withdrawing it there, leaves
+  no advice with any night, and changes no lodge, walking time, place or flight. Saying that all are
+  well cancels nothing. A change that was made from answers older than the report leaves no advice
+  either. That the page saves in these ways, and says which answers a change was made from, is only
+  tested.
 - **Illness.** The advice for someone who has reported it is always to get help, and never an
   itinerary. The way to help starts from the place chosen today, or else from tonight's lodge, if
   there's either. It goes lower at each step, and ends at the first health post that it reaches.

@@ -73,12 +73,14 @@ task follow_the_date {
 }
 
 fn change_health(change: pure fn(edit Health)) {
-  @saved_answers.change(it => change(edit it.health))
+  @saved_answers.change(it => it.change_health(change))
 }
 
-// The change is handed the diary and the flight, so it can't touch their health.
-fn change_trek(change: pure fn(edit Diary, edit Date?)) {
-  @saved_answers.change(it => change(edit it.diary, edit it.flight))
+// The change is handed the diary and the flight, so it can't touch their health. It's made from the
+// answers that this tab shows, unless it's given earlier ones.
+fn change_trek(change: pure fn(edit Diary, edit Date?), made_from: read Answers? = none) {
+  count_then = made_from?.cancellations else @answers.cancellations
+  @saved_answers.change(it => it.change_trek(count_then, change))
 }
 
 pub fn report_well() {
@@ -141,7 +143,7 @@ pub fn set_flight(date: Date?) { change_trek((_, flight) => flight = date) }
 // has yesterday's date when it comes back, and may have made a new plan with this morning's news.
 task keep_the_advice_for_tomorrow {
   run while tab.visible
-  restart on @advice
+  restart on @advice, @answers.cancellations
 
   :plan(outlook) = @advice else return
   if outlook.trip.today != local_date() { return }
@@ -158,10 +160,10 @@ pub fn clear_trek() {
 
 // This only fills in a blank page, since another tab may have been given answers a moment ago.
 // Their health is left out, since only the guest can answer that, and only now.
-pub fn fill_trek(new_diary: Diary, new_flight: Date?) {
+pub fn fill_trek(given: Answers) {
   change_trek((diary, flight) => {
-    if is_blank_trek(diary, flight) { (diary, flight) = (new_diary, new_flight) }
-  })
+    if is_blank_trek(diary, flight) { (diary, flight) = (given.diary, given.flight) }
+  }, made_from: given)
 }
 
 pub fn ask_about_health_again() { change_health(it => it.ask_again()) }

@@ -16,9 +16,49 @@ import ./walks { Walk }
 // A flight that is further off than this is more likely a slip in the month or the year.
 pub const furthest_flight = 90
 
-pub data Answers { health: Health = Health(), diary: Diary = Diary(), flight: Date? = none }
+// The count goes up whenever illness cancels advice. So a copy of the answers, such as Undo or a
+// sleeping tab holds, is from before a report if it has another count.
+pub data Answers {
+  health: Health = Health(),
+  diary: Diary = Diary(),
+  flight: Date? = none,
+  cancellations: Int = 0,
+}
 
 pub Answers is Json
+
+spec fn Answers.has_no_advice(self) -> Bool {
+  every date: Date { @diary.advised_after(date) is none }
+}
+
+// A report of illness cancels all the advice that was given before it. That's done again as it's
+// withdrawn, since it may have been saved by an earlier version of the page.
+pub fn Answers.change_health(edit self, change: pure fn(edit Health)) {
+  claim if old @health.is_ill() or @health.is_ill() {
+    @has_no_advice() and @cancellations > old @cancellations
+  } else {
+    identical(self, Answers { ..old self, health: @health })
+  }
+
+  claim @diary.has_answers_of(old @diary) and @flight == old @flight
+
+  was_ill = @health.is_ill()
+  change(edit @health)
+  if was_ill or @health.is_ill() {
+    @diary.forget_advice()
+    @cancellations += 1
+  }
+}
+
+// The change was made from answers that had this count of cancellations. If someone has been
+// reported ill since, it can't bring back advice.
+pub fn Answers.change_trek(edit self, count_then: Int, change: pure fn(edit Diary, edit Date?)) {
+  claim if count_then != @cancellations { @has_no_advice() }
+  claim @health == old @health and @cancellations == old @cancellations
+
+  change(edit @diary, edit @flight)
+  if count_then != @cancellations { @diary.forget_advice() }
+}
 
 // The report of illness that is saved by itself overrules "All well". The answers may have a copy
 // of it, and if the two differ, a symptom in either counts.

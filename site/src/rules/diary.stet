@@ -96,6 +96,13 @@ pub fn Diary.set_advised(edit self, date: Date, advised: Advised?) {
   if edit @nights.get(date) is some(night) { night.advised = advised }
 }
 
+pub fn Diary.forget_advice(edit self) {
+  claim every date: Date { @advised_after(date) is none }
+  claim @has_answers_of(old self)
+
+  for _, edit night in @nights { night.advised = none }
+}
+
 // Whether the guest has said the same in both: every lodge, walking time and place.
 pub spec fn Diary.has_answers_of(self, other: Diary) -> Bool {
   every date: Date {

@@ -33,7 +33,7 @@ action start_again() {
   guest.ask_about_health_again()
   Window.focus("all-well")
   if await toasts.show_with_button("The answers were cleared.", "Undo") {
-    guest.fill_trek(cleared.diary, cleared.flight)
+    guest.fill_trek(cleared)
     guest.ask_about_health_again()
   }
 }

@@ -1,6 +1,7 @@
 // Three made-up guests, whose answers can be borrowed to see what the family would say.
 import avatar { Avatar }
 import ../guest
+import ../rules/advice { Answers }
 import ../rules/diary { Diary, Night, days_after }
 
 // Their nights start with tonight.
@@ -63,6 +64,7 @@ fn ask_for(visitor: Visitor) {
     diary.set_minutes(date, night.minutes)
   }
 
-  guest.fill_trek(diary, days_after(guest.today, visitor.days_to_flight))
+  flight = days_after(guest.today, visitor.days_to_flight)
+  guest.fill_trek(Answers { ..guest.answers, diary, flight })
   if guest.advice == :ask(:health) { Window.focus("all-well") }
 }
