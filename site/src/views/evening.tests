@@ -6,6 +6,11 @@ pub fn shown(tab: BrowserTab, selector: Str) -> List<Text> {
   tab.texts(css(selector)).map(text => text.replace("\u{a0}", " "))
 }
 
+pub fn is_in_view(tab: BrowserTab, selector: Str, height: Int) -> Bool {
+  box = tab.bounding_box(css(selector))
+  box.y >= 0.0 and box.y + box.height <= F64(height)
+}
+
 pub fn night_label(nights_ago: Int) -> Text {
   match nights_ago {
     0 => "Tonight"

@@ -1,5 +1,5 @@
-import test_tabs { css, open_tab, wait }
-import ./evening { shown }
+import test_tabs { BrowserTab, css, open_tab, wait }
+import ./evening { answer, is_in_view, shown }
 
 with test_tabs
 
@@ -132,6 +132,50 @@ test "the directions from Marpo, a day's walk from High Camp, also begin with tu
   tab.type("Tonight", "marpo")
   tab.click("Someone is ill")
   expect shown(tab, ".health-post p")[0].contains("Anyone short of it must turn round")
+}
+
+fn report_emergency_at(lodge: Str) -> BrowserTab {
+  tab = open_tab("/")
+  tab.click("Someone is ill")
+  tab.type("Where are you now?", lodge)
+  tab.click("Confused or hard to wake")
+  tab
+}
+
+test "on a phone, ticking an emergency brings Go down now into view, with a way down from here" {
+  set_time_limit(120s)
+  tab = answer(["nilo_tal", "nak_kharka", "nak_kharka", "seto_gompa", "dobhan"], "2027-03-15")
+  tab.resize(390, 844)
+  tab.click("Someone is ill")
+  tab.click("Headache")
+  expect shown(tab, ".directions p")
+    == [dont_climb_to("Nilo Tal"), "There is a health post here in Nilo Tal."]
+
+  tab.click("Confused or hard to wake")
+  expect shown(tab, "h2") == ["Go down now, and get help."] and is_in_view(tab, "h2", 844)
+  expect shown(tab, ".spot:has(.health-post)").size == 2
+}
+
+test "in an emergency at a health post above 3,000 m, the next one down is given too" {
+  (lodge, title, next, time) = each(
+    ("nilo_tal", "Nilo Tal", "Seto Gompa, 750 m", "4 h 15"),
+    ("seto_gompa", "Seto Gompa", "Dobhan, 490 m", "2 h 45"),
+    ("marpo", "Marpo", "Hawa Tar, 1,200 m", "5 h 30"),
+  )
+  directions = shown(report_emergency_at(lodge), ".directions p")
+  expect directions[0].contains("Anyone short of it must turn round") == (lodge == "marpo")
+  expect directions[if lodge == "marpo" { 1 } else { 0 }..] == [
+    dont_climb_to(title),
+    "There is a health post here in {title}, but you must still go down. The next one is at "
+      + "{next} lower. It's downhill all the way, and takes a fit walker {time}.",
+  ]
+}
+
+test "an emergency changes no directions from a lodge with no post, or from a low one" {
+  tab = report_emergency_at(each("phedi", "dobhan", "hawa_tar"))
+  in_emergency = shown(tab, ".directions p")
+  tab.click("Confused or hard to wake")
+  expect shown(tab, "h2") == stopped and shown(tab, ".directions p") == in_emergency
 }
 
 test "the warning stands above the directions and has as much room, on a phone too" {

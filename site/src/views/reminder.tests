@@ -1,7 +1,7 @@
 // The plans here are given on Monday, March 1, and looked for the next morning.
 import test_tabs { BrowserTab, css, open_tab, wait }
 import ./evening {
-  answer, close_pass, fill_lodge, pass_midnight, recover, reopen, set_flight, shown, up_to_phedi,
+  answer, close_pass, fill_lodge, is_in_view, pass_midnight, recover, reopen, set_flight, shown, up_to_phedi,
 }
 
 with test_tabs
@@ -330,11 +330,6 @@ test "changes in the morning that would only alter the plan leave the reminder a
   fill_lodge(tab, "nak_kharka", 2, 5)
   tab.type("Your time yesterday", "300")
   expect reminded(tab) == to_bhojpatra
-}
-
-fn is_in_view(tab: BrowserTab, selector: Str, height: Int) -> Bool {
-  box = tab.bounding_box(css(selector))
-  box.y >= 0.0 and box.y + box.height <= F64(height)
 }
 
 test "on a phone it follows All well, with no need to scroll, and its button leads to the verdict" {
