@@ -122,6 +122,11 @@ pub fn advise(answers: Answers, limits: Limits?, news: News?, today: Date) -> Ad
       and every i in 1..walk.path.size { walk.path[i].height < walk.path[i - 1].height }
   }
 
+  // Nobody in an emergency is left above 3,000 m without a way to somewhere lower.
+  claim if result is :get_help(some(walk)) and answers.health.is_emergency() {
+    walk.from.height <= 3000 or walk.to.height < walk.from.height
+  }
+
   // A plan is for someone who felt well today, and is made from their answers, these limits and
   // this news.
   claim if result is :plan(outlook) {

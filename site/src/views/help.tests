@@ -156,6 +156,30 @@ test "on a phone, ticking an emergency brings Go down now into view, with a way 
   expect shown(tab, ".spot:has(.health-post)").size == 2
 }
 
+test "every sign of an emergency brings Go down now into view, on any screen and in any tab" {
+  set_time_limit(120s)
+  (width, height) = each((320, 568), (390, 844), (844, 390), (1280, 500))
+  tabs = [open_tab("/"), open_tab("/")]
+  tabs[0].click("Someone is ill")
+  tabs[0].type("Where are you now?", "marpo")
+  for tab in tabs { tab.resize(width, height) }
+  for sign in Symptom.all.filter(symptom => symptom.is_dangerous) {
+    for tab in tabs {
+      tab.hover(css(".small-print"))
+      expect not is_in_view(tab, "h2", height)
+    }
+
+    tabs[0].click(sign.title)
+    for tab in tabs {
+      expect shown(tab, "h2") == ["Go down now, and get help."] and is_in_view(tab, "h2", height)
+    }
+  }
+
+  tabs[0].hover(css(".small-print"))
+  tabs[0].reload()
+  expect is_in_view(tabs[0], "h2", height)
+}
+
 test "in an emergency at a health post above 3,000 m, the next one down is given too" {
   (lodge, title, next, time) = each(
     ("nilo_tal", "Nilo Tal", "Seto Gompa, 750 m", "4 h 15"),

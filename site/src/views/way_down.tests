@@ -1,6 +1,6 @@
 // Someone who is ill does as the page says, from every lodge and from partway along every leg. The
 // places that it names are checked against the trail itself, and not against `way_to_help`.
-import test_tabs { BrowserTab, open_tab }
+import test_tabs { BrowserTab, css, open_tab }
 import ../rules/trail { Place }
 import ../rules/walks
 import ./evening { shown }
@@ -53,6 +53,19 @@ test "from every lodge, the directions start there and lead down to a health pos
   for lodge in Place.all.filter(place => place.is_lodge()) {
     stops = stops_given(tab, lodge, lodge)
     expect stops.first() == lodge and leads_down_to_help(lodge, stops)
+  }
+}
+
+test "in an emergency, they lead lower from every lodge above 3,000 m, and name any post there" {
+  tab = open_tab("/")
+  tab.click("Someone is ill")
+  tab.click("Wet cough or blue lips")
+  for lodge in Place.all.filter(place => place.is_lodge()) {
+    stops = stops_given(tab, lodge, lodge)
+    expect stops.first() == lodge and leads_down_to_help(lodge, stops)
+    expect stops.any(stop => stop.height < lodge.height)
+      == (lodge.height > 3000 or not lodge.has_health_post)
+    expect tab.has_text(css(".directions"), "health post here") == lodge.has_health_post
   }
 }
 
