@@ -48,8 +48,11 @@ only until a reload.
    or from between two. Between lodges they choose the one that they can reach without climbing,
    which on the climb from High Camp to the top is High Camp. The directions name the lodge that
    they start from. Those from Chiso Pani and Marpo first tell anyone short of the top to turn round
-   for Nilo Tal, by way of High Camp if they're above it. No doctor has checked the help screen,
-   and it says so. It gives no phone number, and says to call the local emergency number.
+   for Nilo Tal, by way of High Camp if they're above it. Each sign of an emergency that's ticked,
+   in any tab, scrolls "Go down now" into view. In an emergency at a lodge above 3,000 m that has a
+   health post, the directions name that post, and give the next one down with its drop and its
+   walking time. No doctor has checked the help screen, and it says so. It gives no phone number,
+   and says to call the local emergency number.
 7. **Nights in doubt.** Choosing a place on the help screen changes no night and no walking time. If
    a night has a lodge, and the place last chosen on that date is another, that night is in doubt.
    Once all are well, the page asks about each such night in turn, and gives no advice until it's
@@ -209,6 +212,7 @@ What's proved is this:
 - **Illness.** The advice for someone who has reported it is always to get help, and never an
   itinerary. The way to help starts from the place chosen today, or else from tonight's lodge, if
   there's either. It goes lower at each step, and ends at the first health post that it reaches.
+  In an emergency above 3,000 m it always leads lower, even from a lodge that has a post.
   Putting the report and its copy together loses no symptom, and adds none. The advice is the same
   with any news, or with news that can't be read, as with none.
 - **Withdrawing a report.** The page only erases the saved report of illness after a yes to "Is nobody
@@ -239,6 +243,7 @@ What's proved is this:
 - That "Go on" is said only of a walk in which no step goes back.
 - That someone between lodges isn't sent uphill. The page's directions are followed from every lodge
   and every leg of the trail, and from anywhere on the way to a lodge that was given beforehand.
+- That "Go down now" comes into view, which is tried in Chromium at four sizes.
 - That a report of illness outlasts reloads, other tabs and damaged storage, and that one saved by an
   earlier version is kept.
 - That a place and a doubt outlast reloads and midnight, and that each opening of the page asks how

@@ -171,7 +171,10 @@ pub fn advise(answers: Answers, limits: Limits?, news: News?, today: Date) -> Ad
       and answers.diary.lodge_on(today) == trail.airstrip)
 
   here = answers.diary.place_on(today)
-  if answers.health.is_ill() { return :get_help(here.map(health.way_to_help)) }
+  if answers.health.is_ill() {
+    return :get_help(here.map(place => health.way_to_help(place, answers.health.is_emergency())))
+  }
+
   if not answers.health.is_well_on(today) { return :ask(:health) }
   if answers.diary.next_doubt() is some(doubt) { return :settle(doubt) }
 

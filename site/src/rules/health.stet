@@ -1,6 +1,7 @@
 // How the party feels, and where help is.
 import json { Json }
 import time { Date }
+import ./limits { thin_air }
 import ./trail { Place, Step, leg_minutes }
 import ./walks { Walk }
 
@@ -87,17 +88,25 @@ pub fn Health.include(edit self, other: Health) {
   @report = :ill(felt + other.symptoms().filter(symptom => not felt.has(symptom)))
 }
 
-// The walk down to a health post. It goes nowhere if there is a post at this lodge.
-pub fn way_to_help(from: Place) -> Walk {
+// The walk down to a health post. It goes nowhere if there is a post at this lodge, unless it's
+// an emergency and the lodge is too high to stay at.
+pub fn way_to_help(from: Place, is_emergency: Bool = false) -> Walk {
   claim result.from == from and result.to.has_health_post
   claim every i in 1..result.path.size { result.path[i].height < result.path[i - 1].height }
 
-  // Nobody is sent past one post to another.
-  claim every i in 0..result.path.size - 1 { not result.path[i].has_health_post }
+  spec has_to_leave = is_emergency and from.height > 3000
+  claim if has_to_leave { result.to.height < from.height }
+
+  // Nobody is sent past one post to another, except from one that they have to leave.
+  claim every i in 0..result.path.size - 1 {
+    not result.path[i].has_health_post or (i == 0 and has_to_leave)
+  }
+
   claim terminates
   claim never panics
 
   var walk = Walk.staying_at(from)
+  if is_emergency and from.height > thin_air and step_down(from) is some(step) { walk.extend(step) }
   while not walk.to.has_health_post {
     decreases walk.to.height
 
@@ -111,7 +120,7 @@ fn step_down(from: Place) -> Step? {
   claim if result is some(step) {
     step.to.height < from.height and leg_minutes(from, step.to) == step.minutes
   } else {
-    from.has_health_post
+    from.has_health_post and from.height <= 3000
   }
 
   trail.steps_from(from).first_where(step => step.to.height < from.height)

@@ -1,5 +1,6 @@
 .help { --tone: var(--alarm); border: 2px solid var(--alarm) }
 .help h2 { color: var(--alarm) }
+.help [role="alert"] { scroll-margin: 2rem }
 
 .steps { display: grid; gap: 0.5rem; margin: 0; font-size: 1.1rem }
 

@@ -11,8 +11,20 @@ import ./words { duration, metres }
 pub view Help(way_down: Walk?) {
   live is_emergency = guest.answers.health.is_emergency()
 
+  // On a phone the symptoms are a screen below the headline, and they may be ticked in another tab.
+  task bring_emergency_into_view {
+    run while @is_emergency
+    restart on guest.answers.health.symptoms().count(symptom => symptom.is_dangerous)
+
+    Window.scroll_into_view("help-alert")
+
+    // After a reload, the browser then goes back to where the page had been scrolled to.
+    _ = await Window.next_frame()
+    Window.scroll_into_view("help-alert")
+  }
+
   <section class="help panel" aria-labelledby="help-title">
-    <div class="stack" role="alert">
+    <div id="help-alert" class="stack" role="alert">
       <p class="eyebrow"><Icon name={icons.heart_pulse}/>"Planning has stopped"</p>
       <h2 id="help-title" tabindex="-1" autofocus>
         if @is_emergency { "Go down now, and get help." } else { "Go no higher. Get help." }
@@ -68,8 +80,13 @@ view HealthPost(way_down: Walk?) {
           none => "Say where you are, and we'll show the way down to a health post."
           some(walk) if walk.is_stay() => "There is a health post here in {walk.to.title}."
           some(walk) => {
-            "From {walk.from.title}, there is a health post at {walk.to.title}, "
-            "{metres(-walk.gain())} lower. "
+            if walk.from.has_health_post {
+              "There is a health post here in {walk.from.title}, but you must still go down. "
+              "The next one is "
+            } else {
+              "From {walk.from.title}, there is a health post "
+            }
+            "at {walk.to.title}, {metres(-walk.gain())} lower. "
             "It's downhill all the way, and takes a fit walker {duration(walk.family_minutes)}."
           }
         }

@@ -64,8 +64,8 @@ view Spot(place: Place, beds: [Place], stays: [Day]) {
     <g class="marks">
       <circle class="glow" r="16"/>
       if place.is_lodge() { <path class="hut" d="M-5 4V-1.5H-7L0-7 7-1.5H5V4Z"/> }
-      // Only the post that they're sent to is marked, since a nearer one may be uphill.
-      if guest.advice is :get_help(some(way_down)) and way_down.to == place {
+      // Only the posts that the directions name are marked, since a nearer one may be uphill.
+      if place.has_health_post and guest.advice is :get_help(some(way)) and way.path.has(place) {
         <path class="health-post" d="M10-2h5v5h5v5h-5v5h-5V8H5V3h5Z"/>
       }
       <Dates stays={stays} first_row={if is_here { 1 } else { 0 }} spots={spots}/>
