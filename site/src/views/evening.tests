@@ -11,6 +11,14 @@ pub fn is_in_view(tab: BrowserTab, selector: Str, height: Int) -> Bool {
   box.y >= 0.0 and box.y + box.height <= F64(height)
 }
 
+// Clicks whatever is under the pointer now. Asking where the page is makes this run in Chromium,
+// since the simulated browser has no layout.
+pub fn click_in_place(tab: BrowserTab) {
+  _ = tab.bounding_box(css("html"))
+  tab.pointer_down()
+  tab.pointer_up()
+}
+
 pub fn night_label(nights_ago: Int) -> Text {
   match nights_ago {
     0 => "Tonight"
