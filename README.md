@@ -63,7 +63,9 @@ only until a reload.
    further notice, or that a lodge is full from a first night to a last one. Hawa Tar is never full.
    Both ends count. A new notice's dates run from today to 30 days ahead, and its last can't be
    before its first. Notices may overlap or repeat, and each holds until it's removed or its last
-   date has passed. They outlast reloads and clearing for the next guest, and reach other tabs. If
+   date has passed. A double click or tap removes only the notice that it began on, since the spot
+   takes no other click for 0.7 seconds. The same goes for an answer about a night in doubt.
+   Notices outlast reloads and clearing for the next guest, and reach other tabs. If
    the saved news can't be read, the page says so, and gives no plan until someone adds a notice or
    confirms that there's none. Either way, the notices that were there are lost. News that's deleted
    outright looks like none, and a change that the browser refused to save lasts only until a
@@ -165,8 +167,7 @@ What's proved is this:
 - **Waits.** Another night in the same bed on the trail is called a wait exactly when rule 10 says so,
   and otherwise a rest. No wait is at the airstrip.
 - **Notices.** A new one is accepted exactly when rule 8 allows it, and says what was entered.
-  Removing one leaves all the others, though a double click on the page removes two (REVIEWS.md).
-  Dropping those that are over frees no date from today on.
+  Removing one leaves all the others. Dropping those that are over frees no date from today on.
 - **Who gets a verdict.** A guest gets one exactly when they felt well today, have no night in doubt,
   aren't at the airstrip, have given enough nights and fly in 1 to 90 days, and the limits and the
   news could be read. It uses their flight, those limits and that news, and may be that nothing fits.
@@ -252,6 +253,8 @@ What's proved is this:
 - That notices outlast reloads and clearing, reach other tabs and change none of a guest's answers.
   That saved news can't be read once a character or its end is cut out, and that the help screen
   looks the same whatever the news.
+- That one press removes one notice, or answers for one night in doubt. Double clicks, double taps and
+  a held key are tried in Chromium.
 - That the reminder outlasts reloads, reaches other tabs, goes at midnight and on clearing, and is in
   view on a phone. That its button saves just what the list would, and that showing it saves nothing.
 - All else that the page shows and saves: its sentences, the table, the flags, the picture, which

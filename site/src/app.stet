@@ -3,6 +3,7 @@ import widgets/toasts
 import ./guest
 import ./illness
 import ./views/counsel { Counsel }
+import ./views/double_click
 import ./views/help { Help, Symptoms }
 import ./views/panorama { Panorama }
 import ./views/questions { Questions }
@@ -45,6 +46,7 @@ view Page() {
       "The trail, its lodges and their family are made up. Don't plan a real trek with this page."
     </footer>
   </main>
+  <double_click.Cover/>
   <dialog.ConfirmDialog/>
   <toasts.ToastList/>
 }

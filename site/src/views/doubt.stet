@@ -2,6 +2,7 @@
 import ../guest
 import ../rules/diary { Doubt }
 import ../rules/trail { Place }
+import ./double_click
 import ./lodge_options { LodgeOptions }
 import ./words { day_name }
 
@@ -17,11 +18,13 @@ pub view DoubtRequest(doubt: Doubt) {
 }
 
 pub view DoubtChoices(doubt: Doubt) {
+  fn settle(click: PointerEvent, lodge: Place) {
+    if double_click.begins(click) { guest.set_lodge(doubt.date, lodge) }
+  }
+
   <div class="row doubt">
-    <button on.click={guest.set_lodge(doubt.date, doubt.lodge)}>"Keep {doubt.lodge.title}"</button>
-    <button on.click={guest.set_lodge(doubt.date, doubt.place)}>
-      "Change to {doubt.place.title}"
-    </button>
+    <button on.click={settle(event, doubt.lodge)}>"Keep {doubt.lodge.title}"</button>
+    <button on.click={settle(event, doubt.place)}>"Change to {doubt.place.title}"</button>
     <label>
       "Somewhere else"
       <select on.change={guest.set_lodge(doubt.date, Place.from_name(value))}>

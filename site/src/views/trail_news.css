@@ -18,4 +18,5 @@ button, select, input[type="date"] { min-height: 2.75rem }
 label:has([type="radio"], [type="checkbox"]) { padding-block: 0.7rem }
 .list button { flex: none; width: 2.75rem }
 
+.list { outline: none }
 .list li { flex-wrap: nowrap; justify-content: space-between }

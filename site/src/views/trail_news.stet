@@ -5,6 +5,7 @@ import ../guest
 import ../rules/diary { days_after }
 import ../rules/news { Notice, Refusal, Until, furthest_notice }
 import ../rules/trail { Place, airstrip }
+import ./double_click
 import ./lodge_options { LodgeOptions }
 import ./notices { describe }
 import ./words { day_name }
@@ -36,14 +37,16 @@ pub view TrailNews() {
       />
       // The list comes last, so that the form doesn't move as it grows.
       if not guest.notices.is_empty() {
-        <ul class="list" aria-label="Notices" aria-live="polite">
+        <ul class="list" aria-label="Notices" aria-live="polite" tabindex="-1">
           for i, notice in guest.notices key i {
             <li>
               <span>{describe(notice)}</span>
+              // The key keeps the focus, or a press that has begun, from passing to another notice.
               <button
+                key={(notice, guest.notices.size)}
                 class="icon"
                 aria-label="Remove: {describe(notice)}"
-                on.click={guest.remove_notice(notice)}
+                on.click={if double_click.begins(event) { guest.remove_notice(notice) }}
               >
                 <Icon name={icons.trash_2}/>
               </button>
