@@ -125,6 +125,33 @@ test "keeping the lodge keeps its time, and any other answer changes the night a
   expect tab.value("Where are you now?") == lodge
 }
 
+// It's March 2, and they're asked whether last night was at Dhunga Odar or Seto Gompa.
+fn asked_about_last_night() -> BrowserTab {
+  tab = answer(["dhunga_odar", "nak_kharka", "seto_gompa", "dobhan"], "2027-03-15")
+  tab.click("Someone is ill")
+  tab.type("Where are you now?", "seto_gompa")
+  pass_midnight([tab])
+  recover(tab)
+  tab.type("Tonight", "dhunga_odar")
+  tab
+}
+
+test "the first key in Somewhere else isn't the answer" {
+  set_time_limit(120s)
+  tab = asked_about_last_night()
+  tab.focus("Somewhere else")
+  for key in ["down", "n", "i", "l", "o"] {
+    tab.press(key)
+    expect is_asking_about_march_1(tab) and tab.value("Last night") == "dhunga_odar"
+  }
+
+  tab.press("tab")
+  expect tab.is_focused("Confirm Nilo Tal")
+  tab.press("enter")
+  expect tab.value("Last night") == "nilo_tal" and headline(tab) == "Rest here at Dhunga Odar."
+  expect shown(tab, ".tomorrow")[0].contains("1,390 m")
+}
+
 test "each night in doubt is asked about in turn" {
   tab = gone_down()
   pass_midnight([tab])
