@@ -1,7 +1,9 @@
 // Someone who is ill says where they are, and later withdraws the report.
 import test_tabs { BrowserTab, css, open_tab }
 import ../rules/trail { Place }
-import ./evening { answer, has_plan, night_label, pass_midnight, recover, shown, withdraw }
+import ./evening {
+  answer, has_plan, night_label, open_news, pass_midnight, recover, shown, withdraw,
+}
 
 with test_tabs
 
@@ -150,6 +152,34 @@ test "the first key in Somewhere else isn't the answer" {
   tab.press("enter")
   expect tab.value("Last night") == "nilo_tal" and headline(tab) == "Rest here at Dhunga Odar."
   expect shown(tab, ".tomorrow")[0].contains("1,390 m")
+}
+
+// The arrow keys pass over every lodge on the way to another, and each is a change to the list.
+test "the arrow keys reach every lodge in every list of them, and the list stays" {
+  set_time_limit(120s)
+  label = each("Somewhere else", "Tonight", "Last night", "Where are you now?", "Which lodge?")
+  tab = asked_about_last_night()
+  if label == "Where are you now?" { tab.click("Someone is ill") }
+  if label == "Which lodge?" {
+    open_news(tab)
+    tab.click("A lodge is full")
+  }
+
+  before = tab.stored(:local, "answers")
+  tab.press_in(label, "end")
+  var reached = Set.of([tab.value(label)])
+  for _ in 0..Place.all.size {
+    tab.press("up")
+    reached.add(tab.value(label))
+    expect tab.is_focused(label)
+    if label == "Somewhere else" {
+      expect is_asking_about_march_1(tab) and tab.stored(:local, "answers") == before
+    }
+  }
+
+  for lodge in Place.all.filter(place => place.is_lodge()) {
+    expect reached.has(lodge.name) or (label == "Which lodge?" and lodge == :hawa_tar)
+  }
 }
 
 test "each night in doubt is asked about in turn" {
