@@ -56,7 +56,8 @@ only until a reload.
 7. **Nights in doubt.** Choosing a place on the help screen changes no night and no walking time. If
    a night has a lodge, and the place last chosen on that date is another, that night is in doubt.
    Once all are well, the page asks about each such night in turn, and gives no advice until it's
-   told. Keeping the lodge keeps its times. Any answer, or a change to that night by hand, settles
+   told. A lodge under "Somewhere else" is only the answer once "Confirm" has been pressed.
+   Keeping the lodge keeps its times. Any answer, or a change to that night by hand, settles
    the doubt and forgets that date's place. Clearing for the next guest clears every place. So
    does a save by a tab that still runs a version of the page from before places were kept.
 8. **Trail news.** A notice says that the pass is closed from a first date to a last one, or until

@@ -1,1 +1,2 @@
 .doubt { align-items: end }
+.doubt small { flex-basis: 100% }

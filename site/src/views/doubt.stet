@@ -18,18 +18,29 @@ pub view DoubtRequest(doubt: Doubt) {
 }
 
 pub view DoubtChoices(doubt: Doubt) {
+  // A closed list changes at every key, so what it shows isn't an answer until it's confirmed.
+  var elsewhere: Place? = none
+
   fn settle(click: PointerEvent, lodge: Place) {
     if double_click.begins(click) { guest.set_lodge(doubt.date, lodge) }
   }
 
-  <div class="row doubt">
+  <div class="row">
     <button on.click={settle(event, doubt.lodge)}>"Keep {doubt.lodge.title}"</button>
     <button on.click={settle(event, doubt.place)}>"Change to {doubt.place.title}"</button>
+  </div>
+  <div class="row doubt">
     <label>
       "Somewhere else"
-      <select on.change={guest.set_lodge(doubt.date, Place.from_name(value))}>
-        <LodgeOptions/>
-      </select>
+      <select aria-describedby="how-to-finish" value={edit @elsewhere}><LodgeOptions/></select>
     </label>
+    <button
+      class.primary={@elsewhere is not none}
+      disabled={@elsewhere is none}
+      on.click={if @elsewhere is some(lodge) { settle(event, lodge) }}
+    >
+      if @elsewhere is some(lodge) { "Confirm {lodge.title}" } else { "Confirm" }
+    </button>
+    <small id="how-to-finish" class="muted">"Choose the lodge, and then press Confirm."</small>
   </div>
 }

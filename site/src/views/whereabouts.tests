@@ -98,6 +98,12 @@ test "a doubt outlasts midnight, and tonight's lodge doesn't settle it" {
   expect shown(tab, ".reason") == days_needed(needed, 11)
 }
 
+fn say_elsewhere(tab: BrowserTab, lodge: Place) {
+  expect tab.is_disabled("Confirm") and tab.is_visible("Choose the lodge, and then press Confirm.")
+  tab.type("Somewhere else", lodge.name)
+  tab.click("Confirm {lodge.title}")
+}
+
 type Reply = keep | change | elsewhere | by_hand
 
 test "keeping the lodge keeps its time, and any other answer changes the night as usual" {
@@ -110,7 +116,7 @@ test "keeping the lodge keeps its time, and any other answer changes the night a
   match reply {
     :keep => tab.click("Keep Nak Kharka")
     :change => tab.click("Change to Bhojpatra")
-    :elsewhere => tab.type("Somewhere else", "sallaghari")
+    :elsewhere => say_elsewhere(tab, :sallaghari)
     :by_hand => tab.type("Tonight", "sallaghari")
   }
 
@@ -191,7 +197,7 @@ test "each night in doubt is asked about in turn" {
   tab.type("Where are you now?", "dobhan")
   recover(tab)
   expect is_asking_about_march_1(tab)
-  tab.type("Somewhere else", "sallaghari")
+  say_elsewhere(tab, :sallaghari)
   expect headline(tab) == "Where are you sleeping on Tue Mar 2?" and not has_plan(tab)
   expect tab.value("Somewhere else") == ""
   tab.click("Change to Dobhan")
