@@ -75,12 +75,6 @@ export async function withChromium(setUp, use) {
         if (exceptionDetails) throw Error(exceptionDetails.exception.description);
         return result.value;
       },
-      async type(keys) {
-        for (const key of keys) {
-          await command("Input.dispatchKeyEvent", { type: "keyDown", key, text: key });
-          await command("Input.dispatchKeyEvent", { type: "keyUp", key });
-        }
-      },
       close: () => send("Target.disposeBrowserContext", { browserContextId }),
     };
   }

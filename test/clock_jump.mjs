@@ -13,6 +13,7 @@ function setUp() {
   const all = selector => [...document.querySelectorAll(selector)];
   const words = element => element.innerText.replaceAll("\u00a0", " ").trim();
   const name = control => control.ariaLabel ?? words(control.labels[0] ?? control).split("\n")[0];
+  const isAnswers = key => key.endsWith("answers");
 
   // Each step acts at once, so no timer can come between it and a jump just before it.
   Object.assign(window, {
@@ -24,13 +25,19 @@ function setUp() {
       (control(target) ?? all(target)[0]).dispatchEvent(new MouseEvent("click", { bubbles: true }));
       await pause(50);
     },
-    async choose(label, value) {
-      const field = control(label);
+    async choose(target, value) {
+      const field = control(target) ?? target;
       field.value = value;
       for (const type of ["input", "change"]) field.dispatchEvent(new Event(type, { bubbles: true }));
       await pause(50);
     },
     nights: () => all(".nights label select").map(list => list.value),
+    savedDiary: () => JSON.parse(localStorage[Object.keys(localStorage).find(isAnswers)]).diary,
+    savedNights: () => Object.entries(savedDiary().nights).map(([on, it]) => [on, it.lodge, it.minutes]),
+    async catchUp() {
+      const today = `Today is ${new Date(Date.now()).toDateString().slice(0, 10).replace(" 0", " ")}.`;
+      for (let i = 0; i < 40 && !shown(".question").includes(today); i++) await pause(50);
+    },
   });
 }
 
@@ -72,4 +79,77 @@ await withChromium(setUp, async openPage => {
     await choose("Tonight", "nak_kharka");
     return nights();
   }, ["", "bhojpatra", "seto_gompa", "dobhan", ""]);
+
+  await check("it follows a clock that's put back too", async () => {
+    jump(-24);
+    await pause(2000);
+    return nights();
+  }, ["seto_gompa", "dobhan", ""]);
+
+  await check("no list of nights or times changes anything until the page has caught up", async () => {
+    const changed = [], before = JSON.stringify(savedNights());
+    for (let i = 0; i < document.querySelectorAll(".nights select").length; i++) {
+      for (const hours of [24, -24]) {
+        const list = document.querySelectorAll(".nights select")[i];
+        jump(hours);
+        await choose(list, list.options[1].value);
+        if (JSON.stringify(savedNights()) !== before) changed.push([i, hours]);
+        jump(-hours);
+        await catchUp();
+      }
+    }
+
+    return changed;
+  }, []);
+
+  for (const target of ["We're at Nak Kharka", ".nak_kharka .hut"]) {
+    await check(`a click on ${target} gives no lodge for a night that has passed`, `async () => {
+      jump(24);
+      await catchUp();
+      await click("All well");
+      jump(24);
+      await click(${JSON.stringify(target)});
+      return nights();
+    }`, ["", "", "bhojpatra", "seto_gompa", "dobhan", ""]);
+  }
+
+  await check("another guest's nights end tonight", async () => {
+    await click("Clear for the next guest");
+    jump(24);
+    await click("Ask for Mei");
+    return savedNights().map(([date]) => date);
+  }, ["2027-02-28", "2027-03-01", "2027-03-02"]);
+
+  await check("All well counts for the day on which it's said", async () => {
+    jump(24);
+    await click("All well");
+    await catchUp();
+    return shown(".counsel h2");
+  }, "Today you walk to Nak Kharka. Where are you sleeping tonight?");
+
+  await check("a report of illness counts, and so do a symptom and a place", async () => {
+    jump(24);
+    await click("Someone is ill");
+    jump(24);
+    await click("Confused or hard to wake");
+    jump(24);
+    await choose("Where are you now?", "sallaghari");
+    await catchUp();
+    return [shown("h2"), control("Where are you now?").value, Object.keys(savedDiary().places)];
+  }, ["Go down now, and get help.", "sallaghari", ["2027-03-04"]]);
+
+  await check("a new notice drops none that's in force after the clock is put back", async () => {
+    await click(".news summary");
+    for (const [hours, date] of [[0, "2027-03-01"], [-24, "2027-03-05"]]) {
+      await choose("First date", date);
+      await choose("Last date", date);
+      jump(-hours);
+      await catchUp();
+      jump(hours);
+      await click("Add the notice");
+    }
+
+    await catchUp();
+    return shown(".news li");
+  }, "The pass is closed on Mon Mar 1 The pass is closed on Fri Mar 5");
 });

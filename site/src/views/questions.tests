@@ -1,4 +1,4 @@
-import test_tabs { open_tab, wait }
+import test_tabs { css, open_tab, wait }
 import ./evening { answer, night_label, shown }
 
 with test_tabs
@@ -60,6 +60,19 @@ test "answers outlast a reload, and tonight becomes last night" {
   wait(24h)
   expect (tab.value("Tonight"), tab.value("Last night")) == ("", "bhojpatra")
   expect tab.attribute("All well", "aria-pressed") == "false"
+}
+
+// Otherwise the list that was "Tonight" would take the rest of their keys as "Last night".
+test "a choice that's under way when the date changes doesn't pass to another night" {
+  label = each("Tonight", "Last night", "Your time today")
+  tab = answer(["bhojpatra", "seto_gompa"], "2027-03-12")
+  tab.hide()
+  wait(Clock.now().round_down(24h) + 24h - 2s - Clock.now())
+  tab.show()
+  tab.focus(label)
+  expect tab.count(css(".nights select:focus")) == 1
+  wait(3s)
+  expect tab.value("Last night") == "bhojpatra" and tab.count(css(".nights select:focus")) == 0
 }
 
 test "Undo brings back the cleared answers, and asks about health again" {
