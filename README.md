@@ -14,7 +14,7 @@ The trail and the limits are fiction, and this is not medical advice. It's writt
 pages are experimental. It needs Node 22.15 or later, and some of its tests need Chromium.
 
     stet run --watch    # serves the page, and prints its address
-    stet test           # runs the tests
+    stet test           # runs the tests, and with --scripts those in test/ too
     stet prove          # proves the claims
     stet release        # writes the site to site/dist
 
@@ -134,7 +134,12 @@ from the place last chosen today, or else from tonight's lodge, even if that was
 setting off. So the directions come after a warning, which tells anyone who would have to climb to
 that lodge to choose again, or to turn round.
 
-The date is the device's, and changes at midnight. So in the small hours, the bed that a guest is in
+A page in view follows the device's date within two seconds, even if that jumps, as when a laptop
+wakes. A lodge or a walking time that's chosen for a night before it catches up isn't saved, and has
+to be chosen again. A report of illness, a place on the help screen and "All well" all count, for
+the device's date.
+
+The date changes at midnight. So in the small hours, the bed that a guest is in
 is last night's. If they give it as tonight's too, that makes today a rest day, and any advice to
 climb or to rest says so, with both dates. Advice to wait gives the date to set off, and so does
 advice to go down to a lodge that's still full today.
@@ -258,6 +263,8 @@ What's proved is this:
   a held key are tried in Chromium.
 - That the reminder outlasts reloads, reaches other tabs, goes at midnight and on clearing, and is in
   view on a phone. That its button saves just what the list would, and that showing it saves nothing.
+- That the page follows a clock that jumps, and changes no night meanwhile. test/clock_jump.mjs tries
+  this on the built site, in Chromium.
 - All else that the page shows and saves: its sentences, the table, the flags, the picture, which
   way's tab is open, the change of date, and full storage.
 

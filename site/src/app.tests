@@ -1,5 +1,7 @@
 import test_tabs { css, open_blank_tab, open_tab, wait }
-import ./views/evening { answer, close_pass, fill_lodge, pass_midnight, shown, up_to_phedi }
+import ./views/evening {
+  answer, close_pass, fill_lodge, pass_midnight, shown, up_to_phedi, watch_midnight,
+}
 
 with test_tabs
 
@@ -50,7 +52,7 @@ test "a guest who asks every evening, and does as they're told, makes their flig
   tab = answer(["nak_kharka", "seto_gompa", "dobhan"], "2027-03-09")
   var advice = shown(tab, ".verdict h2")
   for lodge in ["nak_kharka", "nilo_tal", "phedi", "chiso_pani", "marpo", "hawa_tar"] {
-    wait(24h)
+    watch_midnight([tab])
     tab.click("All well")
     tab.type("Tonight", lodge)
     advice += shown(tab, ".verdict h2")

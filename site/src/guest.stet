@@ -59,16 +59,23 @@ task return_to_the_advised_way {
 
 fn local_date() -> Date { locale.local_date(Clock.now()) else time.date(Clock.now()) }
 
+// The device's date can jump, as when a laptop wakes, and `today` is then up to a second behind. So
+// whatever saves something for a date asks this, which also brings the page up to date.
+pub fn date_now() -> Date {
+  @today = local_date()
+  @today
+}
+
 // A page that is left open overnight has to stop giving yesterday's advice. This starts over when
 // the page comes back into view, since a phone's timers stop while it's in a pocket.
 task follow_the_date {
   run while tab.visible
 
   loop {
-    // This wakes on the minute, so that it isn't late for midnight.
+    // This wakes on the second, so that it isn't late for midnight.
     now = Clock.now()
     @today = local_date()
-    await sleep(now.round_down(1m) + 1m - now)
+    await sleep(now.round_down(1s) + 1s - now)
   }
 }
 
@@ -84,7 +91,7 @@ fn change_trek(change: pure fn(edit Diary, edit Date?), made_from: read Answers?
 }
 
 pub fn report_well() {
-  date = @today
+  date = date_now()
   change_health(it => it.report_well(date))
   @has_said_well = true
 }
@@ -124,16 +131,21 @@ pub fn withdraw_report() {
   illness.erase()
 }
 
-pub fn set_lodge(date: Date, lodge: Place?) {
-  change_trek((diary, _) => diary.set_lodge(date, lodge))
+// The page offers nights as "Tonight" and "Last night". If its date was wrong, we can't tell which
+// night was meant, so it catches up and changes none.
+fn change_night(change: pure fn(edit Diary)) {
+  shown = @today
+  if date_now() == shown { change_trek((diary, _) => change(edit diary)) }
 }
 
+pub fn set_lodge(date: Date, lodge: Place?) { change_night(it => it.set_lodge(date, lodge)) }
+
 pub fn set_minutes(date: Date, minutes: Minutes?) {
-  change_trek((diary, _) => diary.set_minutes(date, minutes))
+  change_night(it => it.set_minutes(date, minutes))
 }
 
 pub fn set_place(place: Lodge) {
-  date = @today
+  date = date_now()
   change_trek((diary, _) => diary.set_place(date, place))
 }
 
@@ -174,7 +186,7 @@ fn change_news(change: pure fn(edit News?)) { @saved_news.change(it => change(ed
 
 // This replaces news that can't be read, and forgets the notices that are over.
 pub fn add_notice(notice: Notice) {
-  date = @today
+  date = date_now()
   change_news(it => it = News { notices: (it?.as_of(date).notices else []) + [notice] })
 }
 

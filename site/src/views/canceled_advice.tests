@@ -78,7 +78,7 @@ test "nor does a tab that missed both the report and its withdrawal bring any ba
 
   tab.store(:local, "answers", other.stored(:local, "answers"), is_heard: false)
   if is_undo { tab.click("Undo") } else { fill_lodge(tab, "bhojpatra", 2, 2) }
-  pass_midnight([tab])
+  pass_midnight([tab, other])
   tab.click("All well")
   expect tab.value("Last night") == "seto_gompa"
   expect shown(tab, ".counsel h2") == ["Where are you sleeping tonight?"]

@@ -23,5 +23,7 @@ action cover(x: F64, y: F64) {
 }
 
 pub view Cover() {
-  if @covered is some((x, y)) { <div class="cover" style.left="{x}px" style.top="{y}px"></div> }
+  if @covered is some((x, y)) {
+    <div class="cover" style.left="{x}px" style.top="{y}px"></div>
+  }
 }

@@ -90,9 +90,17 @@ pub fn recover(tab: BrowserTab) {
 
 pub fn has_plan(tab: BrowserTab) -> Bool { tab.count(css(".reason, .plan, .stay")) > 0 }
 
-// A hidden tab doesn't check the date each minute, so the night passes quickly.
+// A hidden tab doesn't check the date each second, so the night passes quickly.
 pub fn pass_midnight(tabs: [BrowserTab]) {
   for tab in tabs { tab.hide() }
   wait(24h)
   for tab in tabs { tab.show() }
+}
+
+// The same, but they're in view as the date changes. It ends a second into the new day.
+pub fn watch_midnight(tabs: [BrowserTab]) {
+  for tab in tabs { tab.hide() }
+  wait(Clock.now().round_down(24h) + 24h - 2s - Clock.now())
+  for tab in tabs { tab.show() }
+  wait(3s)
 }

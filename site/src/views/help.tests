@@ -1,5 +1,5 @@
-import test_tabs { BrowserTab, css, open_tab, wait }
-import ./evening { answer, is_in_view, shown }
+import test_tabs { BrowserTab, css, open_tab }
+import ./evening { answer, is_in_view, shown, watch_midnight }
 
 with test_tabs
 
@@ -220,7 +220,7 @@ test "the report outlasts a reload and a night, and reaches other tabs" {
   (tab, other) = (open_tab("/"), open_tab("/"))
   tab.click("Someone is ill")
   expect shown(other, "h2") == stopped
-  wait(24h)
+  watch_midnight([tab, other])
   tab.reload()
   expect shown(tab, "h2") == stopped
 }

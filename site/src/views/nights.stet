@@ -17,7 +17,8 @@ pub view NightsQuestion() {
   <section class="question" class.answered={@is_answered}>
     <h2>"Where have you slept?"</h2>
     <p class="muted">"Unless you're over the pass, go back to your last night below 3,000 m."</p>
-    <ol class="nights">
+    // A new date renames every night, so the key ends any choice that's under way.
+    <ol class="nights" key={guest.today}>
       for nights_ago, date in @diary.dates_to_ask(guest.today) key date {
         <li class.filled={@diary.lodge_on(date) is not none}>
           <label>

@@ -1,5 +1,5 @@
 import test_tabs { css, open_tab, wait }
-import ./evening { answer, night_label, shown }
+import ./evening { answer, night_label, shown, watch_midnight }
 
 with test_tabs
 
@@ -57,7 +57,7 @@ test "answers outlast a reload, and tonight becomes last night" {
   tab = answer(["bhojpatra"], "2027-03-12")
   tab.reload()
   expect (tab.value("Tonight"), tab.value("Flight date")) == ("bhojpatra", "2027-03-12")
-  wait(24h)
+  watch_midnight([tab])
   expect (tab.value("Tonight"), tab.value("Last night")) == ("", "bhojpatra")
   expect tab.attribute("All well", "aria-pressed") == "false"
 }

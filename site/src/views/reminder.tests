@@ -1,7 +1,8 @@
 // The plans here are given on Monday, March 1, and looked for the next morning.
 import test_tabs { BrowserTab, css, open_tab, wait }
 import ./evening {
-  answer, close_pass, fill_lodge, is_in_view, pass_midnight, recover, reopen, set_flight, shown, up_to_phedi,
+  answer, close_pass, fill_lodge, is_in_view, pass_midnight, recover, reopen, set_flight, shown,
+  up_to_phedi,
 }
 
 with test_tabs
@@ -381,6 +382,7 @@ test "a tab that hasn't yet heard of the next guest can't leave its advice with 
   next.type("Tonight", "seto_gompa")
   next.type("Last night", "sallaghari")
   theirs = next.stored(:local, "answers")
+  next.close()
 
   tab = answer(at_seto_gompa, "2027-03-15")
   tab.store(:local, "answers", theirs, is_heard: false)

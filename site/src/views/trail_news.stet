@@ -80,7 +80,7 @@ view NoticeForm(on.add: Notice) {
       @last.map(date => Until.date(date))
     }
 
-    notice = Notice.of(place, @first, until, guest.today) catch e {
+    notice = Notice.of(place, @first, until, guest.date_now()) catch e {
       @refusal = e
       return
     }

@@ -60,11 +60,12 @@ test "notices outlast a reload and clearing, reach other tabs, and go after thei
   ]
   expect listed(tab) == both and listed(earlier) == both
   tab.reload()
-  expect listed(tab) == both and listed(open_tab("/")) == both
+  later = open_tab("/")
+  expect listed(tab) == both and listed(later) == both
   tab.click("Clear for the next guest")
   expect listed(tab) == both and shown(tab, ".news summary") == ["Trail news 2"]
 
-  pass_midnight([tab, earlier])
+  pass_midnight([tab, earlier, later])
   expect listed(tab) == [both[1]] and listed(earlier) == [both[1]]
   tab.reload()
   expect listed(tab) == [both[1]]

@@ -1,6 +1,6 @@
 import test_tabs { BrowserTab, open_tab, wait }
 import ../rules/diary { Lodge }
-import ./evening { answer, set_flight, shown }
+import ./evening { answer, set_flight, shown, watch_midnight }
 
 with test_tabs
 
@@ -158,14 +158,14 @@ test "a rest on the lower loop is still a rest" {
 
 test "advice that's left open overnight is taken back" {
   tab = answer(due_a_rest, "2027-03-12")
-  wait(24h)
+  watch_midnight([tab])
   expect asked(tab) == "First, how is everyone?"
 }
 
 test "someone who asks again just after midnight is told that their rest day is still to come" {
   tab = answer(due_a_rest, "2027-03-12")
   expect asked(tab) == "Rest here at Nak Kharka."
-  wait(15h + 10m)
+  watch_midnight([tab])
   tab.click("All well")
   tab.type("Tonight", "nak_kharka")
   expect said(tab) == [

@@ -55,16 +55,17 @@ pub view Visitors() {
 }
 
 fn ask_for(visitor: Visitor) {
+  today = guest.date_now()
   var diary = Diary()
 
   // Setting a lodge forgets the time of the walk after it, so this starts with the oldest night.
   for nights_ago, night in reverse visitor.nights {
-    date = days_after(guest.today, -nights_ago)
+    date = days_after(today, -nights_ago)
     diary.set_lodge(date, night.lodge)
     diary.set_minutes(date, night.minutes)
   }
 
-  flight = days_after(guest.today, visitor.days_to_flight)
+  flight = days_after(today, visitor.days_to_flight)
   guest.fill_trek(Answers { ..guest.answers, diary, flight })
   if guest.advice == :ask(:health) { Window.focus("all-well") }
 }
