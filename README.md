@@ -8,7 +8,8 @@ it stops planning and shows the way down to help. At breakfast, it reminds you o
 
 To see it at work, press "All well", choose one of the three other guests, and move their flight a
 day at a time. Your answers stay in your browser, so the next evening you only add one night.
-Clearing them for the next guest can be undone, until a new lodge, place or flight is given.
+Clearing them for the next guest can be undone for about ten seconds, unless a new lodge, place or
+flight is given first.
 
 The trail and the limits are fiction, and this is not medical advice. It's written in Stet, whose
 pages are experimental. It needs Node 22.15 or later, and some of its tests need Chromium.
@@ -35,7 +36,8 @@ only until a reload.
 3. **Walking.** No day takes more than **7 hours** at the guest's own pace, or two more over the
    pass, and none reaches more than 700 m above its start. Nobody is planned for at less than 80%
    of the family's times. A walk that goes down to a lodge below Dobhan, up the far side or out of
-   Hawa Tar has no time to give, so it doesn't count toward the pace.
+   Hawa Tar has no time to give, so it doesn't count toward the pace. One from the lower loop to
+   the far side is an exception, and is listed under "Known limits".
 4. **Days.** Every date from tomorrow to the eve of the flight is used once. The last is a spare day
    at the airstrip. Any others that the plan doesn't need are "in hand".
 5. **Illness.** Any report of it ends the planning. It stands until someone confirms that it's
@@ -53,24 +55,23 @@ only until a reload.
    health post, the directions name that post, and give the next one down with its drop and its
    walking time. No doctor has checked the help screen, and it says so. It gives no phone number,
    and says to call the local emergency number.
-7. **Nights in doubt.** Choosing a place on the help screen changes no night and no walking time. If
-   a night has a lodge, and the place last chosen on that date is another, that night is in doubt.
-   Once all are well, the page asks about each such night in turn, and gives no advice until it's
-   told. A lodge under "Somewhere else" is only the answer once "Confirm" has been pressed.
-   Keeping the lodge keeps its times. Any answer, or a change to that night by hand, settles
-   the doubt and forgets that date's place. Clearing for the next guest clears every place. So
-   does a save by a tab that still runs a version of the page from before places were kept.
+7. **Nights in doubt.** Choosing a place on the help screen changes no night and no walking time. If a
+   night has a lodge, and the place last chosen on that date is another, that night is in doubt. Once
+   all are well, the page asks about each such night in turn, and gives no advice until it's told. A
+   lodge under "Somewhere else" is only the answer once "Confirm" has been pressed. Keeping the lodge
+   keeps its times. Any answer, or a change to that night by hand, settles the doubt and forgets that
+   date's place. Clearing for the next guest clears every place. So does a save by a tab that still
+   runs a version of the page from before places were kept.
 8. **Trail news.** A notice says that the pass is closed from a first date to a last one, or until
    further notice, or that a lodge is full from a first night to a last one. Hawa Tar is never full.
-   Both ends count. A new notice's dates run from today to 30 days ahead, and its last can't be
-   before its first. Notices may overlap or repeat, and each holds until it's removed or its last
-   date has passed. A double click or tap removes only the notice that it began on, since the spot
-   takes no other click for 0.7 seconds. The same goes for an answer about a night in doubt.
-   Notices outlast reloads and clearing for the next guest, and reach other tabs. If
-   the saved news can't be read, the page says so, and gives no plan until someone adds a notice or
-   confirms that there's none. Either way, the notices that were there are lost. News that's deleted
-   outright looks like none, and a change that the browser refused to save lasts only until a
-   reload, and only in that tab.
+   Both ends count. A new notice's dates run from today to 30 days ahead, and its last can't be before
+   its first. Notices may overlap or repeat, and each holds until it's removed or its last date has
+   passed. A double click or tap removes only the notice that it began on, since the spot takes no
+   other click for 0.7 seconds. The same goes for an answer about a night in doubt. Notices outlast
+   reloads and clearing for the next guest, and reach other tabs. If the saved news can't be read, the
+   page says so, and gives no plan until someone adds a notice or confirms that there's none. Either
+   way, the notices that were there are lost. News that's deleted outright looks like none, and a
+   change that the browser refused to save lasts only until a reload, and only in that tab.
 9. **Plans and the news.** Nobody crosses on a closed date. A plan that sends someone up to High Camp
    doesn't have them sleep there on the eve of any closed date, on the night that they arrive or on
    a later one. Whoever is at High Camp tonight may stay, and since no plan turns back midway, they
@@ -139,10 +140,30 @@ wakes. A lodge or a walking time that's chosen for a night before it catches up 
 to be chosen again. A report of illness, a place on the help screen and "All well" all count, for
 the device's date.
 
-The date changes at midnight. So in the small hours, the bed that a guest is in
-is last night's. If they give it as tonight's too, that makes today a rest day, and any advice to
-climb or to rest says so, with both dates. Advice to wait gives the date to set off, and so does
-advice to go down to a lodge that's still full today.
+The date changes at midnight. So in the small hours, the bed that a guest is in is last night's. If
+they give it as tonight's too, that makes today a rest day, and any advice to climb or to rest says
+so, with both dates. Advice to wait gives the date to set off, and so does advice to go down to a
+lodge that's still full today.
+
+## Known limits
+
+REVIEWS.md has an example of each.
+
+- A walk from the lower loop up the far side is timed as if it went over the pass. If the guest gives
+  their time for it, they're taken to be quicker than they are.
+- Changing a night's lodge forgets the times of the walks to and from it, even if it's put straight
+  back. A slow guest may then be planned for at the family's pace.
+- A timed walk only counts for 21 days, so a pace can run out during a long wait.
+- At midnight, an open help screen drops its directions and asks where they are, even in an emergency.
+  "Go down now" stays.
+- The reminder doesn't mention news that ends the plan but allows today's walk. Nor does it say when
+  its walk turns back along the lower loop.
+- Days in hand are offered "for snow, or for more rest" even when a closure means that they can't be
+  used before the pass.
+- A browser that's killed, as when a battery gives out, can lose a notice or a place that was given
+  just before. A report of illness is kept, but one that had just been withdrawn may then not have
+  canceled the advice before it.
+- A printout of the other way still has the advised way's verdict above its table.
 
 ## What's proved
 
@@ -189,7 +210,7 @@ What's proved is this:
   the plan. That isn't proved for a guest who has given 21 nights, or who is beyond the pass.
 - **Pace.** A plan uses the guest's own: their time over the family's for the walks that they timed
   in the last 21 days, rounded up to a whole percentage, and at least 80%. Which way they walked
-  between two lodges isn't proved, and is wrong from the lower loop to the far side (REVIEWS.md).
+  between two lodges isn't proved, and is wrong from the lower loop to the far side.
 - **The verdict.** If there's time for the pass and tomorrow's bed is tonight's, it's to rest when a
   rest is due short of the pass, and otherwise to wait. If there's time and tomorrow is a walk, it's
   to head back from the loop, to walk down from beyond the pass, and to go on from anywhere else. If
@@ -212,10 +233,10 @@ What's proved is this:
   lodge, and doesn't end at High Camp on the eve of a closed date. That they wouldn't be kept there
   until a later closure is only tested. The page takes it that they're still at last night's lodge.
 - **Canceled advice.** Saving a report of illness among the answers, or withdrawing it there, leaves
-  no advice with any night, and changes no lodge, walking time, place or flight. Saying that all are
-  well cancels nothing. A change that was made from answers older than the report leaves no advice
-  either. That the page saves in these ways, and says which answers a change was made from, is only
-  tested.
+  no advice with any night, and changes no lodge, walking time, place or flight. Nor is any left by a
+  change that was made from answers older than the report. While no report stands, saying that all are
+  well cancels nothing. That the page saves in these ways, and says which answers a change was made
+  from, is only tested.
 - **Illness.** The advice for someone who has reported it is always to get help, and never an
   itinerary. The way to help starts from the place chosen today, or else from tonight's lodge, if
   there's either. It goes lower at each step, and ends at the first health post that it reaches.

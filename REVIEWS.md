@@ -1,5 +1,9 @@
 # Reviews
 
+These describe the page as it was at each commit. Since then, bugs 1 and 2 of both reviews have been
+fixed, illness cancels earlier advice, and "Go down now" comes into view. README.md gives the rest as
+the page's rules or limits.
+
 ## January 9, 2027, at 4cf80c0
 
 I tried the page in the simulated browser and in Chromium: illness on either side of midnight, news
