@@ -1,6 +1,7 @@
 import test_tabs { css, open_blank_tab, open_tab, wait }
 import ./views/evening {
-  answer, close_pass, fill_lodge, pass_midnight, shown, up_to_phedi, watch_midnight,
+  answer, close_pass, due_a_rest, fill_lodge, headline, is_stopped, next_morning, shown,
+  up_to_phedi, watch_midnight,
 }
 
 with test_tabs
@@ -49,13 +50,13 @@ test "the notices are printed with the plan, and are easy to enter and remove on
 
 test "a guest who asks every evening, and does as they're told, makes their flight" {
   set_time_limit(120s)
-  tab = answer(["nak_kharka", "seto_gompa", "dobhan"], "2027-03-09")
-  var advice = shown(tab, ".verdict h2")
+  tab = answer(due_a_rest, "2027-03-09")
+  var advice: List<Text> = [headline(tab)]
   for lodge in ["nak_kharka", "nilo_tal", "phedi", "chiso_pani", "marpo", "hawa_tar"] {
     watch_midnight([tab])
     tab.click("All well")
     tab.type("Tonight", lodge)
-    advice += shown(tab, ".verdict h2")
+    advice.push(headline(tab))
   }
 
   expect advice == [
@@ -69,12 +70,11 @@ test "so does one who waits for the pass to open, and nothing is said of news th
   set_time_limit(120s)
   tab = answer(up_to_phedi, "2027-03-08")
   close_pass(tab, 2, 3)
-  var advice = shown(tab, ".verdict h2")
+  var advice: List<Text> = [headline(tab)]
   for lodge in ["phedi", "high_camp", "chiso_pani", "marpo"] {
-    pass_midnight([tab])
-    tab.click("All well")
+    next_morning(tab)
     tab.type("Tonight", lodge)
-    advice += shown(tab, ".verdict h2")
+    advice.push(headline(tab))
   }
 
   expect advice == [
@@ -92,7 +92,7 @@ test "the date is brought up to date as soon as the page is looked at again" {
   tab.hide()
   wait(24h)
   tab.show()
-  expect shown(tab, ".verdict h2") == ["First, how is everyone?"]
+  expect headline(tab) == "First, how is everyone?"
 }
 
 test "days are counted from the guest's own date" {
@@ -106,9 +106,9 @@ test "saved answers that are damaged give no plan" {
   tab = answer(["dobhan"], "2027-03-20")
   tab.store(:local, "answers", "\{\"health\":")
   tab.reload()
-  expect shown(tab, ".verdict h2") == ["First, how is everyone?"]
+  expect headline(tab) == "First, how is everyone?"
   tab.click("All well")
-  expect shown(tab, ".verdict h2") == ["Where are you sleeping tonight?"]
+  expect headline(tab) == "Where are you sleeping tonight?"
 }
 
 test "a tab that hasn't yet heard of an illness can't overrule it" {
@@ -118,7 +118,7 @@ test "a tab that hasn't yet heard of an illness can't overrule it" {
     tab = answer(["dobhan"], "2027-03-20")
     tab.store(:local, "answers", other.stored(:local, "answers"), is_heard: false)
     tab.click(button)
-    expect shown(tab, "h2") == ["Go no higher. Get help."]
+    expect is_stopped(tab)
     tab.store(:local, "answers", none)
     tab.close()
   }
@@ -127,7 +127,7 @@ test "a tab that hasn't yet heard of an illness can't overrule it" {
 test "no run of clicks breaks the page, or shows a plan beside a call for help" {
   set_time_limit(5m)
   simulate(only: [], () => {
-    tab = answer(["nak_kharka", "seto_gompa", "dobhan"], "2027-03-12")
+    tab = answer(due_a_rest, "2027-03-12")
     always(
       () => tab.count(css(".help")) == 0 or tab.count(css(".stay, .flags, table")) == 0,
       () => tab.run_random_steps(40),

@@ -1,13 +1,9 @@
 import test_tabs { BrowserTab, open_tab }
-import ./views/evening { answer, pass_midnight, shown, withdraw }
+import ./views/evening {
+  answer, is_asking_about_health, is_emergency, is_stopped, pass_midnight, withdraw,
+}
 
 with test_tabs
-
-fn is_stopped(tab: BrowserTab) -> Bool { shown(tab, "h2") == ["Go no higher. Get help."] }
-
-fn is_emergency(tab: BrowserTab) -> Bool { shown(tab, "h2") == ["Go down now, and get help."] }
-
-fn is_asking(tab: BrowserTab) -> Bool { shown(tab, ".verdict h2") == ["First, how is everyone?"] }
 
 test "the report and its symptoms outlast answers that are damaged or gone" {
   tab = answer(["dobhan"], "2027-03-20")
@@ -32,7 +28,7 @@ test "a report that is itself damaged stands until it's withdrawn" {
     expect is_stopped(tab)
     withdraw(tab)
     tab.reload()
-    expect is_asking(tab)
+    expect is_asking_about_health(tab)
   }
 }
 
@@ -75,7 +71,7 @@ test "a report from a tab that still runs an earlier version can be added to, an
   expect is_emergency(tab) and tab.is_checked("Headache")
   withdraw(tab)
   tab.reload()
-  expect is_asking(tab)
+  expect is_asking_about_health(tab)
 }
 
 test "a report that couldn't be saved outlasts what another tab saves later" {
@@ -92,7 +88,7 @@ test "a withdrawal reaches other tabs, and keeps the diary" {
   (tab, other) = (answer(["dobhan"], "2027-03-20"), open_tab("/"))
   other.click("Someone is ill")
   withdraw(tab)
-  expect is_asking(tab) and is_asking(other)
+  expect is_asking_about_health(tab) and is_asking_about_health(other)
   expect other.value("Tonight") == "dobhan"
 }
 
@@ -102,7 +98,7 @@ test "a withdrawal reaches a tab that read the answers before they were damaged"
   other.store(:local, "answers", "damaged")
   other.reload()
   withdraw(other)
-  expect is_asking(tab)
+  expect is_asking_about_health(tab)
 }
 
 test "a report can be withdrawn though storage is full, and unsaved answers are kept" {
@@ -111,7 +107,7 @@ test "a report can be withdrawn though storage is full, and unsaved answers are 
   tab.set_storage_full(true)
   tab.type("Where are you now?", "phedi")
   withdraw(tab)
-  expect is_asking(tab)
+  expect is_asking_about_health(tab)
   tab.click("Someone is ill")
   expect tab.value("Where are you now?") == "phedi"
 }
@@ -143,7 +139,7 @@ test "whatever two tabs do, planning stops from a report until a confirmation" (
       :confirm => if is_ill {
         withdraw(tab)
         is_ill = false
-        expect tabs.all(is_asking)
+        expect tabs.all(is_asking_about_health)
       }
       :damage_answers => tab.store(:local, "answers", "damaged")
       :reload => tab.reload()

@@ -1,36 +1,33 @@
 // A page that has just been opened can't know whether a report of illness was lost.
 import test_tabs { BrowserTab, open_tab }
-import ./views/evening { answer, has_plan, pass_midnight, shown, withdraw }
+import ./views/evening {
+  answer, at_seto_gompa, has_plan, headline, is_asking_about_health, is_emergency, pass_midnight,
+  withdraw,
+}
 
 with test_tabs
 
-fn is_asking(tab: BrowserTab) -> Bool {
-  shown(tab, ".verdict h2") == ["First, how is everyone?"]
-    and tab.attribute("All well", "aria-pressed") == "false"
-    and not has_plan(tab)
-}
-
 test "a reload doesn't bring the plan back for someone whose report couldn't be saved" {
-  tab = answer(["seto_gompa", "dobhan"], "2027-03-12")
+  tab = answer(at_seto_gompa, "2027-03-12")
   tab.set_storage_full(true)
   tab.click("Someone is ill")
   tab.click("Confused or hard to wake")
-  expect shown(tab, "h2") == ["Go down now, and get help."]
+  expect is_emergency(tab)
   tab.reload()
-  expect is_asking(tab)
+  expect is_asking_about_health(tab)
 }
 
 test "a reload or a second tab asks again, and one press brings the plan back" {
-  first = answer(["seto_gompa", "dobhan"], "2027-03-12")
+  first = answer(at_seto_gompa, "2027-03-12")
   is_reload = each(true, false)
   if is_reload { first.reload() }
   tab = if is_reload { first } else { open_tab("/") }
-  expect is_asking(tab)
+  expect is_asking_about_health(tab)
   expect is_reload or has_plan(first)
   expect (tab.value("Tonight"), tab.value("Last night")) == ("seto_gompa", "dobhan")
   expect tab.value("Flight date") == "2027-03-12"
   tab.click("All well")
-  expect shown(tab, ".verdict h2") == ["Go on to Bhojpatra."]
+  expect headline(tab) == "Go on to Bhojpatra."
 }
 
 type Event = say_well | reload | open_anew | report_and_withdraw | clear_and_undo | next_day
@@ -67,6 +64,8 @@ test "each tab asks until it's told itself, and again when any tab has cause to"
       else => is_well = false
     }
 
-    for i, open in tabs { expect is_asking(open) == not (was_told[i] and is_well) }
+    for i, open in tabs {
+      expect is_asking_about_health(open) == not (was_told[i] and is_well)
+    }
   }
 }

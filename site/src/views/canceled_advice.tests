@@ -1,6 +1,8 @@
 // Nobody is reminded of advice that was given before a report of illness, whatever happens between.
 import test_tabs { BrowserTab, css, open_tab }
-import ./evening { answer, fill_lodge, has_plan, pass_midnight, recover, shown, withdraw }
+import ./evening {
+  answer, at_seto_gompa, fill_lodge, has_plan, pass_midnight, recover, shown, withdraw,
+}
 
 with test_tabs
 
@@ -19,7 +21,7 @@ test "there's a reminder just when a plan was shown since the last report" (
   after: Turns,
 ) {
   set_time_limit(120s)
-  tabs = [answer(["seto_gompa", "dobhan"], "2027-03-15"), open_tab("/")]
+  tabs = [answer(at_seto_gompa, "2027-03-15"), open_tab("/")]
   ending: List<(Bool, Event)> = [
     (true, :withdraw), (true, :undo), (false, :undo), (true, :midnight), (true, :say_well),
     (true, :keep_lodge),
@@ -54,7 +56,7 @@ test "there's a reminder just when a plan was shown since the last report" (
 }
 
 test "Undo brings back the answers, but not advice from before a report in any tab" {
-  (tab, other) = (answer(["seto_gompa", "dobhan"], "2027-03-15"), open_tab("/"))
+  (tab, other) = (answer(at_seto_gompa, "2027-03-15"), open_tab("/"))
   pass_midnight([tab, other])
   tab.click("Clear for the next guest")
   (reporting, is_undone_first) = (each(tab, other), each(true, false))
@@ -69,7 +71,7 @@ test "Undo brings back the answers, but not advice from before a report in any t
 
 test "nor does a tab that missed both the report and its withdrawal bring any back" {
   is_undo = each(true, false)
-  tab = answer(["seto_gompa", "dobhan"], "2027-03-15")
+  tab = answer(at_seto_gompa, "2027-03-15")
   if is_undo { tab.click("Clear for the next guest") }
   other = open_tab("/", browser: "other")
   other.store(:local, "answers", tab.stored(:local, "answers"))
@@ -85,7 +87,7 @@ test "nor does a tab that missed both the report and its withdrawal bring any ba
 }
 
 test "a report that an earlier version saved, or that can't be read, cancels advice too" {
-  tab = answer(["seto_gompa", "dobhan"], "2027-03-15")
+  tab = answer(at_seto_gompa, "2027-03-15")
   tab.store(:unsent, "illness", each(`{"report":{"ill":["confused"]}}`, "damaged"))
   pass_midnight([tab])
   recover(tab)

@@ -1,10 +1,37 @@
 // Helpers for the page tests. Their clock starts on Monday, March 1, 2027.
 import test_tabs { BrowserTab, css, open_tab, wait }
 
+// Lodges as a guest enters them, starting with tonight's.
+pub const at_seto_gompa: List<Str> = ["seto_gompa", "dobhan"]
+pub const due_a_rest: List<Str> = ["nak_kharka", "seto_gompa", "dobhan"]
+
+pub const up_to_phedi: List<Str> = [
+  "phedi", "dhunga_odar", "nilo_tal", "nak_kharka", "nak_kharka", "seto_gompa", "dobhan",
+]
+
 // The texts of what a selector matches, with ordinary spaces.
 pub fn shown(tab: BrowserTab, selector: Str) -> List<Text> {
   tab.texts(css(selector)).map(text => text.replace("\u{a0}", " "))
 }
+
+// The advice's headline, which may be a question. It's empty on the help screen.
+pub fn headline(tab: BrowserTab) -> Text { shown(tab, ".verdict h2").join("\n") }
+
+// The headline, with the summary above it and each paragraph below it.
+pub fn said(tab: BrowserTab) -> List<Text> { shown(tab, ".verdict > *") }
+
+pub fn has_plan(tab: BrowserTab) -> Bool { tab.count(css(".reason, .plan, .stay")) > 0 }
+
+pub fn is_asking_about_health(tab: BrowserTab) -> Bool {
+  headline(tab) == "First, how is everyone?"
+    and tab.attribute("All well", "aria-pressed") == "false"
+    and not has_plan(tab)
+}
+
+// The help screen has one of these two headlines.
+pub fn is_stopped(tab: BrowserTab) -> Bool { shown(tab, "h2") == ["Go no higher. Get help."] }
+
+pub fn is_emergency(tab: BrowserTab) -> Bool { shown(tab, "h2") == ["Go down now, and get help."] }
 
 pub fn is_in_view(tab: BrowserTab, selector: Str, height: Int) -> Bool {
   box = tab.bounding_box(css(selector))
@@ -74,10 +101,6 @@ pub fn fill_lodge(tab: BrowserTab, lodge: Str, first: Int, last: Int) {
 
 fn in_march(day: Int) -> Text { "2027-03-{day.zero_pad(2)}" }
 
-pub const up_to_phedi: List<Str> = [
-  "phedi", "dhunga_odar", "nilo_tal", "nak_kharka", "nak_kharka", "seto_gompa", "dobhan",
-]
-
 pub fn withdraw(tab: BrowserTab) {
   tab.click("Nobody is ill now")
   tab.click("Withdraw the report")
@@ -87,8 +110,6 @@ pub fn recover(tab: BrowserTab) {
   withdraw(tab)
   tab.click("All well")
 }
-
-pub fn has_plan(tab: BrowserTab) -> Bool { tab.count(css(".reason, .plan, .stay")) > 0 }
 
 // A hidden tab doesn't check the date each second, so the night passes quickly.
 pub fn pass_midnight(tabs: [BrowserTab]) {
@@ -103,4 +124,9 @@ pub fn watch_midnight(tabs: [BrowserTab]) {
   wait(Clock.now().round_down(24h) + 24h - 2s - Clock.now())
   for tab in tabs { tab.show() }
   wait(3s)
+}
+
+pub fn next_morning(tab: BrowserTab) {
+  pass_midnight([tab])
+  tab.click("All well")
 }

@@ -1,5 +1,5 @@
 import test_tabs { BrowserTab, css, open_tab }
-import ./evening { answer, has_plan, reopen, shown }
+import ./evening { answer, has_plan, headline, reopen, shown }
 
 with test_tabs
 
@@ -12,9 +12,9 @@ fn at_bhojpatra() -> BrowserTab {
 
 test "a shorter gain between rests calls for one sooner" {
   tab = at_bhojpatra()
-  expect shown(tab, ".verdict h2")[0].starts_with("Go on")
+  expect headline(tab).starts_with("Go on")
   tab.type("Gain between rests", "700")
-  expect shown(tab, ".verdict h2") == ["Rest here at Bhojpatra."]
+  expect headline(tab) == "Rest here at Bhojpatra."
   expect shown(tab, ".limits b") == ["500 m", "700 m", "7 hours"]
 }
 
@@ -51,7 +51,7 @@ fn at_dobhan() -> BrowserTab {
   tab = answer(["dobhan"], "2027-03-12")
   tab.click("The family's limits")
   tab.type("Nightly gain", "300")
-  expect shown(tab, ".verdict h2") == ["Take the lower loop."]
+  expect headline(tab) == "Take the lower loop."
   tab
 }
 
@@ -78,7 +78,7 @@ test "setting one limit brings the plan back, and leaves the sliders open" {
   tab.type("Nightly gain", "300")
   expect tab.is_visible("Nightly gain") and shown(tab, ".limits .alert").is_empty()
   for _ in 0..2 {
-    expect shown(tab, ".verdict h2") == ["Take the lower loop."]
+    expect headline(tab) == "Take the lower loop."
     expect shown(tab, ".reason")[0].starts_with("The pass needs at least 12 days")
     reopen(tab)
   }
@@ -102,7 +102,7 @@ test "the usual limits bring the plan back too, and are kept if they can be save
   reopen(tab)
   tab.set_storage_full(is_full)
   tab.click("Use our usual limits")
-  expect shown(tab, ".verdict h2") == ["Go on to Sallaghari."]
+  expect headline(tab) == "Go on to Sallaghari."
   expect shown(tab, ".reason")[0].starts_with("The pass needs at least 9 days")
   reopen(tab)
   expect if is_full { is_waiting_for_limits(tab) } else { has_plan(tab) }

@@ -1,9 +1,7 @@
 import test_tabs { BrowserTab, css, open_tab }
-import ./evening { answer, is_in_view, shown, watch_midnight }
+import ./evening { answer, is_emergency, is_in_view, is_stopped, shown, watch_midnight }
 
 with test_tabs
-
-const stopped: List<Text> = ["Go no higher. Get help."]
 
 fn dont_climb_to(lodge: Str) -> Text {
   "If you'd have to climb to reach {lodge}, don't. Choose a lodge that you can walk down to."
@@ -12,7 +10,7 @@ fn dont_climb_to(lodge: Str) -> Text {
 test "one press stops the planning, before any symptom is named" {
   tab = open_tab("/")
   tab.click("Someone is ill")
-  expect shown(tab, "h2") == stopped
+  expect is_stopped(tab)
   expect not tab.is_visible("All well")
 }
 
@@ -33,12 +31,12 @@ test "a dangerous symptom makes it an emergency, and unticking it doesn't resume
   tab = open_tab("/")
   tab.click("Someone is ill")
   tab.click("Headache")
-  expect shown(tab, "h2") == stopped
+  expect is_stopped(tab)
   tab.click("Confused or hard to wake")
-  expect shown(tab, "h2") == ["Go down now, and get help."]
+  expect is_emergency(tab)
   tab.click("Confused or hard to wake")
   tab.click("Headache")
-  expect shown(tab, "h2") == stopped
+  expect is_stopped(tab)
 }
 
 test "the signs of an emergency are listed as such, and each is one" {
@@ -54,7 +52,7 @@ test "the signs of an emergency are listed as such, and each is one" {
 
   for sign in signs {
     tab.click(sign)
-    expect shown(tab, "h2") == ["Go down now, and get help."]
+    expect is_emergency(tab)
     tab.click(sign)
   }
 }
@@ -152,7 +150,7 @@ test "on a phone, ticking an emergency brings Go down now into view, with a way 
     == [dont_climb_to("Nilo Tal"), "There is a health post here in Nilo Tal."]
 
   tab.click("Confused or hard to wake")
-  expect shown(tab, "h2") == ["Go down now, and get help."] and is_in_view(tab, "h2", 844)
+  expect is_emergency(tab) and is_in_view(tab, "h2", 844)
   expect shown(tab, ".spot:has(.health-post)").size == 2
 }
 
@@ -170,9 +168,7 @@ test "every sign of an emergency brings Go down now into view, on any screen and
     }
 
     tabs[0].click(sign.title)
-    for tab in tabs {
-      expect shown(tab, "h2") == ["Go down now, and get help."] and is_in_view(tab, "h2", height)
-    }
+    for tab in tabs { expect is_emergency(tab) and is_in_view(tab, "h2", height) }
   }
 
   tabs[0].hover(css(".small-print"))
@@ -199,7 +195,7 @@ test "an emergency changes no directions from a lodge with no post, or from a lo
   tab = report_emergency_at(each("phedi", "dobhan", "hawa_tar"))
   in_emergency = shown(tab, ".directions p")
   tab.click("Confused or hard to wake")
-  expect shown(tab, "h2") == stopped and shown(tab, ".directions p") == in_emergency
+  expect is_stopped(tab) and shown(tab, ".directions p") == in_emergency
 }
 
 test "the warning stands above the directions and has as much room, on a phone too" {
@@ -219,10 +215,10 @@ test "the warning stands above the directions and has as much room, on a phone t
 test "the report outlasts a reload and a night, and reaches other tabs" {
   (tab, other) = (open_tab("/"), open_tab("/"))
   tab.click("Someone is ill")
-  expect shown(other, "h2") == stopped
+  expect is_stopped(other)
   watch_midnight([tab, other])
   tab.reload()
-  expect shown(tab, "h2") == stopped
+  expect is_stopped(tab)
 }
 
 test "the report holds even if it can't be saved" {
@@ -230,9 +226,9 @@ test "the report holds even if it can't be saved" {
   tab.click("All well")
   tab.set_storage_full(true)
   tab.click("Someone is ill")
-  expect shown(tab, "h2") == stopped
+  expect is_stopped(tab)
   tab.type("Where are you now?", "phedi")
-  expect shown(tab, "h2") == stopped
+  expect is_stopped(tab)
 }
 
 test "withdrawing the report has to be confirmed, and then we ask again" {
@@ -241,7 +237,7 @@ test "withdrawing the report has to be confirmed, and then we ask again" {
   tab.click("Someone is ill")
   tab.click("Nobody is ill now")
   tab.press("escape")
-  expect shown(tab, "h2") == stopped
+  expect is_stopped(tab)
   tab.click("Nobody is ill now")
   tab.click("Withdraw the report")
   expect tab.attribute("All well", "aria-pressed") == "false"

@@ -1,8 +1,8 @@
 // News that was saved and can't be read, and the help screen, which takes no notice of any news.
 import test_tabs { BrowserTab, css, open_tab }
 import ./evening {
-  answer, close_pass, fill_lodge, has_plan, night_label, reopen, set_flight, shown, up_to_phedi,
-  withdraw,
+  answer, close_pass, fill_lodge, has_plan, headline, night_label, reopen, set_flight, shown,
+  up_to_phedi, withdraw,
 }
 
 with test_tabs
@@ -51,7 +51,7 @@ test "the way to help ignores a full lodge and damaged news, which only stops th
 
   tab.click(no_news)
   for _ in 0..2 {
-    expect shown(tab, ".verdict h2") == ["Go on to Chiso Pani."]
+    expect headline(tab) == "Go on to Chiso Pani."
     reopen(tab)
   }
 }
@@ -62,7 +62,7 @@ test "adding a notice brings the plan back in every tab, and leaves the form ope
   expect is_waiting_for_news(tab) and is_waiting_for_news(other)
   close_pass(other, 2, 3)
   expect other.is_visible("Add the notice") and not other.is_visible(no_news)
-  for open in [tab, other] { expect shown(open, ".verdict h2") == ["Wait here at Phedi."] }
+  for open in [tab, other] { expect headline(open) == "Wait here at Phedi." }
 }
 
 test "a refused notice, the limits and clearing for the next guest don't get round lost news" {
@@ -82,7 +82,7 @@ test "a tab that hasn't yet heard of a new notice can't erase it by confirming t
   tab = with_damaged_news()
   tab.store(:local, "news", other.stored(:local, "news"), is_heard: false)
   tab.click(no_news)
-  expect shown(tab, ".verdict h2") == ["Wait here at Phedi."]
+  expect headline(tab) == "Wait here at Phedi."
 }
 
 test "removing a notice doesn't pass off news that has just been damaged as none" {
@@ -98,7 +98,7 @@ test "if storage is full, a notice counts until a reload, and then the news is s
   tab = with_damaged_news()
   tab.set_storage_full(true)
   close_pass(tab, 2, 3)
-  expect shown(tab, ".verdict h2") == ["Wait here at Phedi."]
+  expect headline(tab) == "Wait here at Phedi."
   reopen(tab)
   expect is_waiting_for_news(tab)
 }

@@ -1,24 +1,22 @@
 // What the page says once there's news.
 import test_tabs { BrowserTab, css }
-import ./evening { answer, close_pass, fill_lodge, pass_midnight, set_flight, shown, up_to_phedi }
+import ./evening {
+  answer, at_seto_gompa, close_pass, due_a_rest, fill_lodge, headline, next_morning, said,
+  set_flight, shown, up_to_phedi,
+}
 
 with test_tabs
 
-fn said(tab: BrowserTab) -> List<Text> { shown(tab, ".verdict > *") }
-
-fn headline(tab: BrowserTab) -> Text { shown(tab, ".verdict h2").join("") }
-
 fn reason(tab: BrowserTab) -> Text { shown(tab, ".reason").join("") }
 
-fn lines(tab: BrowserTab) -> List<Text> {
+// The date and the bed from each row of the table.
+fn dated_stops(tab: BrowserTab) -> List<Text> {
   shown(tab, "tbody td").chunks(5).map(cells => "{cells[0]}: {cells[1]}")
 }
 
 fn look_at_the_pass(tab: BrowserTab) { tab.click(css("[role=tab]:first-child")) }
 
 fn remove_last_notice(tab: BrowserTab) { tab.click(css(".news li:last-child button")) }
-
-const at_seto_gompa: List<Str> = ["seto_gompa", "dobhan"]
 
 test "a short closure is waited out at Phedi, and not at High Camp" {
   tab = answer(up_to_phedi, "2027-03-08")
@@ -29,7 +27,7 @@ test "a short closure is waited out at Phedi, and not at High Camp" {
     "Because of the trail news, you wait at Phedi tomorrow, and set off on Wed Mar 3.",
     "The pass needs at least 6 days with the spare one, or 4 without the news, and you have 6.",
   ]
-  expect lines(tab) == [
+  expect dated_stops(tab) == [
     "Tue Mar 2: Wait at Phedi", "Wed Mar 3: High Camp", "Thu Mar 4: Chiso Pani, over the pass",
     "Fri Mar 5: Marpo", "Sat Mar 6: Hawa Tar", "Sun Mar 7: Spare day at Hawa Tar",
     "Mon Mar 8: Fly out at dawn",
@@ -41,7 +39,7 @@ test "a short closure is waited out at Phedi, and not at High Camp" {
 test "a second closure that overlaps the first leaves no time, until it's removed" {
   tab = answer(up_to_phedi, "2027-03-08")
   close_pass(tab, 2, 3)
-  before = said(tab) + lines(tab)
+  before = said(tab) + dated_stops(tab)
   close_pass(tab, 3, 4)
   expect headline(tab) == "Take the lower loop."
   expect reason(tab)
@@ -52,7 +50,7 @@ test "a second closure that overlaps the first leaves no time, until it's remove
 
   if each(true, false) {
     remove_last_notice(tab)
-    expect said(tab) + lines(tab) == before
+    expect said(tab) + dated_stops(tab) == before
   } else {
     tab.click("Plan for that flight")
     expect tab.value("Flight date") == "2027-03-09" and headline(tab) == "Wait here at Phedi."
@@ -61,14 +59,14 @@ test "a second closure that overlaps the first leaves no time, until it's remove
 
 test "a closure until further notice leaves the plan, hurries it, or rules out the pass" {
   tab = answer(at_seto_gompa, "2027-03-15")
-  usual = said(tab) + lines(tab)
+  usual = said(tab) + dated_stops(tab)
   eight_days = "The pass needs at least 8 days with the spare one, and you have 13."
   close_pass(tab, 9, none)
-  expect said(tab) + lines(tab) == usual
-  expect lines(tab).has("Mon Mar 8: Chiso Pani, over the pass") and reason(tab) == eight_days
+  expect said(tab) + dated_stops(tab) == usual
+  expect dated_stops(tab).has("Mon Mar 8: Chiso Pani, over the pass") and reason(tab) == eight_days
 
   close_pass(tab, 7, none)
-  expect lines(tab).has("Sat Mar 6: Chiso Pani, over the pass") and reason(tab) == eight_days
+  expect dated_stops(tab).has("Sat Mar 6: Chiso Pani, over the pass") and reason(tab) == eight_days
 
   close_pass(tab, 6, none)
   closed =
@@ -108,7 +106,7 @@ test "a long closure is waited out as low as it can be" {
     "Because of the trail news, you wait at Seto Gompa tomorrow, and set off on Sat Mar 6.",
     "The pass needs at least 15 days with the spare one, or 8 without the news, and you have 18.",
   ]
-  expect lines(tab)[..12] == [
+  expect dated_stops(tab)[..12] == [
     "Tue Mar 2: Wait at Seto Gompa", "Wed Mar 3: Wait at Seto Gompa",
     "Thu Mar 4: Wait at Seto Gompa", "Fri Mar 5: Wait at Seto Gompa", "Sat Mar 6: Bhojpatra",
     "Sun Mar 7: Nak Kharka", "Mon Mar 8: Nilo Tal", "Tue Mar 9: Dhunga Odar",
@@ -130,7 +128,7 @@ test "nobody is sent up to High Camp early to sit out a closure" {
   tab = slow_at_phedi()
   close_pass(tab, 4, 8)
   expect headline(tab) == "Wait here at Phedi."
-  expect lines(tab)[..8] == [
+  expect dated_stops(tab)[..8] == [
     "Tue Mar 2: Wait at Phedi", "Wed Mar 3: Wait at Phedi", "Thu Mar 4: Wait at Phedi",
     "Fri Mar 5: Wait at Phedi", "Sat Mar 6: Wait at Phedi", "Sun Mar 7: Wait at Phedi",
     "Mon Mar 8: High Camp", "Tue Mar 9: Chiso Pani, over the pass",
@@ -143,7 +141,7 @@ test "they still go up if they can rest there and be over before it closes" {
   tab = slow_at_phedi()
   close_pass(tab, 5, 8)
   expect headline(tab) == "Go on to High Camp."
-  expect lines(tab)[..3] == [
+  expect dated_stops(tab)[..3] == [
     "Tue Mar 2: High Camp",
     "Wed Mar 3: Rest at High Camp",
     "Thu Mar 4: Chiso Pani, over the pass",
@@ -153,7 +151,7 @@ test "they still go up if they can rest there and be over before it closes" {
 test "whoever is at High Camp tonight stays there through a closure" {
   tab = answer(["high_camp"] + up_to_phedi, "2027-03-20")
   close_pass(tab, 3, 5)
-  expect lines(tab)[..5] == [
+  expect dated_stops(tab)[..5] == [
     "Tue Mar 2: Rest at High Camp", "Wed Mar 3: Wait at High Camp", "Thu Mar 4: Wait at High Camp",
     "Fri Mar 5: Wait at High Camp", "Sat Mar 6: Chiso Pani, over the pass",
   ]
@@ -167,7 +165,7 @@ test "a guest walks through a full lodge" {
 }
 
 test "a guest keeps their bed in a full lodge" {
-  tab = answer(["nak_kharka"] + at_seto_gompa, "2027-03-14")
+  tab = answer(due_a_rest, "2027-03-14")
   fill_lodge(tab, "nak_kharka", 1, 3)
   expect headline(tab) == "Rest here at Nak Kharka."
   expect reason(tab) == "The pass needs at least 7 days with the spare one, and you have 12."
@@ -177,7 +175,7 @@ test "a guest waits when every lodge in reach is full, which puts off their rest
   tab = answer(["bhojpatra"] + at_seto_gompa, "2027-03-10")
   for lodge in ["nak_kharka", "nilo_tal"] { fill_lodge(tab, lodge, 2, 2) }
   expect headline(tab) == "Wait here at Bhojpatra."
-  expect lines(tab)[..5] == [
+  expect dated_stops(tab)[..5] == [
     "Tue Mar 2: Wait at Bhojpatra", "Wed Mar 3: Nilo Tal", "Thu Mar 4: Phedi",
     "Fri Mar 5: Rest at Phedi", "Sat Mar 6: Chiso Pani, over the pass",
   ]
@@ -244,8 +242,7 @@ test "a guest who would wait on the loop for the pass is still told how to finis
 test "whoever asks again just after midnight isn't sent down a day early to a full lodge" {
   tab = answer(["chiso_pani"], "2027-03-06")
   for lodge in ["marpo", "syaubari"] { fill_lodge(tab, lodge, 2, 2) }
-  pass_midnight([tab])
-  tab.click("All well")
+  next_morning(tab)
   tab.type("Tonight", "chiso_pani")
   expect said(tab)[1..3] == [
     "Walk down to Marpo.",

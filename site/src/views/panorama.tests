@@ -1,9 +1,7 @@
 import test_tabs { BrowserTab, css, open_tab }
-import ./evening { answer, close_pass, fill_lodge, shown }
+import ./evening { answer, at_seto_gompa, close_pass, due_a_rest, fill_lodge, shown }
 
 with test_tabs
-
-const due_a_rest: List<Str> = ["nak_kharka", "seto_gompa", "dobhan"]
 
 // Each lodge that has dates on it, with those dates.
 fn stays(tab: BrowserTab) -> List<Text> {
@@ -63,7 +61,7 @@ test "the name of tonight's lodge is never cut off" {
 }
 
 test "waits have a mark of their own, which a run of them shares" {
-  tab = answer(["seto_gompa", "dobhan"], "2027-03-20")
+  tab = answer(at_seto_gompa, "2027-03-20")
   close_pass(tab, 5, 12)
   expect stays(tab)[..2] == ["Seto Gompa 2–5", "Bhojpatra 6"]
   expect shown(tab, ".stay.wait") == ["2–5"] and shown(tab, ".stay.rest") == ["10"]

@@ -1,5 +1,5 @@
 import test_tabs { css, open_tab, wait }
-import ./evening { answer, night_label, shown, watch_midnight }
+import ./evening { answer, headline, is_stopped, night_label, shown, watch_midnight }
 
 with test_tabs
 
@@ -15,9 +15,9 @@ test "each night that's answered opens the one before it" {
 
 test "someone who has lived high up for weeks gets a plan once the list is full" {
   tab = answer(List.filled(20, "nilo_tal"), "2027-03-20")
-  expect shown(tab, ".verdict h2") == ["And the night before that?"]
+  expect headline(tab) == "And the night before that?"
   tab.type(night_label(20), "nilo_tal")
-  expect shown(tab, ".verdict h2") == ["Go on to Dhunga Odar."]
+  expect headline(tab) == "Go on to Dhunga Odar."
 }
 
 test "walking times give a pace, and a rest day has no walk to time" {
@@ -90,7 +90,7 @@ test "Undo doesn't take back a report of illness" {
   tab.click("Clear for the next guest")
   tab.click("Someone is ill")
   tab.click("Undo")
-  expect shown(tab, "h2") == ["Go no higher. Get help."]
+  expect is_stopped(tab)
 }
 
 test "Undo doesn't move someone who is ill to the last guest's lodge" {

@@ -1,13 +1,12 @@
 // The plans here are given on Monday, March 1, and looked for the next morning.
 import test_tabs { BrowserTab, css, open_tab, wait }
 import ./evening {
-  answer, close_pass, fill_lodge, is_in_view, pass_midnight, recover, reopen, set_flight, shown,
-  up_to_phedi,
+  answer, at_seto_gompa, close_pass, due_a_rest, fill_lodge, headline, is_in_view, next_morning,
+  pass_midnight, recover, reopen, set_flight, shown, up_to_phedi,
 }
 
 with test_tabs
 
-const at_seto_gompa: List<Str> = ["seto_gompa", "dobhan"]
 const asks_for_tonight = "Where are you sleeping tonight?"
 
 const to_bhojpatra: List<Text> = [
@@ -18,15 +17,8 @@ const to_bhojpatra: List<Text> = [
 
 fn reminded(tab: BrowserTab) -> List<Text> { shown(tab, ".reminder > :not(.eyebrow)") }
 
-fn headline(tab: BrowserTab) -> Text { shown(tab, ".verdict h2").join("") }
-
 fn has_only_the_question(tab: BrowserTab) -> Bool {
   shown(tab, ".counsel h2") == [asks_for_tonight]
-}
-
-fn next_morning(tab: BrowserTab) {
-  pass_midnight([tab])
-  tab.click("All well")
 }
 
 test "a walk is repeated before the question, and its button gives tonight's lodge" {
@@ -49,7 +41,7 @@ test "a walk is repeated before the question, and its button gives tonight's lod
 }
 
 test "a rest is repeated" {
-  tab = answer(["nak_kharka"] + at_seto_gompa, "2027-03-14")
+  tab = answer(due_a_rest, "2027-03-14")
   next_morning(tab)
   expect reminded(tab) == ["Today you rest at Nak Kharka.", "We're at Nak Kharka"]
   tab.click("We're at Nak Kharka")
@@ -223,7 +215,7 @@ test "nor is someone who was ill all night, and stayed where they were" {
 
 test "a report with no symptom and no place cancels a rest or a wait too" {
   is_waiting = each(true, false)
-  tab = answer(if is_waiting { up_to_phedi } else { ["nak_kharka"] + at_seto_gompa }, "2027-03-14")
+  tab = answer(if is_waiting { up_to_phedi } else { due_a_rest }, "2027-03-14")
   if is_waiting { close_pass(tab, 2, 8) }
   expect headline(tab)
     == if is_waiting { "Wait here at Phedi." } else { "Rest here at Nak Kharka." }
@@ -310,10 +302,7 @@ test "nor to climb more than the limits now allow" {
 
 test "a walk isn't repeated while the news or the limits can't be read, but a rest is" {
   (lost, is_resting) = (each("news", "limits"), each(true, false))
-  tab = answer(
-    if is_resting { ["nak_kharka"] + at_seto_gompa } else { at_seto_gompa },
-    "2027-03-15",
-  )
+  tab = answer(if is_resting { due_a_rest } else { at_seto_gompa }, "2027-03-15")
   next_morning(tab)
   tab.store(:local, lost, "damaged")
   if is_resting {

@@ -1,7 +1,8 @@
 // When a control goes, another may take its place. The rest of that press mustn't act on it.
 import test_tabs { BrowserTab, css, open_tab, wait }
 import ./evening {
-  answer, click_in_place, close_pass, fill_lodge, open_news, pass_midnight, recover, shown,
+  answer, at_seto_gompa, click_in_place, close_pass, due_a_rest, fill_lodge, headline, open_news,
+  pass_midnight, recover, shown,
 }
 
 with test_tabs
@@ -43,7 +44,7 @@ fn make(tab: BrowserTab, gesture: Gesture, control: Str) {
 }
 
 fn with_four_notices() -> BrowserTab {
-  tab = answer(["seto_gompa", "dobhan"], "2027-03-15")
+  tab = answer(at_seto_gompa, "2027-03-15")
   fill_lodge(tab, "marpo", 9, 10)
   for _ in 0..2 { close_pass(tab, 2, 3) }
   fill_lodge(tab, "phedi", 4, 4)
@@ -88,7 +89,7 @@ fn go_down_ill(tab: BrowserTab) {
 
 test "however one night in doubt is answered, the next is still asked about" {
   set_time_limit(120s)
-  tab = answer(["nak_kharka", "seto_gompa", "dobhan"], "2027-03-14")
+  tab = answer(due_a_rest, "2027-03-14")
   go_down_ill(tab)
   pass_midnight([tab])
   tab.type("Tonight", "nak_kharka")
@@ -98,9 +99,9 @@ test "however one night in doubt is answered, the next is still asked about" {
   for gesture in Gesture.all {
     for button in ["Keep Nak Kharka", "Change to Seto Gompa"] {
       tab.store(:local, "answers", answers)
-      expect shown(tab, ".verdict h2") == ["Where did you sleep on Mon Mar 1?"]
+      expect headline(tab) == "Where did you sleep on Mon Mar 1?"
       make(tab, gesture, button)
-      expect shown(tab, ".verdict h2") == ["Where are you sleeping on Tue Mar 2?"]
+      expect headline(tab) == "Where are you sleeping on Tue Mar 2?"
     }
   }
 }

@@ -1,6 +1,7 @@
 import test_tabs { BrowserTab, css, open_tab, wait }
 import ./evening {
-  answer, click_in_place, close_pass, fill_lodge, open_news, pass_midnight, shown, up_to_phedi,
+  answer, at_seto_gompa, click_in_place, close_pass, fill_lodge, headline, open_news, pass_midnight,
+  shown, up_to_phedi,
 }
 
 with test_tabs
@@ -95,11 +96,11 @@ test "a double click on a bin doesn't remove the closure under it, but a later c
   wait(150ms)
   click_in_place(tab)
   expect listed(tab) == ["The pass is closed from Tue Mar 2 to Wed Mar 3"]
-  expect shown(tab, ".verdict h2") == ["Wait here at Phedi."]
+  expect headline(tab) == "Wait here at Phedi."
 
   wait(1s)
   click_in_place(tab)
-  expect listed(tab).is_empty() and shown(tab, ".verdict h2") == ["Go on to Chiso Pani."]
+  expect listed(tab).is_empty() and headline(tab) == "Go on to Chiso Pani."
 }
 
 test "a tab that hasn't yet heard of a notice doesn't lose it by adding or removing another" {
@@ -120,7 +121,7 @@ test "a tab that hasn't yet heard of a notice doesn't lose it by adding or remov
 }
 
 test "news changes no night, walking time or pace" {
-  tab = answer(["seto_gompa", "dobhan"], "2027-03-20")
+  tab = answer(at_seto_gompa, "2027-03-20")
   tab.type("Your time today", "285")
   (answers, pace) = (tab.stored(:local, "answers"), shown(tab, ".pace"))
   fill_lodge(tab, "seto_gompa", 1, 5)

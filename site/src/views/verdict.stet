@@ -51,7 +51,7 @@ pub view Answer(outlook: Outlook) {
   is_leaving_loop = verdict is :head_back | :wait and outlook.trip.tonight().stretch == :foothills
 
   <p class="eyebrow {verdict.name}">{summary(verdict, outlook.is_over_pass())}</p>
-  <h2>{headline(verdict, plan?.tomorrow().walk.to.title else "")}</h2>
+  <h2>{headline_for(verdict, plan?.tomorrow().walk.to.title else "")}</h2>
   if plan is some(itinerary) {
     if describe_today(outlook.trip, itinerary.tomorrow()) is some(words) {
       <p class="today">{words}</p>
@@ -72,7 +72,7 @@ pub view Answer(outlook: Outlook) {
   </p>
 }
 
-table headline(verdict: Verdict, next_lodge: Str) -> Text {
+table headline_for(verdict: Verdict, next_lodge: Str) -> Text {
   :go_on       | _ => "Go on to {next_lodge}."
   :head_back   | _ => "For the pass, head back toward {fork.title}."
   :rest        | _ => "Rest here at {next_lodge}."

@@ -1,32 +1,28 @@
 import test_tabs { BrowserTab, open_tab, wait }
 import ../rules/diary { Lodge }
-import ./evening { answer, set_flight, shown, watch_midnight }
+import ./evening {
+  answer, at_seto_gompa, due_a_rest, headline, said, set_flight, shown, watch_midnight,
+}
 
 with test_tabs
 
-fn said(tab: BrowserTab) -> List<Text> { shown(tab, ".verdict > *") }
-
-fn asked(tab: BrowserTab) -> Text { shown(tab, ".verdict h2").join("") }
-
-const due_a_rest: List<Str> = ["nak_kharka", "seto_gompa", "dobhan"]
-
 test "the family asks for one thing after another" {
   tab = open_tab("/")
-  expect asked(tab) == "First, how is everyone?"
+  expect headline(tab) == "First, how is everyone?"
   tab.click("All well")
-  expect asked(tab) == "Where are you sleeping tonight?"
+  expect headline(tab) == "Where are you sleeping tonight?"
   tab.type("Tonight", "seto_gompa")
-  expect asked(tab) == "And the night before that?"
+  expect headline(tab) == "And the night before that?"
   tab.type("Last night", "dobhan")
-  expect asked(tab) == "When is your flight out?"
+  expect headline(tab) == "When is your flight out?"
   set_flight(tab, "2027-03-01")
-  expect asked(tab) == "That flight has already left."
+  expect headline(tab) == "That flight has already left."
   set_flight(tab, "2072-03-12")
-  expect asked(tab) == "Is that the right date?"
+  expect headline(tab) == "Is that the right date?"
   set_flight(tab, "2027-03-20")
-  expect asked(tab) == "Go on to Bhojpatra."
+  expect headline(tab) == "Go on to Bhojpatra."
   set_flight(tab, "")
-  expect asked(tab) == "When is your flight out?"
+  expect headline(tab) == "When is your flight out?"
 }
 
 test "a rested guest with time goes on, at their own pace" {
@@ -76,30 +72,30 @@ test "someone who came up too fast is told how long to stay" {
 
 test "one rest day doesn't hide a hasty climb before it" {
   tab = answer(["nilo_tal", "nilo_tal"], "2027-03-20")
-  expect asked(tab) == "And the night before that?"
+  expect headline(tab) == "And the night before that?"
   tab.type("2 nights ago", "dobhan")
-  expect asked(tab) == "Rest here at Nilo Tal."
+  expect headline(tab) == "Rest here at Nilo Tal."
 }
 
 test "nor does it hide the hasty climbs before the lodge that came before it" {
   tab = answer(["phedi", "phedi", "dhunga_odar"], "2027-03-20")
-  expect asked(tab) == "And the night before that?"
+  expect headline(tab) == "And the night before that?"
   tab.type("3 nights ago", "bhojpatra")
   tab.type("4 nights ago", "dobhan")
-  expect asked(tab) == "Rest here at Phedi."
+  expect headline(tab) == "Rest here at Phedi."
 }
 
 test "a slow walker is told which day is too long" {
-  tab = answer(["seto_gompa", "dobhan"], "2027-03-30")
+  tab = answer(at_seto_gompa, "2027-03-30")
   tab.type("Your time today", "360")
-  expect asked(tab) == "Take the lower loop."
+  expect headline(tab) == "Take the lower loop."
   expect shown(tab, ".reason") == [
     "The pass is too much at your pace: High Camp to Chiso Pani would take you 9 h 15, "
       + "and we allow 9 hours.",
   ]
 
   tab.type("Your time today", "840")
-  expect asked(tab) == "Ask us about a pony."
+  expect headline(tab) == "Ask us about a pony."
 }
 
 test "the pass day, the far side and the airstrip each have their own words" {
@@ -113,7 +109,7 @@ test "the pass day, the far side and the airstrip each have their own words" {
   tab.type("Last night", "")
   expect said(tab)[..2] == ["The pass is behind you", "Walk down to Marpo."]
   tab.type("Tonight", "hawa_tar")
-  expect asked(tab) == "Stay where you are."
+  expect headline(tab) == "Stay where you are."
 }
 
 test "near the end of the lower loop, the pass means heading back, for as long as it fits" {
@@ -127,7 +123,7 @@ test "near the end of the lower loop, the pass means heading back, for as long a
   ]
 
   tab.click("Fly a day earlier")
-  expect asked(tab) == "Take the lower loop."
+  expect headline(tab) == "Take the lower loop."
   expect shown(tab, ".reason")
     == ["The pass needs at least 11 days with the spare one, and you have 10."]
 }
@@ -144,14 +140,14 @@ test "it's heading back even if tomorrow's bed is beyond the fork" {
 
 test "someone who is back at the fork goes on, and isn't offered the loop" {
   tab = answer(["dobhan", "gurans_danda"], "2027-03-15")
-  expect asked(tab) == "Go on to Sallaghari."
+  expect headline(tab) == "Go on to Sallaghari."
   expect shown(tab, ".reason")
     == ["The pass needs at least 9 days with the spare one, and you have 13."]
 }
 
 test "a rest on the lower loop is still a rest" {
   tab = answer(["gurans_danda", "simalghat"], "2027-03-15")
-  expect asked(tab) == "Rest here at Gurans Danda."
+  expect headline(tab) == "Rest here at Gurans Danda."
   expect shown(tab, ".reason")
     == ["The pass needs at least 10 days with the spare one, and you have 13."]
 }
@@ -159,12 +155,12 @@ test "a rest on the lower loop is still a rest" {
 test "advice that's left open overnight is taken back" {
   tab = answer(due_a_rest, "2027-03-12")
   watch_midnight([tab])
-  expect asked(tab) == "First, how is everyone?"
+  expect headline(tab) == "First, how is everyone?"
 }
 
 test "someone who asks again just after midnight is told that their rest day is still to come" {
   tab = answer(due_a_rest, "2027-03-12")
-  expect asked(tab) == "Rest here at Nak Kharka."
+  expect headline(tab) == "Rest here at Nak Kharka."
   watch_midnight([tab])
   tab.click("All well")
   tab.type("Tonight", "nak_kharka")

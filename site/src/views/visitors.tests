@@ -1,5 +1,5 @@
 import test_tabs { open_tab }
-import ./evening { answer, shown }
+import ./evening { headline, shown }
 
 with test_tabs
 
@@ -11,7 +11,7 @@ test "the three guests get three different answers, once they've said that they'
     ("Mei", "The pass doesn't fit"),
   ] {
     tab.click("Ask for {name}")
-    expect shown(tab, ".verdict h2") == ["First, how is everyone?"] and tab.is_focused("All well")
+    expect headline(tab) == "First, how is everyone?" and tab.is_focused("All well")
     tab.click("All well")
     expect shown(tab, ".verdict .eyebrow") == [summary]
     tab.click("Clear for the next guest")

@@ -1,11 +1,10 @@
 import test_tabs { BrowserTab, css, role }
-import ./evening { answer, night_label, shown }
+import ./evening { answer, due_a_rest, night_label, shown }
 
 with test_tabs
 
-const due_a_rest: List<Str> = ["nak_kharka", "seto_gompa", "dobhan"]
-
-fn lines(tab: BrowserTab) -> List<Text> {
+// Every cell of the table of nightly stops, a row at a time.
+fn whole_rows(tab: BrowserTab) -> List<Text> {
   shown(tab, "tbody td").chunks(5).map(cells => cells.join("|"))
 }
 
@@ -14,7 +13,7 @@ fn flags(tab: BrowserTab, kind: Str) -> Text { shown(tab, ".flags .{kind}").join
 test "every day to the flight has its line, its flag and its place in the sum" {
   tab = answer(due_a_rest, "2027-03-13")
   tab.type("Your time today", "285")
-  expect lines(tab) == [
+  expect whole_rows(tab) == [
     "Tue Mar 2|Rest at Nak Kharka||3,900 m|",
     "Wed Mar 3|Nilo Tal|2 h 55|4,180 m|+280 m",
     "Thu Mar 4|Dhunga Odar|2 h 25|4,390 m|+210 m",
@@ -35,23 +34,23 @@ test "every day to the flight has its line, its flag and its place in the sum" {
 test "the lower loop can be looked at, until an answer changes" {
   tab = answer(due_a_rest, "2027-03-09")
   tab.click(css("[role=tab]:last-child"))
-  expect lines(tab)[..3] == [
+  expect whole_rows(tab)[..3] == [
     "Tue Mar 2|Dobhan|5 h 30|2,940 m|−960 m",
     "Wed Mar 3|Mahabhir|6 h|2,870 m|−70 m",
     "Thu Mar 4|Hawa Tar|5 h 30|2,560 m|−310 m",
   ]
   expect shown(tab, ".sum") == ["3 walking + 3 in hand + 1 spare = 7 days before your flight"]
   tab.click("Fly a day later")
-  expect lines(tab)[0] == "Tue Mar 2|Rest at Nak Kharka||3,900 m|"
+  expect whole_rows(tab)[0] == "Tue Mar 2|Rest at Nak Kharka||3,900 m|"
 }
 
 test "a way that doesn't fit offers the first flight that it would" {
   tab = answer(due_a_rest, "2027-03-07")
   expect shown(tab, "[role=tab] .badge") == ["doesn't fit", "fits"]
-  expect lines(tab)[3] == "Fri Mar 5|In hand at Hawa Tar||2,560 m|"
+  expect whole_rows(tab)[3] == "Fri Mar 5|In hand at Hawa Tar||2,560 m|"
   tab.click(css("[role=tab]:first-child"))
   expect shown(tab, ".plan p") == ["To go this way, you'd need a flight on Tue Mar 9 or later."]
-  expect lines(tab).is_empty()
+  expect whole_rows(tab).is_empty()
   tab.click("Plan for that flight")
   expect tab.value("Flight date") == "2027-03-09"
   expect shown(tab, ".sum") == ["5 walking + 1 resting + 1 spare = 7 days before your flight"]
@@ -79,7 +78,7 @@ test "a way that is too hard offers no flight" {
 test "beyond the pass there is only one way" {
   tab = answer(["marpo", "marpo", "chiso_pani"], "2027-03-04")
   expect tab.count(role(:tab)) == 0
-  expect lines(tab)[0] == "Tue Mar 2|Hawa Tar|5 h 30|2,560 m|−1,200 m"
+  expect whole_rows(tab)[0] == "Tue Mar 2|Hawa Tar|5 h 30|2,560 m|−1,200 m"
 }
 
 test "a report of illness takes the plan away" {

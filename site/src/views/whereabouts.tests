@@ -2,17 +2,16 @@
 import test_tabs { BrowserTab, css, open_tab }
 import ../rules/trail { Place }
 import ./evening {
-  answer, has_plan, night_label, open_news, pass_midnight, recover, shown, withdraw,
+  answer, at_seto_gompa, due_a_rest, has_plan, headline, night_label, open_news, pass_midnight,
+  recover, said, shown, withdraw,
 }
 
 with test_tabs
 
-fn headline(tab: BrowserTab) -> Text { shown(tab, ".verdict h2").join("") }
-
 fn directions(tab: BrowserTab) -> Text { shown(tab, ".directions p").last() else "" }
 
 test "a look at the way down from another lodge keeps today's walking time" {
-  tab = answer(["seto_gompa", "dobhan"], "2027-03-12")
+  tab = answer(at_seto_gompa, "2027-03-12")
   tab.type("Your time today", "375")
   tab.click("Someone is ill")
   tab.type("Where are you now?", "sallaghari")
@@ -25,7 +24,7 @@ test "a look at the way down from another lodge keeps today's walking time" {
 
 // Tonight's lodge is Nak Kharka, but they've said that they're at Seto Gompa.
 fn gone_down() -> BrowserTab {
-  tab = answer(["nak_kharka", "seto_gompa", "dobhan"], "2027-03-14")
+  tab = answer(due_a_rest, "2027-03-14")
   tab.click("Someone is ill")
   tab.click(css(".seto_gompa .name"))
   tab
@@ -62,7 +61,7 @@ test "a night in doubt is asked about, after a reload too, and its lodge can be 
   withdraw(tab)
   expect headline(tab) == "First, how is everyone?"
   tab.click("All well")
-  expect shown(tab, ".verdict > *") == [
+  expect said(tab) == [
     "The family asks",
     "Where are you sleeping on Mon Mar 1?",
     "You gave Nak Kharka for that night, but while someone was ill you said that you were at "
@@ -108,7 +107,7 @@ type Reply = keep | change | elsewhere | by_hand
 
 test "keeping the lodge keeps its time, and any other answer changes the night as usual" {
   reply: Reply = each(:keep, :change, :elsewhere, :by_hand)
-  tab = answer(["nak_kharka", "seto_gompa", "dobhan"], "2027-03-14")
+  tab = answer(due_a_rest, "2027-03-14")
   tab.type("Your time today", "285")
   tab.click("Someone is ill")
   tab.type("Where are you now?", "bhojpatra")
@@ -233,7 +232,7 @@ type Turns = List<(Bool, Event)> where it.size <= 5
 
 test "wherever they say they are, the nights stay, and one in doubt stops the plan" (turns: Turns) {
   set_time_limit(120s)
-  tabs = [answer(["nak_kharka", "seto_gompa", "dobhan"], "2027-03-30"), open_tab("/")]
+  tabs = [answer(due_a_rest, "2027-03-30"), open_tab("/")]
   tabs[0].type("Your time today", "285")
   tabs[0].click("Someone is ill")
 
