@@ -1,19 +1,8 @@
 import ./diary { Lodge, days_after }
-import ./fixtures { full, march, trip_from }
+import ./fixtures { SomeDays, SomePace, answers_of, due_a_rest, full, march, trip_from }
 import ./news { Notice }
 import ./rest
 import ./trail { Place }
-
-// The answers of someone who feels well on March 10, and whose last bed is that night's.
-fn answers_of(beds: [Place], flight: Date?) -> Answers {
-  var answers = Answers { flight }
-  answers.health.report_well(march(10))
-  for i, bed in beds {
-    answers.diary.set_lodge(days_after(march(10), i + 1 - beds.size), bed)
-  }
-
-  answers
-}
 
 fn advice_for(beds: [Place], flight: Date?) -> Advice {
   advise(answers_of(beds, flight), Limits {}, News(), march(10))
@@ -25,13 +14,12 @@ fn verdict_of(advice: Advice) -> Verdict? {
 }
 
 test "the verdict follows the days that are left" {
-  beds: List<Place> = [:dobhan, :seto_gompa, :nak_kharka]
-  expect verdict_of(advice_for(beds, march(18))) == :rest
-  expect verdict_of(advice_for(beds, march(17))) == :lower_loop
-  expect verdict_of(advice_for(beds, march(15))) == :lower_loop
-  expect verdict_of(advice_for(beds, march(14))) == :move_flight
-  expect verdict_of(advice_for(beds, march(11))) == :move_flight
-  expect verdict_of(advice_for(beds + [:nak_kharka], march(17))) == :go_on
+  expect verdict_of(advice_for(due_a_rest, march(18))) == :rest
+  expect verdict_of(advice_for(due_a_rest, march(17))) == :lower_loop
+  expect verdict_of(advice_for(due_a_rest, march(15))) == :lower_loop
+  expect verdict_of(advice_for(due_a_rest, march(14))) == :move_flight
+  expect verdict_of(advice_for(due_a_rest, march(11))) == :move_flight
+  expect verdict_of(advice_for(due_a_rest + [:nak_kharka], march(17))) == :go_on
 }
 
 test "beyond the pass, all that's left is to walk down" {
@@ -71,9 +59,7 @@ fn is_onward(walk: Walk) -> Bool {
   }
 }
 
-type SomePace = Int where 80 <= it <= 170
 type SomeDate = Int where 11 <= it <= 16
-type SomeDays = Int where 0 <= it <= 25
 
 test "a walk toward the pass is called going on just when no step of it goes back" (
   last_night: Lodge,

@@ -1,26 +1,23 @@
 // How the news bends a plan. Every trip here is on the evening of March 10.
-import ./fixtures { closed, closed_from, full, march, trip_from }
+import ./fixtures { at_phedi, at_seto_gompa, closed, closed_from, full, march, trip_from }
 import ./news { Notice }
 import ./search { Prospect, days_without_news, prospect }
 import ./trail { Place }
 import ./diary
 
 // Each day on the trail, as its lodge, or as "rest" or "wait".
-fn stops(found: Prospect) -> Text {
+fn outline(found: Prospect) -> Text {
   itinerary = found.itinerary() else return "none"
   days = itinerary.days.filter(day => day.kind is :walking | :rest | :wait)
   days.map(day => if day.kind == :walking { day.walk.to.name } else { day.kind.name }).join(" ")
 }
-
-const at_seto_gompa: List<Place> = [:dobhan, :seto_gompa]
-const at_phedi: List<Place> = [:dobhan, :seto_gompa, :nak_kharka, :nak_kharka, :nilo_tal, :phedi]
 
 fn over_pass(beds: [Place], days_left: Int, notices: List<Notice>) -> Prospect {
   prospect(trip_from(beds, days_left, notices: notices), :over_pass)
 }
 
 test "a closure is waited out low down, and High Camp is only reached on its last day" {
-  expect stops(over_pass(at_seto_gompa, 18, [closed(14, 21)]))
+  expect outline(over_pass(at_seto_gompa, 18, [closed(14, 21)]))
     == "wait wait wait wait bhojpatra nak_kharka nilo_tal dhunga_odar rest phedi high_camp "
       + "chiso_pani marpo hawa_tar"
   expect over_pass(at_seto_gompa, 14, [closed(14, 21)]) == :too_long(15)
@@ -28,10 +25,10 @@ test "a closure is waited out low down, and High Camp is only reached on its las
 }
 
 test "the plan hurries to be over before the pass closes, or else calls it closed" {
-  usual = stops(over_pass(at_seto_gompa, 13, []))
+  usual = outline(over_pass(at_seto_gompa, 13, []))
   expect usual == "bhojpatra nak_kharka rest nilo_tal dhunga_odar phedi chiso_pani marpo hawa_tar"
-  expect stops(over_pass(at_seto_gompa, 13, [closed_from(18)])) == usual
-  expect stops(over_pass(at_seto_gompa, 13, [closed_from(16)]))
+  expect outline(over_pass(at_seto_gompa, 13, [closed_from(18)])) == usual
+  expect outline(over_pass(at_seto_gompa, 13, [closed_from(16)]))
     == "nak_kharka rest nilo_tal phedi chiso_pani marpo hawa_tar"
   expect over_pass(at_seto_gompa, 3, [closed_from(16)]) == :too_long(8)
   for days_left in [3, 89] {
@@ -45,19 +42,19 @@ test "other notices can hold a guest back until the pass has closed for good" {
 }
 
 test "a guest who is already at High Camp waits there" {
-  expect stops(over_pass(at_phedi + [:high_camp], 9, [closed(11, 13)]))
+  expect outline(over_pass(at_phedi + [:high_camp], 9, [closed(11, 13)]))
     == "rest wait wait chiso_pani marpo hawa_tar"
 }
 
 test "a guest who would be held at High Camp by a full lodge until a closure waits below it" {
   trip =
     trip_from([:phedi, :phedi], 12, pace: 120, notices: [full(:chiso_pani, 12, 12), closed(13, 15)])
-  expect stops(prospect(trip, :over_pass)).starts_with("wait wait wait wait high_camp chiso_pani")
+  expect outline(prospect(trip, :over_pass)).starts_with("wait wait wait wait high_camp chiso_pani")
 }
 
 test "the lower loop waits for a bed too, and takes no notice of the pass" {
   notices: List<Notice> = [closed_from(10), full(:gurans_danda, 11, 12), full(:mahabhir, 11, 12)]
-  expect stops(prospect(trip_from([:dobhan], 9, notices: notices), :lower_loop))
+  expect outline(prospect(trip_from([:dobhan], 9, notices: notices), :lower_loop))
     == "wait wait mahabhir hawa_tar"
 }
 
@@ -71,5 +68,5 @@ test "notices that are years ahead, as on a device whose clock was reset, hold n
   var trip = trip_from(at_seto_gompa, 13, notices: notices)
   (trip.today, trip.flight) =
     (diary.days_after(march(10), -9000), diary.days_after(march(24), -9000))
-  expect stops(prospect(trip, :over_pass)) == stops(over_pass(at_seto_gompa, 13, []))
+  expect outline(prospect(trip, :over_pass)) == outline(over_pass(at_seto_gompa, 13, []))
 }

@@ -1,10 +1,20 @@
+// Helpers for the tests of the rules.
 import time { Date }
+import ./advice { Answers }
 import ./diary { days_after }
 import ./limits { Limits }
 import ./news { News, Notice }
 import ./pace { Pace }
 import ./trail { Place }
 import ./trip { Trip }
+
+// Beds, ending with tonight's.
+pub const at_seto_gompa: List<Place> = [:dobhan, :seto_gompa]
+pub const due_a_rest: List<Place> = at_seto_gompa + [:nak_kharka]
+pub const at_phedi: List<Place> = due_a_rest + [:nak_kharka, :nilo_tal, :phedi]
+
+pub type SomePace = Int where 80 <= it <= 170
+pub type SomeDays = Int where 0 <= it <= 25
 
 pub fn march(day: Int) -> Date { Date.of(2027, 3, day) else panic("not a day in March") }
 
@@ -29,4 +39,15 @@ pub fn trip_from(
 ) -> Trip {
   flight = days_after(march(11), days_left)
   Trip { today: march(10), flight, beds, pace, limits, news: News { notices } }
+}
+
+// The answers of someone who feels well on March 10, and whose last bed is that night's.
+pub fn answers_of(beds: [Place], flight: Date?) -> Answers {
+  var answers = Answers { flight }
+  answers.health.report_well(march(10))
+  for i, bed in beds {
+    answers.diary.set_lodge(days_after(march(10), i + 1 - beds.size), bed)
+  }
+
+  answers
 }

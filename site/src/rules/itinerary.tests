@@ -1,4 +1,4 @@
-import ./fixtures { closed, closed_from, full, march, trip_from }
+import ./fixtures { closed, closed_from, due_a_rest, full, march, trip_from }
 import ./limits { Limits }
 
 fn through(trip: Trip, stops: [Place]) -> Itinerary? {
@@ -49,7 +49,7 @@ test "the pass isn't crossed while a rest is due, though the next bed is lower" 
 }
 
 test "someone who is due a rest may go down instead" {
-  trip = trip_from([:dobhan, :seto_gompa, :nak_kharka], 9)
+  trip = trip_from(due_a_rest, 9)
   expect through(trip, [:dobhan, :mahabhir, :hawa_tar]) is not none
 }
 

@@ -1,18 +1,10 @@
 // The plans here are given on March 10.
 import ./diary { Lodge }
-import ./fixtures { closed, closed_from, full, march }
+import ./fixtures {
+  answers_of, at_phedi, at_seto_gompa, closed, closed_from, due_a_rest, full, march,
+}
 import ./news { Notice }
 import ./trail { Place, Way }
-
-fn answers_of(beds: [Place], flight: Int) -> Answers {
-  var answers = Answers { flight: march(flight) }
-  answers.health.report_well(march(10))
-  for i, bed in beds {
-    answers.diary.set_lodge(days_after(march(10), i + 1 - beds.size), bed)
-  }
-
-  answers
-}
 
 fn outlook_for(answers: Answers, notices: List<Notice> = []) -> Outlook {
   :plan(outlook) = advise(answers, Limits {}, News { notices }, march(10)) else panic("no plan")
@@ -28,28 +20,25 @@ fn after_evening(take answers: Answers, notices: List<Notice> = []) -> Answers {
 
 fn kept(answers: Answers) -> Advised? { answers.diary.advised_after(march(10)) }
 
-const at_seto_gompa: List<Place> = [:dobhan, :seto_gompa]
-const at_phedi: List<Place> = [:dobhan, :seto_gompa, :nak_kharka, :nak_kharka, :nilo_tal, :phedi]
-
 test "the first day on the advised way is kept with the night" {
-  expect kept(after_evening(answers_of(at_seto_gompa, 24))) == :walk(:bhojpatra, 150)
-  expect kept(after_evening(answers_of(at_seto_gompa, 17))) == :walk(:dobhan, 165)
-  expect kept(after_evening(answers_of(at_seto_gompa + [:nak_kharka], 24))) == :rest
-  expect kept(after_evening(answers_of(at_phedi, 24), [closed(11, 12)])) == :wait
+  expect kept(after_evening(answers_of(at_seto_gompa, march(24)))) == :walk(:bhojpatra, 150)
+  expect kept(after_evening(answers_of(at_seto_gompa, march(17)))) == :walk(:dobhan, 165)
+  expect kept(after_evening(answers_of(due_a_rest, march(24)))) == :rest
+  expect kept(after_evening(answers_of(at_phedi, march(24)), [closed(11, 12)])) == :wait
 }
 
 test "a later verdict that has no plan takes the earlier advice away" {
-  var answers = after_evening(answers_of(at_seto_gompa, 24))
+  var answers = after_evening(answers_of(at_seto_gompa, march(24)))
   answers.flight = march(14)
   expect kept(after_evening(answers)) is none
 }
 
 test "advice isn't kept with answers that it wasn't made from" {
-  outlook = outlook_for(answers_of(at_seto_gompa, 24))
+  outlook = outlook_for(answers_of(at_seto_gompa, march(24)))
   for others in [
     Answers {},
-    answers_of(at_seto_gompa, 17),
-    answers_of([:okharbot, :seto_gompa], 24),
+    answers_of(at_seto_gompa, march(17)),
+    answers_of([:okharbot, :seto_gompa], march(24)),
   ] {
     var diary = copy others.diary
     keep_advice(edit diary, others.flight, outlook)
@@ -58,7 +47,7 @@ test "advice isn't kept with answers that it wasn't made from" {
 }
 
 test "the advice goes if that night's lodge is changed, but not if it's given again" {
-  var answers = after_evening(answers_of(at_seto_gompa, 24))
+  var answers = after_evening(answers_of(at_seto_gompa, march(24)))
   answers.diary.set_lodge(march(10), :seto_gompa)
   answers.diary.set_lodge(march(11), :bhojpatra)
   expect kept(answers) == :walk(:bhojpatra, 150)
@@ -81,7 +70,7 @@ test "the morning's day is the evening's first, has no snag, and is for no other
   limits: Limits,
   is_closed: Bool,
 ) {
-  var answers = answers_of([:dobhan, nights[0], nights[1]], flight)
+  var answers = answers_of([:dobhan, nights[0], nights[1]], march(flight))
   if minutes is some(time) { answers.diary.set_minutes(march(10), time) }
   notices: List<Notice> = if is_closed { [closed(11, 14)] } else { [] }
   :plan(outlook) = advise(answers, limits, News { notices }, march(10)) else return
@@ -107,7 +96,7 @@ test "each walk that a plan could hold is found again from its ends" {
 
 // The snag in a walk on March 11, from the last of these beds.
 fn snag_for(beds: [Place], to: Place, notices: List<Notice>, minutes: Int = 0) -> Snag? {
-  var diary = answers_of(beds, 31).diary
+  var diary = answers_of(beds, march(31)).diary
   if minutes > 0 { diary.set_minutes(march(10), minutes) }
   walk = walks.between(beds[beds.size - 1], to) else panic("no walk")
   day = Day { date: march(11), kind: :walking, walk, minutes: walk.family_minutes }
@@ -137,7 +126,7 @@ test "the walk up to High Camp is only repeated if they can be over before the p
 }
 
 test "a rest that turns out to be due, a slower pace and a missing night are snags" {
-  expect snag_for([:dobhan, :seto_gompa, :nak_kharka], :nilo_tal, []) == :limits
+  expect snag_for(due_a_rest, :nilo_tal, []) == :limits
   expect snag_for(at_phedi, :chiso_pani, [], minutes: 345) == :limits
   expect snag_for([:seto_gompa], :bhojpatra, []) == :unchecked
 }

@@ -1,4 +1,5 @@
-import ./fixtures { full, trip_from }
+import ./diary { Lodge }
+import ./fixtures { SomeDays, SomePace, due_a_rest, full, trip_from }
 import ./limits { Limits }
 import ./news { Notice }
 import ./trail { Place }
@@ -7,8 +8,6 @@ fn stops(trip: Trip, way: Way) -> List<Place> {
   itinerary = prospect(trip, way).itinerary() else return []
   itinerary.days.filter(day => day.kind is :walking | :rest | :wait).map(day => day.walk.to)
 }
-
-const due_a_rest: List<Place> = [:dobhan, :seto_gompa, :nak_kharka]
 
 test "the pass fits with exactly the days it needs, and not with one fewer" {
   // Climbs of 280 m and 460 m by Nilo Tal are more even than 490 m and 250 m by Dhunga Odar.
@@ -84,10 +83,6 @@ fn model_arrives(trip: Trip, way: Way, beds: [Place], days: Int) -> Bool {
     beds.size > 1 and beds[beds.size - 2] == bed and not model_needs_rest(beds, trip.limits)
   bed.height > 3000 and not is_rested and model_arrives(trip, way, beds + [bed], days - 1)
 }
-
-type Lodge = Place where it.is_lodge()
-type SomePace = Int where 80 <= it <= 170
-type SomeDays = Int where 0 <= it <= 25
 
 test "the search needs as few days as trying every route does" (
   nights: [Lodge; 3],

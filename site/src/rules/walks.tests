@@ -1,10 +1,10 @@
-fn stops(from: Place, way: Way) -> List<Place> { ahead(from, way).map(walk => walk.to) }
+fn lodges_ahead(from: Place, way: Way) -> List<Place> { ahead(from, way).map(walk => walk.to) }
 
 test "both ways lead from every lodge to the airstrip, and nobody sleeps on the pass" {
   for from in Place.all.filter(place => place.is_lodge() and place != trail.airstrip) {
     for way in Way.all {
-      expect stops(from, way).last() == trail.airstrip
-      expect not stops(from, way).has(trail.pass)
+      expect lodges_ahead(from, way).last() == trail.airstrip
+      expect not lodges_ahead(from, way).has(trail.pass)
     }
   }
 }
@@ -18,9 +18,9 @@ test "only the way over the pass crosses it, and only from the near side" {
 }
 
 test "someone on the other branch goes back to the fork" {
-  expect stops(:seto_gompa, :lower_loop)
+  expect lodges_ahead(:seto_gompa, :lower_loop)
     == [:sallaghari, :dobhan, :gurans_danda, :mahabhir, :kodobari, :hawa_tar]
-  expect stops(:mahabhir, :over_pass)[..3] == [:gurans_danda, :dobhan, :sallaghari]
+  expect lodges_ahead(:mahabhir, :over_pass)[..3] == [:gurans_danda, :dobhan, :sallaghari]
 }
 
 test "a walk takes the sum of its legs, in the direction that it's walked" {

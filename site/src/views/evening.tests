@@ -1,9 +1,13 @@
 // Helpers for the page tests. Their clock starts on Monday, March 1, 2027.
 import test_tabs { BrowserTab, css, open_tab, wait }
+import ../rules/fixtures
+import ../rules/trail { Place }
 
-// Lodges as a guest enters them, starting with tonight's.
-pub const at_seto_gompa: List<Str> = ["seto_gompa", "dobhan"]
-pub const due_a_rest: List<Str> = ["nak_kharka", "seto_gompa", "dobhan"]
+// A guest enters their lodges by name, starting with tonight's.
+fn as_entered(beds: [Place]) -> List<Str> { beds.reversed().map(bed => bed.name) }
+
+pub const at_seto_gompa = as_entered(fixtures.at_seto_gompa)
+pub const due_a_rest = as_entered(fixtures.due_a_rest)
 
 pub const up_to_phedi: List<Str> = [
   "phedi", "dhunga_odar", "nilo_tal", "nak_kharka", "nak_kharka", "seto_gompa", "dobhan",
