@@ -1,7 +1,7 @@
 import test_tabs { css, open_blank_tab, open_tab, wait }
 import ./views/evening {
-  answer, close_pass, due_a_rest, fill_lodge, headline, is_stopped, next_morning, shown,
-  up_to_phedi, watch_midnight,
+  answer, close_pass, due_a_rest, fill_lodge, headline, next_morning, shown, up_to_phedi,
+  watch_midnight,
 }
 
 with test_tabs
@@ -109,19 +109,6 @@ test "saved answers that are damaged give no plan" {
   expect headline(tab) == "First, how is everyone?"
   tab.click("All well")
   expect headline(tab) == "Where are you sleeping tonight?"
-}
-
-test "a tab that hasn't yet heard of an illness can't overrule it" {
-  other = open_tab("/", browser: "other")
-  other.click("Someone is ill")
-  for button in ["All well", "Clear for the next guest", "Fly a day later"] {
-    tab = answer(["dobhan"], "2027-03-20")
-    tab.store(:local, "answers", other.stored(:local, "answers"), is_heard: false)
-    tab.click(button)
-    expect is_stopped(tab)
-    tab.store(:local, "answers", none)
-    tab.close()
-  }
 }
 
 test "no run of clicks breaks the page, or shows a plan beside a call for help" {

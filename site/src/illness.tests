@@ -1,9 +1,53 @@
 import test_tabs { BrowserTab, open_tab }
 import ./views/evening {
-  answer, is_asking_about_health, is_emergency, is_stopped, pass_midnight, withdraw,
+  answer, is_asking_about_health, is_emergency, is_stopped, pass_midnight, watch_midnight, withdraw,
 }
 
 with test_tabs
+
+test "the report outlasts a reload and a night, and reaches other tabs" {
+  (tab, other) = (open_tab("/"), open_tab("/"))
+  tab.click("Someone is ill")
+  expect is_stopped(other)
+  watch_midnight([tab, other])
+  tab.reload()
+  expect is_stopped(tab)
+}
+
+test "the report holds even if it can't be saved" {
+  tab = open_tab("/")
+  tab.click("All well")
+  tab.set_storage_full(true)
+  tab.click("Someone is ill")
+  expect is_stopped(tab)
+  tab.type("Where are you now?", "phedi")
+  expect is_stopped(tab)
+}
+
+test "withdrawing the report has to be confirmed, and then we ask again" {
+  tab = open_tab("/")
+  tab.click("All well")
+  tab.click("Someone is ill")
+  tab.click("Nobody is ill now")
+  tab.press("escape")
+  expect is_stopped(tab)
+  tab.click("Nobody is ill now")
+  tab.click("Withdraw the report")
+  expect tab.attribute("All well", "aria-pressed") == "false"
+}
+
+test "a tab that hasn't yet heard of an illness can't overrule it" {
+  other = open_tab("/", browser: "other")
+  other.click("Someone is ill")
+  for button in ["All well", "Clear for the next guest", "Fly a day later"] {
+    tab = answer(["dobhan"], "2027-03-20")
+    tab.store(:local, "answers", other.stored(:local, "answers"), is_heard: false)
+    tab.click(button)
+    expect is_stopped(tab)
+    tab.store(:local, "answers", none)
+    tab.close()
+  }
+}
 
 test "the report and its symptoms outlast answers that are damaged or gone" {
   tab = answer(["dobhan"], "2027-03-20")

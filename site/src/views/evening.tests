@@ -26,6 +26,13 @@ pub fn said(tab: BrowserTab) -> List<Text> { shown(tab, ".verdict > *") }
 
 pub fn has_plan(tab: BrowserTab) -> Bool { tab.count(css(".reason, .plan, .stay")) > 0 }
 
+pub fn reminded(tab: BrowserTab) -> List<Text> { shown(tab, ".reminder > :not(.eyebrow)") }
+
+// Whether the page asks for tonight's lodge with no reminder before it.
+pub fn has_only_the_question(tab: BrowserTab) -> Bool {
+  shown(tab, ".counsel h2") == ["Where are you sleeping tonight?"]
+}
+
 pub fn is_asking_about_health(tab: BrowserTab) -> Bool {
   headline(tab) == "First, how is everyone?"
     and tab.attribute("All well", "aria-pressed") == "false"

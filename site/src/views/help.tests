@@ -1,5 +1,5 @@
 import test_tabs { BrowserTab, css, open_tab }
-import ./evening { answer, is_emergency, is_in_view, is_stopped, shown, watch_midnight }
+import ./evening { answer, is_emergency, is_in_view, is_stopped, shown }
 
 with test_tabs
 
@@ -210,35 +210,4 @@ test "the warning stands above the directions and has as much room, on a phone t
     expect warning.width == directions.width and warning.height >= directions.height
     expect not tab.overflows_horizontally(css("html"))
   }
-}
-
-test "the report outlasts a reload and a night, and reaches other tabs" {
-  (tab, other) = (open_tab("/"), open_tab("/"))
-  tab.click("Someone is ill")
-  expect is_stopped(other)
-  watch_midnight([tab, other])
-  tab.reload()
-  expect is_stopped(tab)
-}
-
-test "the report holds even if it can't be saved" {
-  tab = open_tab("/")
-  tab.click("All well")
-  tab.set_storage_full(true)
-  tab.click("Someone is ill")
-  expect is_stopped(tab)
-  tab.type("Where are you now?", "phedi")
-  expect is_stopped(tab)
-}
-
-test "withdrawing the report has to be confirmed, and then we ask again" {
-  tab = open_tab("/")
-  tab.click("All well")
-  tab.click("Someone is ill")
-  tab.click("Nobody is ill now")
-  tab.press("escape")
-  expect is_stopped(tab)
-  tab.click("Nobody is ill now")
-  tab.click("Withdraw the report")
-  expect tab.attribute("All well", "aria-pressed") == "false"
 }

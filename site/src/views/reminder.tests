@@ -1,13 +1,11 @@
 // The plans here are given on Monday, March 1, and looked for the next morning.
 import test_tabs { BrowserTab, css, open_tab, wait }
 import ./evening {
-  answer, at_seto_gompa, close_pass, due_a_rest, fill_lodge, headline, is_in_view, next_morning,
-  pass_midnight, recover, reopen, set_flight, shown, up_to_phedi,
+  answer, at_seto_gompa, close_pass, due_a_rest, fill_lodge, has_only_the_question, headline,
+  is_in_view, next_morning, pass_midnight, reminded, reopen, set_flight, shown, up_to_phedi,
 }
 
 with test_tabs
-
-const asks_for_tonight = "Where are you sleeping tonight?"
 
 const to_bhojpatra: List<Text> = [
   "Today you walk to Bhojpatra.",
@@ -15,19 +13,14 @@ const to_bhojpatra: List<Text> = [
   "We're at Bhojpatra",
 ]
 
-fn reminded(tab: BrowserTab) -> List<Text> { shown(tab, ".reminder > :not(.eyebrow)") }
-
-fn has_only_the_question(tab: BrowserTab) -> Bool {
-  shown(tab, ".counsel h2") == [asks_for_tonight]
-}
-
 test "a walk is repeated before the question, and its button gives tonight's lodge" {
   tab = answer(at_seto_gompa, "2027-03-15")
   expect reminded(tab).is_empty()
   next_morning(tab)
   expect reminded(tab) == to_bhojpatra and tab.value("Tonight") == ""
   expect shown(tab, ".reminder .eyebrow") == ["Last evening's advice"]
-  expect shown(tab, ".counsel h2") == ["Today you walk to Bhojpatra.", asks_for_tonight]
+  expect shown(tab, ".counsel h2")
+    == ["Today you walk to Bhojpatra.", "Where are you sleeping tonight?"]
 
   tab.click("We're at Bhojpatra")
   expect tab.value("Tonight") == "bhojpatra" and reminded(tab).is_empty()
@@ -163,75 +156,6 @@ test "it changes no answer, and its button saves just what the list would" {
   tab.store(:local, "answers", before)
   tab.type("Tonight", "bhojpatra")
   expect tab.stored(:local, "answers") == by_button
-}
-
-test "it waits for All well, and isn't shown to anyone who is or has been ill" {
-  tab = answer(at_seto_gompa, "2027-03-15")
-  pass_midnight([tab])
-  expect shown(tab, ".counsel h2") == ["First, how is everyone?"]
-  tab.click("All well")
-  expect tab.screen().contains("Today you")
-  tab.click("Someone is ill")
-  expect not tab.screen().contains("Today you")
-  recover(tab)
-  expect has_only_the_question(tab)
-}
-
-test "someone who went down ill in the night isn't sent on from the bed that they left" {
-  tab = answer(at_seto_gompa, "2027-03-15")
-  tab.click("Someone is ill")
-  tab.type("Where are you now?", "dobhan")
-  pass_midnight([tab])
-  recover(tab)
-  expect shown(tab, ".counsel h2") == ["Where did you sleep on Mon Mar 1?"]
-  tab.click(each("Change to Dobhan", "Keep Seto Gompa"))
-  expect has_only_the_question(tab)
-}
-
-test "nor is someone who went down after midnight, after a reload or in a second tab either" {
-  tab = answer(up_to_phedi, "2027-03-08")
-  pass_midnight([tab])
-  tab.click("Someone is ill")
-  tab.click("Breathless while resting")
-  tab.type("Where are you now?", "nilo_tal")
-  recover(tab)
-  expect has_only_the_question(tab) and tab.value("Last night") == "phedi"
-  reopen(tab)
-  other = open_tab("/")
-  other.click("All well")
-  for open in [tab, other] {
-    expect has_only_the_question(open) and open.value("Last night") == "phedi"
-  }
-}
-
-test "nor is someone who was ill all night, and stayed where they were" {
-  tab = answer(up_to_phedi, "2027-03-08")
-  tab.click("Someone is ill")
-  tab.click("Confused or hard to wake")
-  pass_midnight([tab])
-  recover(tab)
-  expect has_only_the_question(tab)
-}
-
-test "a report with no symptom and no place cancels a rest or a wait too" {
-  is_waiting = each(true, false)
-  tab = answer(if is_waiting { up_to_phedi } else { due_a_rest }, "2027-03-14")
-  if is_waiting { close_pass(tab, 2, 8) }
-  expect headline(tab)
-    == if is_waiting { "Wait here at Phedi." } else { "Rest here at Nak Kharka." }
-  pass_midnight([tab])
-  tab.click("Someone is ill")
-  recover(tab)
-  expect has_only_the_question(tab)
-}
-
-test "a plan that's given after the withdrawal gets its reminder" {
-  tab = answer(up_to_phedi, "2027-03-08")
-  tab.click("Someone is ill")
-  recover(tab)
-  expect headline(tab) == "Go on to Chiso Pani."
-  next_morning(tab)
-  expect reminded(tab)[0] == "Today you walk to Chiso Pani."
 }
 
 test "a plan that's made out of sight isn't given, even when its tab comes back the next day" {

@@ -1,8 +1,5 @@
 import test_tabs { BrowserTab, css, open_tab, wait }
-import ./evening {
-  answer, at_seto_gompa, click_in_place, close_pass, fill_lodge, headline, open_news, pass_midnight,
-  shown, up_to_phedi,
-}
+import ./evening { answer, at_seto_gompa, close_pass, fill_lodge, open_news, pass_midnight, shown }
 
 with test_tabs
 
@@ -83,24 +80,6 @@ test "any one notice can be removed, even if another says the same" {
   tab.click(remove_phedi)
   tab.reload()
   expect listed(tab).is_empty() and shown(tab, ".news p")[0].starts_with("There's no news")
-}
-
-test "a double click on a bin doesn't remove the closure under it, but a later click does" {
-  set_time_limit(120s)
-  tab = answer(up_to_phedi, "2027-03-15")
-  tab.resize(390, 844)
-  fill_lodge(tab, "marpo", 9, 10)
-  close_pass(tab, 2, 3)
-  tab.hover(css(".news li:first-child button"))
-  click_in_place(tab)
-  wait(150ms)
-  click_in_place(tab)
-  expect listed(tab) == ["The pass is closed from Tue Mar 2 to Wed Mar 3"]
-  expect headline(tab) == "Wait here at Phedi."
-
-  wait(1s)
-  click_in_place(tab)
-  expect listed(tab).is_empty() and headline(tab) == "Go on to Chiso Pani."
 }
 
 test "a tab that hasn't yet heard of a notice doesn't lose it by adding or removing another" {

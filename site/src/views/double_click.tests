@@ -2,10 +2,28 @@
 import test_tabs { BrowserTab, css, open_tab, wait }
 import ./evening {
   answer, at_seto_gompa, click_in_place, close_pass, due_a_rest, fill_lodge, headline, open_news,
-  pass_midnight, recover, shown,
+  pass_midnight, recover, shown, up_to_phedi,
 }
 
 with test_tabs
+
+test "a double click on a bin doesn't remove the closure under it, but a later click does" {
+  set_time_limit(120s)
+  tab = answer(up_to_phedi, "2027-03-15")
+  tab.resize(390, 844)
+  fill_lodge(tab, "marpo", 9, 10)
+  close_pass(tab, 2, 3)
+  tab.hover(css(".news li:first-child button"))
+  click_in_place(tab)
+  wait(150ms)
+  click_in_place(tab)
+  expect shown(tab, ".news li") == ["The pass is closed from Tue Mar 2 to Wed Mar 3"]
+  expect headline(tab) == "Wait here at Phedi."
+
+  wait(1s)
+  click_in_place(tab)
+  expect shown(tab, ".news li").is_empty() and headline(tab) == "Go on to Chiso Pani."
+}
 
 type Gesture = double_click | three_slow_clicks | double_tap | enter_twice | enter_held
 
