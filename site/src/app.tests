@@ -66,7 +66,7 @@ test "a guest who asks every evening, and does as they're told, makes their flig
   expect tab.is_visible("Today is Sun Mar 7. Planes leave Hawa Tar at dawn.")
 }
 
-test "so does one who waits for the pass to open, and nothing is said of news that's over" {
+test "a guest who waits for the pass to open gets over it, and hears nothing of news that's over" {
   set_time_limit(120s)
   tab = answer(up_to_phedi, "2027-03-08")
   close_pass(tab, 2, 3)

@@ -5,7 +5,7 @@ import ./views/evening {
 
 with test_tabs
 
-test "the report outlasts a reload and a night, and reaches other tabs" {
+test "a report of illness outlasts a reload and a night, and reaches other tabs" {
   (tab, other) = (open_tab("/"), open_tab("/"))
   tab.click("Someone is ill")
   expect is_stopped(other)
@@ -14,7 +14,7 @@ test "the report outlasts a reload and a night, and reaches other tabs" {
   expect is_stopped(tab)
 }
 
-test "the report holds even if it can't be saved" {
+test "a report of illness holds even if it can't be saved" {
   tab = open_tab("/")
   tab.click("All well")
   tab.set_storage_full(true)

@@ -81,7 +81,7 @@ test "nobody is sent up to High Camp before a closed date, but whoever is there 
   expect fits_with(closed(11, 12), [:high_camp], [:high_camp, :high_camp] + crossing)
 }
 
-test "nor is anyone who was sent up kept there before a closed date, to rest or to wait" {
+test "nobody who was sent up to High Camp rests or waits there on the eve of a closed date" {
   for beds in [rested, [:nak_kharka, :nak_kharka, :dhunga_odar, :phedi]] {
     expect not fits_with(closed(13, 13), beds, [:high_camp, :high_camp, :high_camp] + crossing)
     expect fits_with(closed(14, 14), beds, [:high_camp, :high_camp] + crossing)

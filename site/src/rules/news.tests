@@ -25,7 +25,7 @@ test "only the pass is closed until further notice, and Hawa Tar is never full" 
   expect entered(Place.hawa_tar, 1, 2) fails Refusal.never_full
 }
 
-test "nothing that's left blank is filled in" {
+test "a notice with a part left blank is refused" {
   expect entered(none, 1, 2) fails Refusal.no_lodge
   expect Notice.of(trail.pass, none, some(:date(march(2))), march(1)) fails Refusal.no_first
   expect Notice.of(trail.pass, march(2), none, march(1)) fails Refusal.no_last
@@ -35,7 +35,7 @@ fn barred_days(news: News, place: Place) -> List<Int> {
   List.filled_by(12, i => i + 1).filter(day => news.bars(place, march(day)))
 }
 
-test "both ends count, and notices that overlap all hold" {
+test "a notice's first and last dates both count, and notices that overlap all hold" {
   news = News { notices: [closed_from(11), closed(3, 5), full(:phedi, 4, 4), closed(2, 3)] }
   expect barred_days(news, trail.pass) == [2, 3, 4, 5, 11, 12]
   expect barred_days(news, :phedi) == [4]
@@ -72,7 +72,7 @@ test "saved news that has lost a character or its end can't be read" {
   }
 }
 
-test "nor can saved news that nobody could have entered" {
+test "saved news that nobody could have entered can't be read" {
   saved = json.encode(News { notices: [full(:phedi, 12, 13)] })
   for (good, bad) in [
     ("phedi", "hawa_tar"),

@@ -7,7 +7,7 @@ import ./evening {
 
 with test_tabs
 
-test "it waits for All well, and isn't shown to anyone who is or has been ill" {
+test "the reminder waits for All well, and isn't shown to anyone who is or has been ill" {
   tab = answer(at_seto_gompa, "2027-03-15")
   pass_midnight([tab])
   expect shown(tab, ".counsel h2") == ["First, how is everyone?"]
@@ -30,7 +30,7 @@ test "someone who went down ill in the night isn't sent on from the bed that the
   expect has_only_the_question(tab)
 }
 
-test "nor is someone who went down after midnight, after a reload or in a second tab either" {
+test "someone who went down ill after midnight has no reminder, after a reload or in a second tab" {
   tab = answer(up_to_phedi, "2027-03-08")
   pass_midnight([tab])
   tab.click("Someone is ill")
@@ -46,7 +46,7 @@ test "nor is someone who went down after midnight, after a reload or in a second
   }
 }
 
-test "nor is someone who was ill all night, and stayed where they were" {
+test "someone who was ill all night, and stayed where they were, has no reminder" {
   tab = answer(up_to_phedi, "2027-03-08")
   tab.click("Someone is ill")
   tab.click("Confused or hard to wake")
@@ -55,7 +55,7 @@ test "nor is someone who was ill all night, and stayed where they were" {
   expect has_only_the_question(tab)
 }
 
-test "a report with no symptom and no place cancels a rest or a wait too" {
+test "a report with no symptom and no place cancels advice to rest or to wait" {
   is_waiting = each(true, false)
   tab = answer(if is_waiting { up_to_phedi } else { due_a_rest }, "2027-03-14")
   if is_waiting { close_pass(tab, 2, 8) }
@@ -90,7 +90,7 @@ test "Undo brings back the answers, but not advice from before a report in any t
   expect has_only_the_question(tab)
 }
 
-test "nor does a tab that missed both the report and its withdrawal bring any back" {
+test "a tab that missed both a report and its withdrawal brings back no advice" {
   is_undo = each(true, false)
   tab = answer(at_seto_gompa, "2027-03-15")
   if is_undo { tab.click("Clear for the next guest") }

@@ -95,7 +95,7 @@ test "no slider moves from under the finger as the notice goes" {
   expect tab.bounding_box("Nightly gain") == before
 }
 
-test "the usual limits bring the plan back too, and are kept if they can be saved" {
+test "choosing the usual limits brings the plan back, and they're kept if they can be saved" {
   is_full = each(false, true)
   tab = at_dobhan()
   tab.store(:local, "limits", "damaged")
@@ -108,7 +108,7 @@ test "the usual limits bring the plan back too, and are kept if they can be save
   expect if is_full { is_waiting_for_limits(tab) } else { has_plan(tab) }
 }
 
-test "tabs that are open wait for the limits too, until either sets them" {
+test "two open tabs both wait for lost limits, until either sets them" {
   (tab, other) = (at_dobhan(), open_tab("/"))
   other.click("All well")
   for _ in 0..2 {

@@ -125,7 +125,7 @@ test "someone who gave tonight's lodge before setting off is first told not to c
     == [dont_climb_to("Nilo Tal"), "There is a health post here in Nilo Tal."]
 }
 
-test "the directions from Marpo, a day's walk from High Camp, also begin with turning round" {
+test "the directions from Marpo, a day's walk from High Camp, begin with turning round" {
   tab = open_tab("/")
   tab.type("Tonight", "marpo")
   tab.click("Someone is ill")

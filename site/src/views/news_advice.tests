@@ -137,7 +137,7 @@ test "nobody is sent up to High Camp early to sit out a closure" {
     == "The pass needs at least 11 days with the spare one, or 6 without the news, and you have 18."
 }
 
-test "they still go up if they can rest there and be over before it closes" {
+test "a slow guest goes up to High Camp if they can rest there and cross before the pass closes" {
   tab = slow_at_phedi()
   close_pass(tab, 5, 8)
   expect headline(tab) == "Go on to High Camp."
@@ -212,7 +212,7 @@ test "the lower loop may start with a wait, and its days count the news too" {
       + "The lower loop needs at least 4 days with the spare one, or 3 without the news, and you have 3."
 }
 
-test "so do the days to finish the loop, for a guest who is told to head back" {
+test "the days to finish the loop count the news, for a guest who is told to head back" {
   tab = answer(["gurans_danda", "dobhan"], "2027-03-15")
   for lodge in ["mahabhir", "kodobari"] { fill_lodge(tab, lodge, 2, 2) }
   expect reason(tab).ends_with("needs at least 4 days with the spare one, or 3 without the news.")

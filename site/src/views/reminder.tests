@@ -33,7 +33,7 @@ test "a walk is repeated before the question, and its button gives tonight's lod
   ]
 }
 
-test "a rest is repeated" {
+test "the reminder repeats a rest" {
   tab = answer(due_a_rest, "2027-03-14")
   next_morning(tab)
   expect reminded(tab) == ["Today you rest at Nak Kharka.", "We're at Nak Kharka"]
@@ -62,7 +62,7 @@ test "the pass day is repeated after a reload and in a second tab, until any lod
   }
 }
 
-test "a wait is repeated" {
+test "the reminder repeats a wait" {
   family = open_tab("/")
   close_pass(family, 2, 3)
   family.close()
@@ -72,14 +72,14 @@ test "a wait is repeated" {
   expect reminded(tab) == ["Today you wait at Phedi.", "We're at Phedi"]
 }
 
-test "it's for the way that was advised, and not the one that was looked at" {
+test "the reminder is for the way that was advised, and not the one that was looked at" {
   tab = answer(at_seto_gompa, "2027-03-15")
   tab.click(css("[role=tab]:last-child"))
   next_morning(tab)
   expect reminded(tab) == to_bhojpatra
 }
 
-test "it's for the last plan of the evening" {
+test "the reminder is for the last plan of the evening" {
   tab = answer(at_seto_gompa, "2027-03-15")
   set_flight(tab, "2027-03-08")
   expect headline(tab) == "Take the lower loop."
@@ -91,7 +91,7 @@ test "it's for the last plan of the evening" {
   ]
 }
 
-test "there's none if the last verdict had no plan" {
+test "there's no reminder if the last verdict had no plan" {
   verdict = each("Move your flight.", "Ask us about a pony.", "Stay where you are.")
   tab = answer(at_seto_gompa, "2027-03-15")
   match verdict {
@@ -105,7 +105,7 @@ test "there's none if the last verdict had no plan" {
   expect has_only_the_question(tab)
 }
 
-test "there's none after a day without a plan" {
+test "there's no reminder after a day without a plan" {
   tab = answer(at_seto_gompa, "2027-03-15")
   pass_midnight([tab])
   next_morning(tab)
@@ -128,7 +128,7 @@ test "the next guest isn't reminded, even if their answers are the same" {
   expect has_only_the_question(tab)
 }
 
-test "Undo brings it back with the guest's answers, and so does taking back tonight's lodge" {
+test "the reminder comes back with Undo, and when tonight's lodge is taken back" {
   tab = answer(at_seto_gompa, "2027-03-15")
   next_morning(tab)
   tab.click("Clear for the next guest")
@@ -140,7 +140,7 @@ test "Undo brings it back with the guest's answers, and so does taking back toni
   expect reminded(tab) == to_bhojpatra
 }
 
-test "it changes no answer, and its button saves just what the list would" {
+test "the reminder changes no answer, and its button saves just what the list would" {
   tab = answer(at_seto_gompa, "2027-03-15")
   tab.type("Your time today", "300")
   next_morning(tab)
@@ -202,7 +202,7 @@ test "nobody is reminded to cross a pass that has closed overnight" {
   expect reminded(tab) == usual
 }
 
-test "nor to go up to High Camp, if they would now sit out a closure there" {
+test "nobody is reminded to go up to High Camp, if they would now sit out a closure there" {
   tab = answer(up_to_phedi, "2027-03-20")
   tab.type("Your time today", "180")
   next_morning(tab)
@@ -213,7 +213,7 @@ test "nor to go up to High Camp, if they would now sit out a closure there" {
     == "We told you to walk to High Camp, but the trail news now rules that out."
 }
 
-test "nor to climb more than the limits now allow" {
+test "nobody is reminded to climb more than the limits now allow" {
   tab = answer(["bhojpatra", "bhojpatra"] + at_seto_gompa, "2027-03-09")
   expect headline(tab) == "Go on to Nilo Tal."
   next_morning(tab)
@@ -246,7 +246,7 @@ test "changes in the morning that would only alter the plan leave the reminder a
   expect reminded(tab) == to_bhojpatra
 }
 
-test "on a phone it follows All well, with no need to scroll, and its button leads to the verdict" {
+test "on a phone the reminder is in view after All well, and its button leads to the verdict" {
   set_time_limit(120s)
   (width, height) = each((320, 568), (390, 844))
   answer(up_to_phedi, "2027-03-08").close()

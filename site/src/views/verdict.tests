@@ -77,7 +77,7 @@ test "one rest day doesn't hide a hasty climb before it" {
   expect headline(tab) == "Rest here at Nilo Tal."
 }
 
-test "nor does it hide the hasty climbs before the lodge that came before it" {
+test "one rest day doesn't hide hasty climbs from further back than the lodge before it" {
   tab = answer(["phedi", "phedi", "dhunga_odar"], "2027-03-20")
   expect headline(tab) == "And the night before that?"
   tab.type("3 nights ago", "bhojpatra")
@@ -128,7 +128,7 @@ test "near the end of the lower loop, the pass means heading back, for as long a
     == ["The pass needs at least 11 days with the spare one, and you have 10."]
 }
 
-test "it's heading back even if tomorrow's bed is beyond the fork" {
+test "a guest on the loop is told to head back, even if tomorrow's bed is beyond the fork" {
   expect said(answer(["gurans_danda", "dobhan"], "2027-03-15")) == [
     "The pass fits",
     "For the pass, head back toward Dobhan.",

@@ -24,7 +24,7 @@ test "a guest's walking times come with them" {
   expect (tab.value("Your time today"), tab.value("Your time yesterday")) == ("195", "315")
 }
 
-test "they aren't offered once there are answers to lose" {
+test "the other guests aren't offered once there are answers to lose" {
   tab = open_tab("/")
   expect tab.is_visible("Ask for Mei")
   tab.type("Tonight", "phedi")

@@ -56,7 +56,7 @@ test "from every lodge, the directions start there and lead down to a health pos
   }
 }
 
-test "in an emergency, they lead lower from every lodge above 3,000 m, and name any post there" {
+test "in an emergency, directions lead lower from every lodge above 3,000 m, and name any post there" {
   tab = open_tab("/")
   tab.click("Someone is ill")
   tab.click("Wet cough or blue lips")
