@@ -1,6 +1,6 @@
 import test_tabs { css, open_blank_tab, open_tab, wait }
 import ./views/evening {
-  answer, close_pass, due_a_rest, fill_lodge, headline, next_morning, shown, up_to_phedi,
+  answer, close_pass, due_a_rest, fill_lodge, headline, next_morning, reminded, shown, up_to_phedi,
   watch_midnight,
 }
 
@@ -100,6 +100,29 @@ test "days are counted from the guest's own date" {
   tab.set_time_zone("Pacific/Honolulu")
   tab.visit("/")
   expect tab.is_visible("Today is Sun Feb 28. Planes leave Hawa Tar at dawn.")
+}
+
+// This text is what people's browsers hold, so it isn't made from the types.
+test "saved answers, limits and news open, and mean what they did" {
+  tab = open_tab("/")
+  answers = `{"health":{"report":{"well":"2027-03-01"}},"diary":{"nights":{"2027-03-01":`
+    + `{"lodge":"seto_gompa","minutes":285,"advised":{"walk":["bhojpatra",170]}},`
+    + `"2027-02-28":{"lodge":"dobhan"}},"places":{}},"flight":"2027-03-15","cancellations":3}`
+  news = `{"notices":[{"place":"lungta_la","first":"2027-03-20","until":"further_notice"}]}`
+  tab.store(:local, "answers", answers)
+  tab.store(:local, "limits", `{"nightly_gain":500,"rest_after":800,"day_hours":8}`)
+  tab.store(:local, "news", news)
+  tab.store(:unsent, "illness", `{"report":"unasked"}`)
+  tab.reload()
+  next_morning(tab)
+  expect reminded(tab)[1].starts_with("It takes 2 h 50 from Seto Gompa")
+  expect tab.stored(:local, "answers")
+    == answers.replace(`"well":"2027-03-01"`, `"well":"2027-03-02"`)
+
+  tab.click("We're at Bhojpatra")
+  tab.click("The family's limits")
+  expect (tab.value("Your time yesterday"), tab.value("Hours a day")) == ("285", "8")
+  expect shown(tab, ".notices li") == ["The pass is closed from Sat Mar 20 until further notice"]
 }
 
 test "saved answers that are damaged give no plan" {

@@ -76,6 +76,17 @@ test "a plan that's given after the withdrawal gets its reminder" {
   expect reminded(tab)[0] == "Today you walk to Chiso Pani."
 }
 
+test "Undo brings back advice that was given after the withdrawal" {
+  tab = answer(up_to_phedi, "2027-03-08")
+  tab.click("Someone is ill")
+  recover(tab)
+  expect has_plan(tab)
+  tab.click("Clear for the next guest")
+  tab.click("Undo")
+  next_morning(tab)
+  expect reminded(tab)[0] == "Today you walk to Chiso Pani."
+}
+
 test "Undo brings back the answers, but not advice from before a report in any tab" {
   (tab, other) = (answer(at_seto_gompa, "2027-03-15"), open_tab("/"))
   pass_midnight([tab, other])

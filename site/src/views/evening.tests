@@ -39,6 +39,9 @@ pub fn is_asking_about_health(tab: BrowserTab) -> Bool {
     and not has_plan(tab)
 }
 
+// The last paragraph of the way to help, after any warnings.
+pub fn directions(tab: BrowserTab) -> Text { shown(tab, ".directions p").last() else "" }
+
 // The help screen has one of these two headlines.
 pub fn is_stopped(tab: BrowserTab) -> Bool { shown(tab, "h2") == ["Go no higher. Get help."] }
 

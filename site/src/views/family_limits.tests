@@ -1,5 +1,5 @@
 import test_tabs { BrowserTab, css, open_tab }
-import ./evening { answer, has_plan, headline, reopen, shown }
+import ./evening { answer, directions, has_plan, headline, reopen, shown }
 
 with test_tabs
 
@@ -136,7 +136,7 @@ test "the help screen doesn't wait for the limits" {
   tab.store(:local, "limits", "damaged")
   tab.reload()
   tab.click("Someone is ill")
-  expect shown(tab, ".directions p").last() == "There is a health post here in Dobhan."
+  expect directions(tab) == "There is a health post here in Dobhan."
 }
 
 // Some of these are still JSON, with a limit's name misspelled or gone.

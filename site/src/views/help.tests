@@ -1,5 +1,5 @@
 import test_tabs { BrowserTab, css, open_tab }
-import ./evening { answer, is_emergency, is_in_view, is_stopped, shown }
+import ./evening { answer, directions, is_emergency, is_in_view, is_stopped, shown }
 
 with test_tabs
 
@@ -104,7 +104,7 @@ test "before the directions from Chiso Pani, anyone short of the top is told to 
   tab = open_tab("/")
   tab.type("Tonight", "chiso_pani")
   tab.click("Someone is ill")
-  directions: List<Text> = [
+  paragraphs: List<Text> = [
     "These directions are only for someone who is past the top of the pass. "
       + "Anyone short of it must turn round, and go down through High Camp to the health post at "
       + "Nilo Tal. If you're below High Camp, don't climb to it: go straight down.",
@@ -112,9 +112,9 @@ test "before the directions from Chiso Pani, anyone short of the top is told to 
       + "It's downhill all the way, and takes a fit walker 3 h.",
   ]
 
-  expect shown(tab, ".health-post p") == directions
+  expect shown(tab, ".health-post p") == paragraphs
   tab.click("Confused or hard to wake")
-  expect shown(tab, ".health-post p") == directions
+  expect shown(tab, ".health-post p") == paragraphs
 }
 
 test "someone who gave tonight's lodge before setting off is first told not to climb to it" {
@@ -182,13 +182,28 @@ test "in an emergency at a health post above 3,000 m, the next one down is given
     ("seto_gompa", "Seto Gompa", "Dobhan, 490 m", "2 h 45"),
     ("marpo", "Marpo", "Hawa Tar, 1,200 m", "5 h 30"),
   )
-  directions = shown(report_emergency_at(lodge), ".directions p")
-  expect directions[0].contains("Anyone short of it must turn round") == (lodge == "marpo")
-  expect directions[if lodge == "marpo" { 1 } else { 0 }..] == [
+  paragraphs = shown(report_emergency_at(lodge), ".directions p")
+  expect paragraphs[0].contains("Anyone short of it must turn round") == (lodge == "marpo")
+  expect paragraphs[if lodge == "marpo" { 1 } else { 0 }..] == [
     dont_climb_to(title),
     "There is a health post here in {title}, but you must still go down. The next one is at "
       + "{next} lower. It's downhill all the way, and takes a fit walker {time}.",
   ]
+}
+
+test "the directions only lead on from a high post for as long as it's an emergency" {
+  tab = open_tab("/")
+  tab.click("All well")
+  tab.click("Someone is ill")
+  tab.click("Wet cough or blue lips")
+  tab.type("Where are you now?", "gurans_danda")
+  expect directions(tab)
+    == "From Gurans Danda, there is a health post at Dobhan, 210 m lower. "
+      + "It's downhill all the way, and takes a fit walker 2 h 30."
+  tab.type("Where are you now?", "nilo_tal")
+  expect directions(tab).contains("The next one is at Seto Gompa")
+  tab.click("Wet cough or blue lips")
+  expect is_stopped(tab) and directions(tab) == "There is a health post here in Nilo Tal."
 }
 
 test "an emergency changes no directions from a lodge with no post, or from a low one" {
@@ -205,9 +220,9 @@ test "the warning stands above the directions and has as much room, on a phone t
   tab.type("Where are you now?", "chiso_pani")
   for width in [360, 1400] {
     tab.resize(width, 800)
-    [warning, directions] = tab.bounding_boxes(css(".directions p")) else panic("one is hidden")
-    expect warning.y + warning.height <= directions.y
-    expect warning.width == directions.width and warning.height >= directions.height
+    [warning, way] = tab.bounding_boxes(css(".directions p")) else panic("one is hidden")
+    expect warning.y + warning.height <= way.y
+    expect warning.width == way.width and warning.height >= way.height
     expect not tab.overflows_horizontally(css("html"))
   }
 }

@@ -65,6 +65,17 @@ test "adding a notice brings the plan back in every tab, and leaves the form ope
   for open in [tab, other] { expect headline(open) == "Wait here at Phedi." }
 }
 
+test "lost limits are asked for before lost news, and both stay unfolded once they're given" {
+  tab = answer(up_to_phedi, "2027-03-08")
+  for slot in ["limits", "news"] { tab.store(:local, slot, "damaged") }
+  expect headline(tab) == "What are the family's limits?"
+  tab.click("Use our usual limits")
+  expect headline(tab) == "Is there news from the trail?"
+  close_pass(tab, 2, 3)
+  expect headline(tab) == "Wait here at Phedi."
+  expect tab.is_visible("Nightly gain") and tab.is_visible("Add the notice")
+}
+
 test "a refused notice, the limits and clearing for the next guest don't get round lost news" {
   tab = with_damaged_news()
   close_pass(tab, 5, 4)

@@ -2,7 +2,7 @@
 import test_tabs { BrowserTab, css, open_tab, wait }
 import ./evening {
   answer, at_seto_gompa, close_pass, due_a_rest, fill_lodge, has_only_the_question, headline,
-  is_in_view, next_morning, pass_midnight, reminded, reopen, set_flight, shown, up_to_phedi,
+  is_in_view, next_morning, pass_midnight, reminded, reopen, said, set_flight, shown, up_to_phedi,
 }
 
 with test_tabs
@@ -77,6 +77,19 @@ test "the reminder is for the way that was advised, and not the one that was loo
   tab.click(css("[role=tab]:last-child"))
   next_morning(tab)
   expect reminded(tab) == to_bhojpatra
+}
+
+test "the evening and the morning give the same time and drop for a walk on the lower loop" {
+  tab = answer(["mahabhir", "gurans_danda", "dobhan"], "2027-03-04")
+  expect said(tab)[1..3] == [
+    "Take the lower loop.",
+    "Tomorrow you walk for 5 h 30 and sleep at Hawa Tar, 310 m lower than tonight.",
+  ]
+  next_morning(tab)
+  expect reminded(tab)[..2] == [
+    "Today you walk to Hawa Tar.",
+    "It takes 5 h 30 from Mahabhir, and you sleep 310 m lower than last night.",
+  ]
 }
 
 test "the reminder is for the last plan of the evening" {
@@ -200,6 +213,20 @@ test "nobody is reminded to cross a pass that has closed overnight" {
   ]
   tab.click(css(".news li button"))
   expect reminded(tab) == usual
+}
+
+test "nobody is reminded to walk down to a lodge that has filled overnight" {
+  tab = answer(["chiso_pani"], "2027-03-06")
+  next_morning(tab)
+  expect reminded(tab)[..2] == [
+    "Today you walk to Marpo.",
+    "It takes 3 h from Chiso Pani, and you sleep 620 m lower than last night.",
+  ]
+  fill_lodge(tab, "marpo", 2, 2)
+  expect warning(tab)[..2] == [
+    "Ask us before you set off.",
+    "We told you to walk to Marpo, but the trail news now rules that out.",
+  ]
 }
 
 test "nobody is reminded to go up to High Camp, if they would now sit out a closure there" {

@@ -25,6 +25,15 @@ test "the family asks for one thing after another" {
   expect headline(tab) == "When is your flight out?"
 }
 
+test "a flight in 90 days is planned for, and one in 91 is questioned" {
+  tab = answer(["dobhan"], "2027-05-30")
+  expect headline(tab) == "Go on to Sallaghari."
+  expect shown(tab, ".sum")
+    == ["10 walking + 1 resting + 77 in hand + 1 spare = 89 days before your flight"]
+  set_flight(tab, "2027-05-31")
+  expect headline(tab) == "Is that the right date?"
+}
+
 test "a rested guest with time goes on, at their own pace" {
   tab = answer(["nak_kharka"] + due_a_rest, "2027-03-08")
   tab.type("Your time yesterday", "285")

@@ -2,13 +2,11 @@
 import test_tabs { BrowserTab, css, open_tab }
 import ../rules/trail { Place }
 import ./evening {
-  answer, at_seto_gompa, due_a_rest, has_plan, headline, night_label, open_news, pass_midnight,
-  recover, said, shown, withdraw,
+  answer, at_seto_gompa, directions, due_a_rest, has_plan, headline, night_label, open_news,
+  pass_midnight, recover, said, shown, withdraw,
 }
 
 with test_tabs
-
-fn directions(tab: BrowserTab) -> Text { shown(tab, ".directions p").last() else "" }
 
 test "a look at the way down from another lodge keeps today's walking time" {
   tab = answer(at_seto_gompa, "2027-03-12")
@@ -130,6 +128,16 @@ test "keeping the lodge keeps its time, and any other answer changes the night a
   // Their answer is newer than the place that they chose.
   tab.click("Someone is ill")
   expect tab.value("Where are you now?") == lodge
+}
+
+test "confirming the night's own lodge under Somewhere else keeps its walking time" {
+  tab = answer(at_seto_gompa, "2027-03-12")
+  tab.type("Your time today", "375")
+  tab.click("Someone is ill")
+  tab.type("Where are you now?", "sallaghari")
+  recover(tab)
+  say_elsewhere(tab, :seto_gompa)
+  expect tab.value("Your time today") == "375" and headline(tab) == "Take the lower loop."
 }
 
 // It's March 2, and they're asked whether last night was at Dhunga Odar or Seto Gompa.
