@@ -1,6 +1,7 @@
 // From a guest's answers to the family's advice. The page shows nothing else as advice.
 import json { Json }
 import time { Date }
+import ./dates { days_after }
 import ./diary { Diary, Doubt }
 import ./health { Health, Symptom }
 import ./itinerary { Itinerary }
@@ -147,7 +148,7 @@ pub fn advise(answers: Answers, limits: Limits?, news: News?, today: Date) -> Ad
   // No plan counts a night in a bed other than the one where they last said that they were.
   claim if result is :plan(outlook) {
     every i, bed in outlook.trip.beds {
-      answers.diary.place_on(diary.days_after(today, i + 1 - outlook.trip.beds.size)) == bed
+      answers.diary.place_on(days_after(today, i + 1 - outlook.trip.beds.size)) == bed
     }
   }
 
@@ -187,7 +188,7 @@ pub fn advise(answers: Answers, limits: Limits?, news: News?, today: Date) -> Ad
 
   flight = answers.flight else return :ask(:flight)
   if flight <= today { return :ask(:flight_gone) }
-  if flight > diary.days_after(today, furthest_flight) { return :ask(:flight_too_far) }
+  if flight > days_after(today, furthest_flight) { return :ask(:flight_too_far) }
 
   chosen = limits else return :ask(:limits)
   heard = news else return :ask(:news)

@@ -1,4 +1,4 @@
-import ./diary { Lodge, days_after }
+import ./diary { Lodge }
 import ./fixtures { SomeDays, SomePace, answers_of, due_a_rest, full, march, trip_from }
 import ./news { Notice }
 import ./rest

@@ -1,9 +1,9 @@
 // How the news bends a plan. Every trip here is on the evening of March 10.
+import ./dates { days_after }
 import ./fixtures { at_phedi, at_seto_gompa, closed, closed_from, full, march, trip_from }
 import ./news { Notice }
 import ./search { Prospect, days_without_news, prospect }
 import ./trail { Place }
-import ./diary
 
 // Each day on the trail, as its lodge, or as "rest" or "wait".
 fn outline(found: Prospect) -> Text {
@@ -66,7 +66,6 @@ test "a way that's too hard is too hard, whatever the news" {
 test "notices that are years ahead, as on a device whose clock was reset, hold nobody up" {
   notices: List<Notice> = [closed(11, 20), closed_from(21), full(:marpo, 11, 31)]
   var trip = trip_from(at_seto_gompa, 13, notices: notices)
-  (trip.today, trip.flight) =
-    (diary.days_after(march(10), -9000), diary.days_after(march(24), -9000))
+  (trip.today, trip.flight) = (days_after(march(10), -9000), days_after(march(24), -9000))
   expect outline(prospect(trip, :over_pass)) == outline(over_pass(at_seto_gompa, 13, []))
 }

@@ -2,6 +2,7 @@
 // and where they were while ill.
 import json { Json }
 import time { Date }
+import ./dates { days_after }
 import ./limits { Limits, thin_air }
 import ./pace { Timing }
 import ./rest { is_rest_due }
@@ -31,8 +32,6 @@ pub fn Diary.new() -> Diary {
 
   Diary {}
 }
-
-pub fn days_after(date: Date, days: Int) -> Date { Date.from_day_number(date.day_number() + days) }
 
 pub fn Diary.lodge_on(self, date: Date) -> Place? {
   night = try @nights.get(date)

@@ -1,7 +1,7 @@
 // Helpers for the tests of the rules.
 import time { Date }
 import ./advice { Answers }
-import ./diary { days_after }
+import ./dates { days_after }
 import ./limits { Limits }
 import ./news { News, Notice }
 import ./pace { Pace }

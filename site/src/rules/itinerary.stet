@@ -1,7 +1,7 @@
 // An itinerary says what to do on each day between tonight and the flight. Its claims are the
 // page's promises, and no other file can make or change one.
 import time { Date }
-import ./diary { days_after }
+import ./dates { days_after }
 import ./limits { day_climb, early_start_hours }
 import ./news { News, Notice, is_barred }
 import ./rest { is_rest_due }

@@ -1,4 +1,4 @@
-import ./diary { days_after }
+import ./dates { days_after }
 import ./fixtures { closed, closed_from, full, march }
 
 fn entered(place: Place?, first: Int, last: Int) -> Notice {

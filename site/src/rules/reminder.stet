@@ -1,7 +1,8 @@
 // What is kept of an evening's plan, and what is said of it the next day.
 import time { Date }
 import ./advice { Answers, Outlook, advise }
-import ./diary { Advised, Diary, days_after, goes_back_far_enough }
+import ./dates { days_after }
+import ./diary { Advised, Diary, goes_back_far_enough }
 import ./itinerary { Day, heeds_news }
 import ./limits { Limits, day_climb, early_start_hours }
 import ./news { News }

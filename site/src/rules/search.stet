@@ -1,6 +1,6 @@
 // The search for nightly stops. It only proposes routes, and Itinerary.of checks the one we use.
 import time { Date }
-import ./diary { days_after }
+import ./dates { days_after }
 import ./itinerary { Itinerary }
 import ./limits { thin_air }
 import ./rest { Strain }

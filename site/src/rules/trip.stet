@@ -1,6 +1,6 @@
 // What we know of a guest's trek, and which walks the family would let them make.
 import time { Date }
-import ./diary { days_after }
+import ./dates { days_after }
 import ./limits { Limits, day_climb, early_start_hours }
 import ./news { News }
 import ./pace { Pace, minutes_at }

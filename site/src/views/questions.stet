@@ -2,7 +2,7 @@
 import icons { Icon }
 import widgets/toasts
 import ../guest
-import ../rules/diary { days_after }
+import ../rules/dates { days_after }
 import ./family_limits { FamilyLimits }
 import ./nights { NightsQuestion }
 import ./trail_news { TrailNews }

@@ -2,7 +2,7 @@
 import icons { Icon }
 import time { Date }
 import ../guest
-import ../rules/diary { days_after }
+import ../rules/dates { days_after }
 import ../rules/news { Notice, Refusal, Until, furthest_notice }
 import ../rules/trail { Place, airstrip }
 import ./double_click

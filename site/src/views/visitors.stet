@@ -2,7 +2,8 @@
 import avatar { Avatar }
 import ../guest
 import ../rules/advice { Answers }
-import ../rules/diary { Diary, Night, days_after }
+import ../rules/dates { days_after }
+import ../rules/diary { Diary, Night }
 
 // Their nights start with tonight.
 data Visitor { key name: Text, story: Text, nights: List<Night>, days_to_flight: Int }

@@ -3,7 +3,7 @@ import icons { Icon }
 import widgets/tabs
 import ../guest
 import ../rules/advice { Outlook }
-import ../rules/diary { days_after }
+import ../rules/dates { days_after }
 import ../rules/search { Prospect }
 import ../rules/trail { Way }
 import ./flags { Flags }
