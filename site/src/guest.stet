@@ -5,7 +5,8 @@ import storage
 import tab
 import time { Date }
 import ./illness
-import ./rules/advice { Answers, advise }
+import ./rules/advice { advise }
+import ./rules/answers { Answers }
 import ./rules/diary { Diary, Lodge, Minutes }
 import ./rules/health { Health, Symptom }
 import ./rules/limits { Limits, read_limits }
@@ -21,7 +22,10 @@ live saved_news = storage.slot("news", some(News()), from_text: read_saved_news)
 var has_said_well = false
 
 pub var today = local_date()
-pub live answers = @saved_answers.value.with_report(illness.report).in_page(@has_said_well)
+
+pub live answers =
+  @saved_answers.value.with_report(illness.report).with_all_well_only_if(@has_said_well)
+
 pub live limits = @saved_limits.value
 pub live news = @saved_news.value?.as_of(@today)
 pub live notices = @news?.notices else []
@@ -86,8 +90,8 @@ fn change_health(change: pure fn(edit Health)) {
 // The change is handed the diary and the flight, so it can't touch their health. It's made from the
 // answers that this tab shows, unless it's given earlier ones.
 fn change_trek(change: pure fn(edit Diary, edit Date?), made_from: read Answers? = none) {
-  count_then = made_from?.cancellations else @answers.cancellations
-  @saved_answers.change(it => it.change_trek(count_then, change))
+  cancellations_seen = made_from?.cancellations else @answers.cancellations
+  @saved_answers.change(it => it.change_trek(cancellations_seen, change))
 }
 
 pub fn report_well() {

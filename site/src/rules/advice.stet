@@ -1,98 +1,27 @@
 // From a guest's answers to the family's advice. The page shows nothing else as advice.
-import json { Json }
 import time { Date }
+import ./answers { Answers }
 import ./dates { days_after }
-import ./diary { Diary, Doubt }
-import ./health { Health, Symptom }
-import ./itinerary { Itinerary }
+import ./diary { Doubt }
+import ./health
 import ./limits { Limits }
 import ./news { News }
+import ./outlook { Outlook }
 import ./pace { pace_of }
-import ./rest { is_rest_due }
-import ./search { Prospect }
-import ./trail { Way }
+import ./trail
 import ./trip { Trip }
 import ./walks { Walk }
 
 // A flight that is further off than this is more likely a slip in the month or the year.
 pub const furthest_flight = 90
 
-// The count goes up whenever illness cancels advice. So a copy of the answers, such as Undo or a
-// sleeping tab holds, is from before a report if it has another count.
-pub data Answers {
-  health: Health = Health(),
-  diary: Diary = Diary(),
-  flight: Date? = none,
-  cancellations: Int = 0,
-}
-
-pub Answers is Json
-
-spec fn Answers.has_no_advice(self) -> Bool {
-  every date: Date { @diary.advised_after(date) is none }
-}
-
-// A report of illness cancels all the advice that was given before it. That's done again as it's
-// withdrawn, since it may have been saved by an earlier version of the page.
-pub fn Answers.change_health(edit self, change: pure fn(edit Health)) {
-  claim if old @health.is_ill() or @health.is_ill() {
-    @has_no_advice() and @cancellations > old @cancellations
-  } else {
-    identical(self, Answers { ..old self, health: @health })
-  }
-
-  claim @diary.has_answers_of(old @diary) and @flight == old @flight
-
-  was_ill = @health.is_ill()
-  change(edit @health)
-  if was_ill or @health.is_ill() {
-    @diary.forget_advice()
-    @cancellations += 1
-  }
-}
-
-// The change was made from answers that had this count of cancellations. If someone has been
-// reported ill since, it can't bring back advice.
-pub fn Answers.change_trek(edit self, count_then: Int, change: pure fn(edit Diary, edit Date?)) {
-  claim if count_then != @cancellations { @has_no_advice() }
-  claim @health == old @health and @cancellations == old @cancellations
-
-  change(edit @diary, edit @flight)
-  if count_then != @cancellations { @diary.forget_advice() }
-}
-
-// The report of illness that is saved by itself overrules "All well". The answers may have a copy
-// of it, and if the two differ, a symptom in either counts.
-pub fn Answers.with_report(self, report: Health) -> Answers {
-  claim result.health.is_ill() == (report.is_ill() or @health.is_ill())
-  claim identical(result, Answers { ..self, health: result.health })
-  claim every symptom: Symptom {
-    result.health.symptoms().has(symptom)
-      == (report.symptoms().has(symptom) or @health.symptoms().has(symptom))
-  }
-
-  // Only the answers can say that they're well.
-  claim if not report.is_ill() { result.health == @health }
-
-  var health = @health
-  health.include(report)
-  Answers { ..self, health }
-}
-
-// A saved "All well" may be older than a report that couldn't be saved. So it only counts in a page
-// where someone has said it since that was opened.
-pub fn Answers.in_page(self, has_said_well: Bool) -> Answers {
-  claim every date: Date {
-    result.health.is_well_on(date) == (has_said_well and @health.is_well_on(date))
-  }
-
-  claim if @health.is_ill() { result.health == @health } else { not result.health.is_ill() }
-  claim identical(result, Answers { ..self, health: result.health })
-
-  var health = @health
-  if not has_said_well { health.ask_again() }
-  Answers { ..self, health }
-}
+// There's no way down to give until we know where they are.
+pub type Advice =
+  | get_help(way_down: Walk?)
+  | ask(Question)
+  | settle(Doubt)
+  | arrived
+  | plan(Outlook)
 
 pub type Question =
   | health
@@ -103,14 +32,6 @@ pub type Question =
   | flight_too_far
   | limits
   | news
-
-// There's no way down to give until we know where they are.
-pub type Advice =
-  | get_help(way_down: Walk?)
-  | ask(Question)
-  | settle(Doubt)
-  | arrived
-  | plan(Outlook)
 
 // The limits and the news are each none if what was saved can't be read.
 pub fn advise(answers: Answers, limits: Limits?, news: News?, today: Date) -> Advice {
@@ -201,104 +122,5 @@ pub proof fn news_never_changes_help(answers: Answers, limits: Limits?, news: Ne
   require answers.health.is_ill()
   claim if advise(answers, limits, news, today) returns with_news {
     if advise(answers, limits, News(), today) returns without { with_news == without }
-  }
-}
-
-pub type Outlook {
-  pub readonly trip: Trip,
-  pub readonly pass: Prospect,
-  pub readonly lower: Prospect,
-}
-  claim @trip.tonight() != trail.airstrip
-  claim if @pass is :fits(itinerary, _) { itinerary.trip == @trip }
-  claim if @lower is :fits(itinerary, _) { itinerary.trip == @trip }
-  // A way that is called too long needs more days than are left.
-  claim if @pass is :too_long(needed) { needed > @trip.days_left() }
-  claim if @lower is :too_long(needed) { needed > @trip.days_left() }
-  // Only the pass is called closed, and only if a notice says so until further notice.
-  claim if @pass is :closed(from) { @trip.news.closed_from() == from }
-  claim @lower is not :closed(_)
-
-fn Outlook.of(trip: Trip) -> Outlook {
-  proved require trip.tonight() != trail.airstrip
-
-  Outlook {
-    trip,
-    pass: search.prospect(trip, :over_pass),
-    lower: search.prospect(trip, :lower_loop),
-  }
-}
-
-pub fn Outlook.prospect(self, way: Way) -> read Prospect {
-  if way == :over_pass { @pass } else { @lower }
-}
-
-pub fn Outlook.is_over_pass(self) -> Bool { @trip.tonight().stretch == :far_side }
-
-pub type Verdict =
-  | go_on
-  | head_back
-  | rest
-  | wait
-  | lower_loop
-  | walk_down
-  | move_flight
-  | find_a_pony
-
-pub fn Outlook.verdict(self) -> Verdict {
-  claim (result is :go_on | :head_back | :rest | :wait | :walk_down) == (@pass is :fits(_, _))
-  claim (result == :lower_loop) == (@pass is not :fits(_, _) and @lower is :fits(_, _))
-
-  spec is_on_loop = @trip.tonight() is :gurans_danda | :mahabhir | :kodobari
-  spec is_beyond_pass = @trip.tonight() is :chiso_pani | :marpo | :syaubari
-  spec stays = @pass is :fits(plan, _) and plan.days[0].walk.to == @trip.tonight()
-  spec has_to_rest = is_rest_due(@trip.beds, @trip.limits) and not is_beyond_pass
-  claim (result == :rest) == (stays and has_to_rest)
-  claim (result == :wait) == (stays and not has_to_rest)
-
-  spec walks_for_pass = @pass is :fits(plan, _) and plan.days[0].kind == :walking
-  claim (result == :head_back) == (walks_for_pass and is_on_loop)
-  claim (result == :walk_down) == (walks_for_pass and is_beyond_pass)
-  claim (result == :go_on) == (walks_for_pass and not is_on_loop and not is_beyond_pass)
-
-  // A later flight only helps if some way lacks nothing but days.
-  spec has_plan = @pass is :fits(_, _) or @lower is :fits(_, _)
-  spec lacks_days = @pass is :too_long(_) or @lower is :too_long(_)
-  claim (result == :move_flight) == (not has_plan and lacks_days)
-  claim (result == :find_a_pony) == (not has_plan and not lacks_days)
-
-  if @pass is :fits(itinerary, _) {
-    if itinerary.tomorrow().kind == :rest { return :rest }
-    if itinerary.tomorrow().kind == :wait { return :wait }
-
-    // From the lower loop, the only way to the pass is back through the fork.
-    if @trip.tonight().stretch == :foothills { return :head_back }
-    return if @is_over_pass() { :walk_down } else { :go_on }
-  }
-
-  if @lower is :fits(_, _) { return :lower_loop }
-  if @pass is :too_long(_) or @lower is :too_long(_) { :move_flight } else { :find_a_pony }
-}
-
-// The way that the page shows under its verdict.
-pub fn Outlook.advised_way(self) -> Way {
-  spec shown = @prospect(result)
-  claim match @verdict() {
-    :go_on | :head_back | :rest | :wait | :walk_down => result == :over_pass and shown == @pass
-    :lower_loop => result == :lower_loop and shown == @lower
-    :move_flight => shown is :too_long(_)
-    :find_a_pony => shown is :too_hard(_)
-  }
-
-  // If neither way fits, it's the one that moves the flight least.
-  claim every way: Way {
-    if shown is :too_long(least) and @prospect(way) is :too_long(needed) { least <= needed }
-  }
-
-  match (@pass, @lower) {
-    (:closed(_), _) => :lower_loop
-    (:fits(_, _), _) | (_, :too_hard(_)) => :over_pass
-    (:too_long(over), :too_long(around)) if over <= around => :over_pass
-    else => :lower_loop
   }
 }

@@ -1,6 +1,6 @@
 // Helpers for the tests of the rules.
 import time { Date }
-import ./advice { Answers }
+import ./answers { Answers }
 import ./dates { days_after }
 import ./limits { Limits }
 import ./news { News, Notice }

@@ -1,11 +1,13 @@
 // What is kept of an evening's plan, and what is said of it the next day.
 import time { Date }
-import ./advice { Answers, Outlook, advise }
+import ./advice { advise }
+import ./answers { Answers }
 import ./dates { days_after }
 import ./diary { Advised, Diary, goes_back_far_enough }
 import ./itinerary { Day, heeds_news }
 import ./limits { Limits, day_climb, early_start_hours }
 import ./news { News }
+import ./outlook { Outlook }
 import ./pace { pace_of }
 import ./rest { is_rest_due }
 import ./trail { last_before_pass }

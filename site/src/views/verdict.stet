@@ -1,8 +1,9 @@
 // The family's answer, in a headline and a few sentences.
 import time { Date }
-import ../rules/advice { Outlook, Question, Verdict, furthest_flight }
+import ../rules/advice { Question, furthest_flight }
 import ../rules/itinerary { Day, Itinerary }
 import ../rules/limits { thin_air }
+import ../rules/outlook { Outlook, Verdict }
 import ../rules/search
 import ../rules/trail { Way, fork }
 import ../rules/trip { Trip }

@@ -1,7 +1,7 @@
 // Three made-up guests, whose answers can be borrowed to see what the family would say.
 import avatar { Avatar }
 import ../guest
-import ../rules/advice { Answers }
+import ../rules/answers { Answers }
 import ../rules/dates { days_after }
 import ../rules/diary { Diary, Night }
 

@@ -2,8 +2,8 @@
 import icons { Icon }
 import widgets/tabs
 import ../guest
-import ../rules/advice { Outlook }
 import ../rules/dates { days_after }
+import ../rules/outlook { Outlook }
 import ../rules/search { Prospect }
 import ../rules/trail { Way }
 import ./flags { Flags }
