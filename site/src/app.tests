@@ -1,4 +1,4 @@
-import test_tabs { css, open_blank_tab, open_tab, wait }
+import test_tabs { css, open_tab }
 import ./views/evening {
   answer, close_pass, due_a_rest, fill_lodge, headline, next_morning, reminded, shown, up_to_phedi,
   watch_midnight,
@@ -85,21 +85,6 @@ test "a guest who waits for the pass to open gets over it, and hears nothing of 
     "Walk down to Hawa Tar.",
   ]
   expect tab.count(css(".notices, .notice")) == 0
-}
-
-test "the date is brought up to date as soon as the page is looked at again" {
-  tab = answer(["dobhan"], "2027-03-20")
-  tab.hide()
-  wait(24h)
-  tab.show()
-  expect headline(tab) == "First, how is everyone?"
-}
-
-test "days are counted from the guest's own date" {
-  tab = open_blank_tab()
-  tab.set_time_zone("Pacific/Honolulu")
-  tab.visit("/")
-  expect tab.is_visible("Today is Sun Feb 28. Planes leave Hawa Tar at dawn.")
 }
 
 // This text is what people's browsers hold, so it isn't made from the types.

@@ -1,9 +1,9 @@
-// What the page remembers: today's date, the guest's answers, and the family's limits and news.
+// What the page remembers: the guest's answers, and the family's limits and news.
 import json
-import locale
 import storage
 import tab
 import time { Date }
+import ./clock
 import ./illness
 import ./rules/advice { advise }
 import ./rules/answers { Answers }
@@ -21,16 +21,14 @@ live saved_news = storage.slot("news", some(News()), from_text: read_saved_news)
 // This isn't saved, so every opening of the page asks afresh.
 var has_said_well = false
 
-pub var today = local_date()
-
 pub live answers =
   @saved_answers.value.with_report(illness.report).with_all_well_only_if(@has_said_well)
 
 pub live limits = @saved_limits.value
-pub live news = @saved_news.value?.as_of(@today)
+pub live news = @saved_news.value?.as_of(clock.today)
 pub live notices = @news?.notices else []
-pub live advice = advise(@answers, @limits, @news, @today)
-pub live reminder = day_to_repeat(@answers, @today)
+pub live advice = advise(@answers, @limits, @news, clock.today)
+pub live reminder = day_to_repeat(@answers, clock.today)
 
 pub live snag = if @reminder is some(day) {
   snag_in(day, @answers.diary, @limits, @news)
@@ -61,28 +59,6 @@ task return_to_the_advised_way {
   @chosen_way = none
 }
 
-fn local_date() -> Date { locale.local_date(Clock.now()) else time.date(Clock.now()) }
-
-// The device's date can jump, as when a laptop wakes, and `today` is then up to a second behind. So
-// whatever saves something for a date asks this, which also brings the page up to date.
-pub fn date_now() -> Date {
-  @today = local_date()
-  @today
-}
-
-// A page that is left open overnight has to stop giving yesterday's advice. This starts over when
-// the page comes back into view, since a phone's timers stop while it's in a pocket.
-task follow_the_date {
-  run while tab.visible
-
-  loop {
-    // This wakes on the second, so that it isn't late for midnight.
-    now = Clock.now()
-    @today = local_date()
-    await sleep(now.round_down(1s) + 1s - now)
-  }
-}
-
 fn change_health(change: pure fn(edit Health)) {
   @saved_answers.change(it => it.change_health(change))
 }
@@ -95,7 +71,8 @@ fn change_trek(change: pure fn(edit Diary, edit Date?), made_from: read Answers?
 }
 
 pub fn report_well() {
-  date = date_now()
+  clock.catch_up()
+  date = clock.today
   change_health(it => it.report_well(date))
   @has_said_well = true
 }
@@ -138,8 +115,7 @@ pub fn withdraw_report() {
 // The page offers nights as "Tonight" and "Last night". If its date was wrong, we can't tell which
 // night was meant, so it catches up and changes none.
 fn change_night(change: pure fn(edit Diary)) {
-  shown = @today
-  if date_now() == shown { change_trek((diary, _) => change(edit diary)) }
+  if clock.is_behind() { clock.catch_up() } else { change_trek((diary, _) => change(edit diary)) }
 }
 
 pub fn set_lodge(date: Date, lodge: Place?) { change_night(it => it.set_lodge(date, lodge)) }
@@ -149,7 +125,8 @@ pub fn set_minutes(date: Date, minutes: Minutes?) {
 }
 
 pub fn set_place(place: Lodge) {
-  date = date_now()
+  clock.catch_up()
+  date = clock.today
   change_trek((diary, _) => diary.set_place(date, place))
 }
 
@@ -162,7 +139,7 @@ task keep_the_advice_for_tomorrow {
   restart on @advice, @answers.cancellations
 
   :plan(outlook) = @advice else return
-  if outlook.trip.today != local_date() { return }
+  if clock.is_behind() { return }
   change_trek((diary, flight) => keep_advice(edit diary, flight, outlook))
 }
 
@@ -190,7 +167,8 @@ fn change_news(change: pure fn(edit News?)) { @saved_news.change(it => change(ed
 
 // This replaces news that can't be read, and forgets the notices that are over.
 pub fn add_notice(notice: Notice) {
-  date = date_now()
+  clock.catch_up()
+  date = clock.today
   change_news(it => it = News { notices: (it?.as_of(date).notices else []) + [notice] })
 }
 

@@ -1,4 +1,5 @@
 // The question about a night that's in doubt. Each answer is the same as giving that night by hand.
+import ../clock
 import ../guest
 import ../rules/diary { Doubt }
 import ../rules/trail { Place }
@@ -7,7 +8,7 @@ import ./lodge_options { LodgeOptions }
 import ./words { day_name }
 
 pub view DoubtRequest(doubt: Doubt) {
-  question = if doubt.date < guest.today { "Where did you sleep" } else { "Where are you sleeping" }
+  question = if doubt.date < clock.today { "Where did you sleep" } else { "Where are you sleeping" }
 
   <p class="eyebrow">"The family asks"</p>
   <h2>"{question} on {day_name(doubt.date)}?"</h2>

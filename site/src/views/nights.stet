@@ -1,5 +1,6 @@
 // The question about recent nights, and the walks between them.
 import time { Date }
+import ../clock
 import ../guest
 import ../rules/diary { goes_back_far_enough }
 import ../rules/pace { fastest, pace_of }
@@ -12,14 +13,14 @@ const walking_times = List.filled_by(56, quarter => 15 * (quarter + 1))
 
 pub view NightsQuestion() {
   live diary = guest.answers.diary
-  live is_answered = goes_back_far_enough(@diary.beds(guest.today)) and @diary.next_doubt() is none
+  live is_answered = goes_back_far_enough(@diary.beds(clock.today)) and @diary.next_doubt() is none
 
   <section class="question" class.answered={@is_answered}>
     <h2>"Where have you slept?"</h2>
     <p class="muted">"Unless you're over the pass, go back to your last night below 3,000 m."</p>
     // A new date renames every night, so the key ends any choice that's under way.
-    <ol class="nights" key={guest.today}>
-      for nights_ago, date in @diary.dates_to_ask(guest.today) key date {
+    <ol class="nights" key={clock.today}>
+      for nights_ago, date in @diary.dates_to_ask(clock.today) key date {
         <li class.filled={@diary.lodge_on(date) is not none}>
           <label>
             <span>{night_name(nights_ago)}</span>
@@ -64,7 +65,7 @@ view WalkingTime(date: Date, days_ago: Int, walk: Walk) {
 }
 
 view Pace() {
-  timings = guest.answers.diary.timings(guest.today)
+  timings = guest.answers.diary.timings(clock.today)
   pace = pace_of(timings)
 
   <p class="muted pace">

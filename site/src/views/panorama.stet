@@ -1,4 +1,5 @@
 // The trail from the side, with the nights so far and the way ahead.
+import ../clock
 import ../guest
 import ../rules/itinerary { Day }
 import ../rules/trail { Place }
@@ -8,7 +9,7 @@ import ./scenery { Scenery }
 import ./words { metres }
 
 pub view Panorama() {
-  live beds = guest.answers.diary.beds(guest.today)
+  live beds = guest.answers.diary.beds(clock.today)
   live days_on_trail = match guest.advice {
     :plan(outlook) => outlook.prospect(guest.way).itinerary()?.days.filter(is_on_trail) else []
     else => []
@@ -58,7 +59,7 @@ view Spot(place: Place, beds: [Place], stays: [Day]) {
     role="presentation"
     on.click={
       if not can_choose { return }
-      if is_ill { guest.set_place(place) } else { guest.set_lodge(guest.today, place) }
+      if is_ill { guest.set_place(place) } else { guest.set_lodge(clock.today, place) }
     }
   >
     <g class="marks">

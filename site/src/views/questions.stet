@@ -1,6 +1,7 @@
 // What the family asks each evening.
 import icons { Icon }
 import widgets/toasts
+import ../clock
 import ../guest
 import ../rules/dates { days_after }
 import ./family_limits { FamilyLimits }
@@ -46,7 +47,7 @@ task take_away_undo {
 }
 
 view HealthQuestion() {
-  live is_well = guest.answers.health.is_well_on(guest.today)
+  live is_well = guest.answers.health.is_well_on(clock.today)
 
   fn say_well() {
     guest.report_well()
@@ -73,8 +74,8 @@ view HealthQuestion() {
 
 view FlightQuestion() {
   live flight = guest.answers.flight
-  live tomorrow = days_after(guest.today, 1)
-  live is_ahead = @flight is some(date) and date > guest.today
+  live tomorrow = days_after(clock.today, 1)
+  live is_ahead = @flight is some(date) and date > clock.today
 
   // A flight that is missing or has gone starts again from tomorrow.
   fn move_flight(days: Int) {
@@ -98,6 +99,6 @@ view FlightQuestion() {
         <Icon name={icons.plus}/>
       </button>
     </div>
-    <p class="muted">"Today is {day_name(guest.today)}. Planes leave Hawa Tar at dawn."</p>
+    <p class="muted">"Today is {day_name(clock.today)}. Planes leave Hawa Tar at dawn."</p>
   </section>
 }

@@ -1,6 +1,7 @@
 // Where the family lists, adds and removes its notices.
 import icons { Icon }
 import time { Date }
+import ../clock
 import ../guest
 import ../rules/dates { days_after }
 import ../rules/news { Notice, Refusal, Until, furthest_notice }
@@ -80,7 +81,8 @@ view NoticeForm(on.add: Notice) {
       @last.map(date => Until.date(date))
     }
 
-    notice = Notice.of(place, @first, until, guest.date_now()) catch e {
+    clock.catch_up()
+    notice = Notice.of(place, @first, until, clock.today) catch e {
       @refusal = e
       return
     }
@@ -118,7 +120,7 @@ view NoticeForm(on.add: Notice) {
     }
     <button>"Add the notice"</button>
     if @refusal is some(reason) {
-      <p class="alert danger" role="alert">{explain(reason, @unit, guest.today)}</p>
+      <p class="alert danger" role="alert">{explain(reason, @unit, clock.today)}</p>
     }
   </form>
 }

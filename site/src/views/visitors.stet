@@ -1,5 +1,6 @@
 // Three made-up guests, whose answers can be borrowed to see what the family would say.
 import avatar { Avatar }
+import ../clock
 import ../guest
 import ../rules/answers { Answers }
 import ../rules/dates { days_after }
@@ -56,7 +57,8 @@ pub view Visitors() {
 }
 
 fn ask_for(visitor: Visitor) {
-  today = guest.date_now()
+  clock.catch_up()
+  today = clock.today
   var diary = Diary()
 
   // Setting a lodge forgets the time of the walk after it, so this starts with the oldest night.

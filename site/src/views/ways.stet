@@ -1,6 +1,7 @@
 // The two ways to the airstrip, each on a tab of its own.
 import icons { Icon }
 import widgets/tabs
+import ../clock
 import ../guest
 import ../rules/dates { days_after }
 import ../rules/outlook { Outlook }
@@ -50,7 +51,7 @@ view Plan(prospect: Prospect) {
         </footer>
       }
       :too_long(days_needed) => {
-        flight = days_after(guest.today, days_needed + 1)
+        flight = days_after(clock.today, days_needed + 1)
         <p>"To go this way, you'd need a flight on {day_name(flight)} or later."</p>
         <button on.click={guest.set_flight(flight)}>"Plan for that flight"</button>
       }
