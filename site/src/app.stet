@@ -2,6 +2,7 @@ import widgets/dialog
 import widgets/toasts
 import ./guest
 import ./illness
+import ./saved_answers
 import ./views/counsel { Counsel }
 import ./views/double_click
 import ./views/help { Help, Symptoms }
@@ -16,8 +17,8 @@ claim before illness.erase() { dialog.confirm(title: "Is nobody ill?") returned 
 claim never uses Storage.set except [
   illness.record,
   illness.erase,
-  guest.change_health,
-  guest.change_trek,
+  saved_answers.save_health,
+  saved_answers.save_trek,
   guest.set_limits,
   guest.change_news,
 ]

@@ -8,13 +8,12 @@ import ./illness
 import ./rules/advice { advise }
 import ./rules/answers { Answers }
 import ./rules/diary { Diary, Lodge, Minutes }
-import ./rules/health { Health, Symptom }
 import ./rules/limits { Limits, read_limits }
 import ./rules/news { News, Notice }
 import ./rules/reminder { day_to_repeat, keep_advice, snag_in }
 import ./rules/trail { Place, Way }
+import ./saved_answers { save_health, save_trek }
 
-live saved_answers = storage.slot("answers", Answers {})
 live saved_limits = storage.slot("limits", some(Limits {}), from_text: read_saved_limits)
 live saved_news = storage.slot("news", some(News()), from_text: read_saved_news)
 
@@ -22,7 +21,7 @@ live saved_news = storage.slot("news", some(News()), from_text: read_saved_news)
 var has_said_well = false
 
 pub live answers =
-  @saved_answers.value.with_report(illness.report).with_all_well_only_if(@has_said_well)
+  saved_answers.value.with_report(illness.report).with_all_well_only_if(@has_said_well)
 
 pub live limits = @saved_limits.value
 pub live news = @saved_news.value?.as_of(clock.today)
@@ -59,63 +58,17 @@ task return_to_the_advised_way {
   @chosen_way = none
 }
 
-fn change_health(change: pure fn(edit Health)) {
-  @saved_answers.change(it => it.change_health(change))
-}
-
-// The change is handed the diary and the flight, so it can't touch their health. It's made from the
-// answers that this tab shows, unless it's given earlier ones.
-fn change_trek(change: pure fn(edit Diary, edit Date?), made_from: read Answers? = none) {
-  cancellations_seen = made_from?.cancellations else @answers.cancellations
-  @saved_answers.change(it => it.change_trek(cancellations_seen, change))
-}
-
 pub fn report_well() {
   clock.catch_up()
   date = clock.today
-  change_health(it => it.report_well(date))
+  save_health(it => it.report_well(date))
   @has_said_well = true
-}
-
-pub fn report_ill() { add_to_report(it => it.report_ill()) }
-
-pub fn set_symptom(symptom: Symptom, is_felt: Bool) {
-  add_to_report(it => it.set_symptom(symptom, is_felt))
-}
-
-fn add_to_report(change: pure fn(edit Health)) {
-  save_report_apart()
-  illness.record(change)
-  copy_report_to_answers()
-}
-
-// The copy is all that an earlier version of the page reads.
-fn copy_report_to_answers() {
-  report = illness.report
-  change_health(it => it = report)
-}
-
-// The copy may say more than the report, if that was damaged, or if an earlier version of the page
-// saved it only among the answers.
-fn save_report_apart() {
-  earlier = @saved_answers.value.health
-  if not illness.report.covers(earlier) { illness.record(it => it.include(earlier)) }
-}
-
-task keep_an_earlier_report { save_report_apart() }
-
-pub fn withdraw_report() {
-  // If the answers were damaged, their copy is put back first. Otherwise there would be no change
-  // to save, and a tab that read them before the damage would keep its copy.
-  copy_report_to_answers()
-  change_health(it => it = Health())
-  illness.erase()
 }
 
 // The page offers nights as "Tonight" and "Last night". If its date was wrong, we can't tell which
 // night was meant, so it catches up and changes none.
 fn change_night(change: pure fn(edit Diary)) {
-  if clock.is_behind() { clock.catch_up() } else { change_trek((diary, _) => change(edit diary)) }
+  if clock.is_behind() { clock.catch_up() } else { save_trek((diary, _) => change(edit diary)) }
 }
 
 pub fn set_lodge(date: Date, lodge: Place?) { change_night(it => it.set_lodge(date, lodge)) }
@@ -127,10 +80,10 @@ pub fn set_minutes(date: Date, minutes: Minutes?) {
 pub fn set_place(place: Lodge) {
   clock.catch_up()
   date = clock.today
-  change_trek((diary, _) => diary.set_place(date, place))
+  save_trek((diary, _) => diary.set_place(date, place))
 }
 
-pub fn set_flight(date: Date?) { change_trek((_, flight) => flight = date) }
+pub fn set_flight(date: Date?) { save_trek((_, flight) => flight = date) }
 
 // Only advice that someone could see has been given. A tab that was out of sight overnight still
 // has yesterday's date when it comes back, and may have made a new plan with this morning's news.
@@ -140,7 +93,7 @@ task keep_the_advice_for_tomorrow {
 
   :plan(outlook) = @advice else return
   if clock.is_behind() { return }
-  change_trek((diary, flight) => keep_advice(edit diary, flight, outlook))
+  save_trek((diary, flight) => keep_advice(edit diary, flight, outlook))
 }
 
 pub live is_blank = is_blank_trek(@answers.diary, @answers.flight)
@@ -148,18 +101,18 @@ pub live is_blank = is_blank_trek(@answers.diary, @answers.flight)
 fn is_blank_trek(diary: Diary, flight: Date?) -> Bool { diary == Diary() and flight is none }
 
 pub fn clear_trek() {
-  change_trek((diary, flight) => (diary, flight) = (Diary(), none))
+  save_trek((diary, flight) => (diary, flight) = (Diary(), none))
 }
 
 // This only fills in a blank page, since another tab may have been given answers a moment ago.
 // Their health is left out, since only the guest can answer that, and only now.
 pub fn fill_trek(given: Answers) {
-  change_trek((diary, flight) => {
+  save_trek((diary, flight) => {
     if is_blank_trek(diary, flight) { (diary, flight) = (given.diary, given.flight) }
   }, made_from: given)
 }
 
-pub fn ask_about_health_again() { change_health(it => it.ask_again()) }
+pub fn ask_about_health_again() { save_health(it => it.ask_again()) }
 
 pub fn set_limits(chosen: Limits) { @saved_limits.set(chosen) }
 

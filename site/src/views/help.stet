@@ -2,6 +2,7 @@
 import icons { Icon }
 import widgets/dialog
 import ../guest
+import ../illness
 import ../rules/health { Symptom }
 import ../rules/trail { Place, first_beyond_pass, last_before_pass }
 import ../rules/walks { Walk }
@@ -122,7 +123,7 @@ pub view Symptoms() {
   <section class="questions" aria-label="Symptoms">
     <SymptomGroup legend="What do they feel?" is_dangerous={false}/>
     <SymptomGroup legend="Any of these is an emergency" is_dangerous={true}/>
-    <button on.click={await withdraw_report()}>"Nobody is ill now"</button>
+    <button on.click={await ask_to_withdraw()}>"Nobody is ill now"</button>
   </section>
 }
 
@@ -134,7 +135,7 @@ view SymptomGroup(legend: Str, is_dangerous: Bool) {
         <input
           type="checkbox"
           checked={guest.answers.health.symptoms().has(symptom)}
-          on.change={guest.set_symptom(symptom, checked)}
+          on.change={illness.set_symptom(symptom, checked)}
         />
         {symptom.title}
       </label>
@@ -142,10 +143,10 @@ view SymptomGroup(legend: Str, is_dangerous: Bool) {
   </fieldset>
 }
 
-fn withdraw_report() {
+fn ask_to_withdraw() {
   detail = "Only withdraw the report if it was a mistake, or if every symptom has gone. "
     + "Feeling better after a painkiller doesn't count."
   if await dialog.confirm("Is nobody ill?", detail, accept: "Withdraw the report") {
-    guest.withdraw_report()
+    illness.withdraw_report()
   }
 }

@@ -3,6 +3,7 @@ import icons { Icon }
 import widgets/toasts
 import ../clock
 import ../guest
+import ../illness
 import ../rules/dates { days_after }
 import ./family_limits { FamilyLimits }
 import ./nights { NightsQuestion }
@@ -65,7 +66,7 @@ view HealthQuestion() {
       <button id="all-well" aria-pressed={@is_well} on.click={say_well()}>
         <Icon name={icons.smile}/>"All well"
       </button>
-      <button on.click={guest.report_ill()}>
+      <button on.click={illness.report_ill()}>
         <Icon name={icons.heart_pulse}/>"Someone is ill"
       </button>
     </div>
