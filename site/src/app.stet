@@ -1,6 +1,7 @@
 import widgets/dialog
 import widgets/toasts
-import ./guest
+import ./adviser
+import ./family
 import ./illness
 import ./saved_answers
 import ./views/counsel { Counsel }
@@ -19,12 +20,12 @@ claim never uses Storage.set except [
   illness.erase,
   saved_answers.save_health,
   saved_answers.save_trek,
-  guest.set_limits,
-  guest.change_news,
+  family.set_limits,
+  family.change_news,
 ]
 
 view Page() {
-  live is_ill = guest.advice is :get_help(_)
+  live is_ill = adviser.advice is :get_help(_)
 
   <main class="lodge" class.ill={@is_ill}>
     <header class="welcome">
@@ -34,7 +35,7 @@ view Page() {
         <p>"Namaste. Sit by the stove, and let's see if there's still time to cross the pass."</p>
       }
     </header>
-    if guest.advice is :get_help(way_down) {
+    if adviser.advice is :get_help(way_down) {
       <Help way_down={way_down}/>
       <Symptoms/>
       <Panorama/>

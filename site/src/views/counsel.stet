@@ -1,4 +1,5 @@
 // What the family says to someone who isn't ill.
+import ../adviser
 import ../guest
 import ./doubt { DoubtChoices, DoubtRequest }
 import ./notices { Notices }
@@ -9,9 +10,9 @@ import ./ways { Ways }
 
 pub view Counsel() {
   <section class="counsel panel" aria-label="Advice" tabindex="-1">
-    if guest.reminder is some(day) { <Reminder day={day} snag={guest.snag}/> }
+    if adviser.reminder is some(day) { <Reminder day={day} snag={adviser.snag}/> }
     <div id="verdict" class="verdict" role="status" tabindex="-1">
-      match guest.advice {
+      match adviser.advice {
         :ask(question) => <Request question={question}/>
         :settle(doubt) => <DoubtRequest doubt={doubt}/>
         :arrived => <Arrived/>
@@ -19,8 +20,8 @@ pub view Counsel() {
         :get_help(_) => {}
       }
     </div>
-    if guest.advice is :settle(doubt) { <DoubtChoices key={doubt.date} doubt={doubt}/> }
-    if guest.advice is :plan(outlook) {
+    if adviser.advice is :settle(doubt) { <DoubtChoices key={doubt.date} doubt={doubt}/> }
+    if adviser.advice is :plan(outlook) {
       if not outlook.trip.news.is_empty() { <Notices notices={outlook.trip.news.notices}/> }
       <Ways outlook={outlook}/>
     }

@@ -1,17 +1,17 @@
 // The limits that every plan keeps, and the sliders that set them.
-import ../guest
+import ../family
 import ../rules/limits { Limits, day_climb, early_start_hours, thin_air }
 import ./words { metres }
 
 pub view FamilyLimits() {
-  live are_lost = guest.limits is none
-  live current = guest.limits else Limits {}
+  live are_lost = family.limits is none
+  live current = family.limits else Limits {}
   var is_open = false
 
   // Lost limits are shown unasked, and mustn't fold away at the first move of a slider.
   fn choose(chosen: Limits) {
     @is_open = true
-    guest.set_limits(chosen)
+    family.set_limits(chosen)
   }
 
   <details class="limits" open={@is_open or @are_lost}>

@@ -1,8 +1,11 @@
 // The trail from the side, with the nights so far and the way ahead.
+import ../adviser
 import ../clock
+import ../family
 import ../guest
 import ../rules/itinerary { Day }
 import ../rules/trail { Place }
+import ./chosen_way
 import ./layout { MarkSpots, label_spot, mark_spots, points, x_of, y_of }
 import ./notices { Sign }
 import ./scenery { Scenery }
@@ -10,8 +13,8 @@ import ./words { metres }
 
 pub view Panorama() {
   live beds = guest.answers.diary.beds(clock.today)
-  live days_on_trail = match guest.advice {
-    :plan(outlook) => outlook.prospect(guest.way).itinerary()?.days.filter(is_on_trail) else []
+  live days_on_trail = match adviser.advice {
+    :plan(outlook) => outlook.prospect(chosen_way.way).itinerary()?.days.filter(is_on_trail) else []
     else => []
   }
 
@@ -28,7 +31,7 @@ pub view Panorama() {
     for day in @days_on_trail key day.date {
       if day.kind == :walking { <polyline class="route" points={points(day.walk.path)}/> }
     }
-    if guest.advice is :get_help(some(way_down)) {
+    if adviser.advice is :get_help(some(way_down)) {
       <polyline class="route way-down" points={points(way_down.path)}/>
     }
     for place in Place.all {
@@ -43,8 +46,8 @@ fn is_on_trail(day: Day) -> Bool { day.kind is :walking | :rest | :wait }
 // A click on it is a short cut for choosing tonight's lodge from the list, or for saying where
 // someone who is ill is now.
 view Spot(place: Place, beds: [Place], stays: [Day]) {
-  is_ill = guest.advice is :get_help(_)
-  here = if guest.advice is :get_help(way_down) { way_down?.from } else { beds.last() }
+  is_ill = adviser.advice is :get_help(_)
+  here = if adviser.advice is :get_help(way_down) { way_down?.from } else { beds.last() }
   is_here = here == place
   can_choose = (is_ill or beds.is_empty()) and place.is_lodge()
   (label, spots) = (label_spot(place.stretch), mark_spots(place))
@@ -66,12 +69,12 @@ view Spot(place: Place, beds: [Place], stays: [Day]) {
       <circle class="glow" r="16"/>
       if place.is_lodge() { <path class="hut" d="M-5 4V-1.5H-7L0-7 7-1.5H5V4Z"/> }
       // Only the posts that the directions name are marked, since a nearer one may be uphill.
-      if place.has_health_post and guest.advice is :get_help(some(way)) and way.path.has(place) {
+      if place.has_health_post and adviser.advice is :get_help(some(way)) and way.path.has(place) {
         <path class="health-post" d="M10-2h5v5h5v5h-5v5h-5V8H5V3h5Z"/>
       }
       <Dates stays={stays} first_row={if is_here { 1 } else { 0 }} spots={spots}/>
       // No lodge turns away someone who is ill.
-      if not is_ill and guest.notices.any(notice => notice.place == place) {
+      if not is_ill and family.notices.any(notice => notice.place == place) {
         size = if place.is_lodge() { 0.8 } else { 1.1 }
         <g class="notice" transform="translate({spots.sign_x} {spots.sign_y}) scale({size})">
           <Sign place={place}/>

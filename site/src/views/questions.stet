@@ -1,6 +1,7 @@
 // What the family asks each evening.
 import icons { Icon }
 import widgets/toasts
+import ../adviser
 import ../clock
 import ../guest
 import ../illness
@@ -19,7 +20,7 @@ pub view Questions() {
     <TrailNews/>
     <button
       class="start-again"
-      disabled={guest.is_blank and guest.advice == :ask(:health)}
+      disabled={guest.is_blank and adviser.advice == :ask(:health)}
       on.click={start_again()}
     >
       <Icon name={icons.rotate_ccw}/>"Clear for the next guest"
@@ -52,7 +53,7 @@ view HealthQuestion() {
 
   fn say_well() {
     guest.report_well()
-    if guest.reminder is none { return }
+    if adviser.reminder is none { return }
     Window.focus("reminder")
     Window.scroll_into_view("reminder")
   }

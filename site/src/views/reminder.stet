@@ -1,4 +1,5 @@
 // What the family advised last evening for today.
+import ../family
 import ../guest
 import ../rules/itinerary { Day }
 import ../rules/reminder { Snag }
@@ -17,7 +18,7 @@ pub view Reminder(day: Day, snag: Snag?) {
       <p class="eyebrow">"Something has changed"</p>
       <h2 id="reminder-title">"Ask us before you set off."</h2>
       <p class="detail">"We told you to {deed(day)}, but {explain(reason)}."</p>
-      if reason == :news { <Notices notices={guest.notices}/> }
+      if reason == :news { <Notices notices={family.notices}/> }
     } else {
       <p class="eyebrow">"Last evening's advice"</p>
       <h2 id="reminder-title">"Today you {deed(day)}."</h2>

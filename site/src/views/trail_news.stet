@@ -2,7 +2,7 @@
 import icons { Icon }
 import time { Date }
 import ../clock
-import ../guest
+import ../family
 import ../rules/dates { days_after }
 import ../rules/news { Notice, Refusal, Until, furthest_notice }
 import ../rules/trail { Place, airstrip }
@@ -12,7 +12,7 @@ import ./notices { describe }
 import ./words { day_name }
 
 pub view TrailNews() {
-  live is_lost = guest.news is none
+  live is_lost = family.news is none
   var is_open = false
 
   // Lost news is shown unasked, and mustn't fold away once the first notice is back.
@@ -20,7 +20,7 @@ pub view TrailNews() {
     <summary on.click.prevent={@is_open = not @is_open}>
       <span>
         "Trail news"
-        if not guest.notices.is_empty() { " " <span class="badge">"{guest.notices.size}"</span> }
+        if not family.notices.is_empty() { " " <span class="badge">"{family.notices.size}"</span> }
       </span>
     </summary>
     <div class="stack">
@@ -28,26 +28,26 @@ pub view TrailNews() {
         <p class="alert warning" role="alert">
           "The saved news couldn't be read. Add every notice again: we'll plan as soon as there's one."
         </p>
-        <button on.click={guest.confirm_no_news()}>"Confirm that there's no news"</button>
+        <button on.click={family.confirm_no_news()}>"Confirm that there's no news"</button>
       }
       <NoticeForm
         on.add={
           @is_open = true
-          guest.add_notice(value)
+          family.add_notice(value)
         }
       />
       // The list comes last, so that the form doesn't move as it grows.
-      if not guest.notices.is_empty() {
+      if not family.notices.is_empty() {
         <ul class="list" aria-label="Notices" aria-live="polite" tabindex="-1">
-          for i, notice in guest.notices key i {
+          for i, notice in family.notices key i {
             <li>
               <span>{describe(notice)}</span>
               // The key keeps the focus, or a press that has begun, from passing to another notice.
               <button
-                key={(notice, guest.notices.size)}
+                key={(notice, family.notices.size)}
                 class="icon"
                 aria-label="Remove: {describe(notice)}"
-                on.click={if double_click.begins(event) { guest.remove_notice(notice) }}
+                on.click={if double_click.begins(event) { family.remove_notice(notice) }}
               >
                 <Icon name={icons.trash_2}/>
               </button>

@@ -1,5 +1,6 @@
 // Three made-up guests, whose answers can be borrowed to see what the family would say.
 import avatar { Avatar }
+import ../adviser
 import ../clock
 import ../guest
 import ../rules/answers { Answers }
@@ -70,5 +71,5 @@ fn ask_for(visitor: Visitor) {
 
   flight = days_after(today, visitor.days_to_flight)
   guest.fill_trek(Answers { ..guest.answers, diary, flight })
-  if guest.advice == :ask(:health) { Window.focus("all-well") }
+  if adviser.advice == :ask(:health) { Window.focus("all-well") }
 }

@@ -7,6 +7,7 @@ import ../rules/dates { days_after }
 import ../rules/outlook { Outlook }
 import ../rules/search { Prospect }
 import ../rules/trail { Way }
+import ./chosen_way
 import ./flags { Flags }
 import ./schedule { Schedule }
 import ./words { day_name }
@@ -21,8 +22,8 @@ pub view Ways(outlook: Outlook) {
     id="ways"
     aria-label="Ways to the airstrip"
     items={Way.all}
-    selected={guest.way}
-    on.select={guest.look_at(value)}
+    selected={chosen_way.way}
+    on.select={chosen_way.look_at(value)}
   >
     view label(way) {
       {if way == :over_pass { "Over the pass" } else { "Lower loop" }}
@@ -33,7 +34,7 @@ pub view Ways(outlook: Outlook) {
       }
     }
   </tabs.Tabs>
-  <tabs.Panel id="ways"><Plan prospect={outlook.prospect(guest.way)}/></tabs.Panel>
+  <tabs.Panel id="ways"><Plan prospect={outlook.prospect(chosen_way.way)}/></tabs.Panel>
 }
 
 view Plan(prospect: Prospect) {
