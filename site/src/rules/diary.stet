@@ -220,9 +220,7 @@ pub fn goes_back_far_enough(beds: [Place]) -> Bool {
   claim if beds.any(bed => bed.height <= 3000) or beds.size >= nights_listed { result }
 
   tonight = beds.last() else return false
-  beds.any(bed => bed.height <= thin_air)
-    or tonight.stretch == :far_side
-    or beds.size >= nights_listed
+  beds.any(bed => bed.height <= thin_air) or tonight.is_beyond_pass() or beds.size >= nights_listed
 }
 
 // The beds are all of a guest's, from the start of the trek to any night of their plan, and we were

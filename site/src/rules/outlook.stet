@@ -33,7 +33,7 @@ pub fn Outlook.prospect(self, way: Way) -> read Prospect {
   if way == :over_pass { @pass } else { @lower }
 }
 
-pub fn Outlook.is_over_pass(self) -> Bool { @trip.tonight().stretch == :far_side }
+pub fn Outlook.is_beyond_pass(self) -> Bool { @trip.tonight().is_beyond_pass() }
 
 pub type Verdict =
   | go_on
@@ -73,7 +73,7 @@ pub fn Outlook.verdict(self) -> Verdict {
 
     // From the lower loop, the only way to the pass is back through the fork.
     if @trip.tonight().stretch == :foothills { return :head_back }
-    return if @is_over_pass() { :walk_down } else { :go_on }
+    return if @is_beyond_pass() { :walk_down } else { :go_on }
   }
 
   if @lower is :fits(_, _) { return :lower_loop }

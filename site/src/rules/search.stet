@@ -99,7 +99,7 @@ fn arrivals(trip: Trip, way: Way) -> List<Route> {
 // Nothing is offered short of a pass that has closed for good, or the waiting would never end.
 fn choices(trip: Trip, way: Way, strain: Strain, date: Date) -> List<Walk> {
   is_closed = closed_from(trip, way) is some(from) and from <= date
-  if is_closed and strain.bed.stretch != :far_side { return [] }
+  if is_closed and not strain.bed.is_beyond_pass() { return [] }
 
   var allowed = walks.ahead(strain.bed, way).filter(walk => trip.allows(walk, strain))
   may_wait = not trip.news.is_empty() and strain.bed != airstrip

@@ -32,12 +32,19 @@ pub Place is Json
 
 pub const pass = Place.lungta_la
 pub const last_before_pass = Place.high_camp
-pub const first_beyond_pass = Place.chiso_pani
 pub const airstrip = Place.hawa_tar
 pub const fork = Place.dobhan
 
 // Every place has beds, except the top of the pass.
 pub fn Place.is_lodge(self) -> Bool { self != pass }
+
+// This includes the airstrip. Both ways only go down from here.
+pub fn Place.is_beyond_pass(self) -> Bool { @stretch == :far_side }
+
+// These are in order from the top down.
+pub const lodges_beyond_pass: List<Place> = Place.all.filter(place => place.is_beyond_pass())
+
+expect lodges_beyond_pass == [:chiso_pani, :marpo, :syaubari, :hawa_tar]
 
 // The two ways to the airstrip. Beyond the pass they are the same.
 pub type Way = over_pass | lower_loop

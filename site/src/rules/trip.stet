@@ -66,5 +66,5 @@ pub fn Trip.is_open(self, walk: Walk, date: Date, has_set_off: Bool) -> Bool {
 // Whether another night in the same bed is a rest, and not a wait. Beyond the pass no walk climbs,
 // so nobody has to rest.
 pub fn Trip.calls_for_rest(self, strain: Strain) -> Bool {
-  strain.needs_rest(@limits) and strain.bed.stretch != :far_side
+  strain.needs_rest(@limits) and not strain.bed.is_beyond_pass()
 }

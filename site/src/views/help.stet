@@ -4,7 +4,7 @@ import widgets/dialog
 import ../guest
 import ../illness
 import ../rules/health { Symptom }
-import ../rules/trail { Place, first_beyond_pass, last_before_pass }
+import ../rules/trail { Place, last_before_pass, lodges_beyond_pass }
 import ../rules/walks { Walk }
 import ./lodge_options { LodgeOptions }
 import ./words { duration, metres }
@@ -97,10 +97,17 @@ view HealthPost(way_down: Walk?) {
 }
 
 // The lodge may have been given as tonight's before setting off, so there may still be a climb on
-// the way to it. For the first two beyond the pass, that's most likely the climb to the top.
+// the way to it.
 view Warnings(lodge: Place) {
-  if lodge is :chiso_pani | :marpo { <TurnRound/> }
-  if lodge != first_beyond_pass {
+  // A day over the pass most likely ends at one of the first two lodges beyond it, so whoever gave
+  // one of those may still be short of the top.
+  may_be_short_of_top = lodges_beyond_pass[..2].has(lodge)
+
+  // The only climb on the way to the very first is that one, so it needs no second warning.
+  is_only_reached_from_top = lodge == lodges_beyond_pass[0]
+
+  if may_be_short_of_top { <TurnRound/> }
+  if not is_only_reached_from_top {
     <p>
       "If you'd have to climb to reach {lodge.title}, don't. "
       "Choose a lodge that you can walk down to."

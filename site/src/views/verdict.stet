@@ -34,7 +34,7 @@ pub view Arrived() {
   <p>"The airstrip is just outside. Have another cup of tea."</p>
 }
 
-table summary(verdict: Verdict, is_over_pass: Bool) -> Str {
+table summary(verdict: Verdict, is_beyond_pass: Bool) -> Str {
   :go_on       | _     => "The pass fits"
   :head_back   | _     => "The pass fits"
   :rest        | _     => "The pass fits, after a rest"
@@ -51,7 +51,7 @@ pub view Answer(outlook: Outlook) {
   plan = outlook.prospect(outlook.advised_way()).itinerary()
   is_leaving_loop = verdict is :head_back | :wait and outlook.trip.tonight().stretch == :foothills
 
-  <p class="eyebrow {verdict.name}">{summary(verdict, outlook.is_over_pass())}</p>
+  <p class="eyebrow {verdict.name}">{summary(verdict, outlook.is_beyond_pass())}</p>
   <h2>{headline_for(verdict, plan?.tomorrow().walk.to.title else "")}</h2>
   if plan is some(itinerary) {
     if describe_today(outlook.trip, itinerary.tomorrow()) is some(words) {
@@ -60,7 +60,7 @@ pub view Answer(outlook: Outlook) {
     <p class="tomorrow">{describe_tomorrow(itinerary)}</p>
   }
   <p class="reason">
-    if outlook.is_over_pass() {
+    if outlook.is_beyond_pass() {
       {describe_prospect("The walk down", outlook, :over_pass)}
     } else {
       {describe_prospect("The pass", outlook, :over_pass)}

@@ -13,7 +13,7 @@ import ./schedule { Schedule }
 import ./words { day_name }
 
 pub view Ways(outlook: Outlook) {
-  if outlook.is_over_pass() {
+  if outlook.is_beyond_pass() {
     <Plan prospect={outlook.pass}/>
     return
   }
