@@ -54,7 +54,7 @@ pub fn advise(answers: Answers, limits: Limits?, news: News?, today: Date) -> Ad
   claim if result is :plan(outlook) {
     answers.health.is_well_on(today)
       and outlook.trip.today == today
-      and answers.flight == outlook.trip.flight
+      and answers.flight == outlook.flight
       and outlook.trip.beds == answers.diary.beds(today)
       and outlook.trip.pace == pace_of(answers.diary.timings(today))
       and limits == outlook.trip.limits
@@ -104,8 +104,7 @@ pub fn advise(answers: Answers, limits: Limits?, news: News?, today: Date) -> Ad
   if tonight is none { return :ask(:tonight) }
   if tonight == trail.airstrip { return :arrived }
 
-  beds = answers.diary.beds(today)
-  if not diary.goes_back_far_enough(beds) { return :ask(:earlier_nights) }
+  if not diary.goes_back_far_enough(answers.diary.beds(today)) { return :ask(:earlier_nights) }
 
   flight = answers.flight else return :ask(:flight)
   if flight <= today { return :ask(:flight_gone) }
@@ -113,8 +112,7 @@ pub fn advise(answers: Answers, limits: Limits?, news: News?, today: Date) -> Ad
 
   chosen = limits else return :ask(:limits)
   heard = news else return :ask(:news)
-  pace = pace_of(answers.diary.timings(today))
-  :plan(Outlook.of(Trip { today, flight, beds, pace, limits: chosen, news: heard }))
+  :plan(Outlook.of(Trip.of(answers.diary, today, chosen, heard), flight))
 }
 
 // Someone who is ill is told the same with any news, even if it can't be read, as with none.

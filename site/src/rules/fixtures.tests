@@ -32,14 +32,15 @@ pub fn closed_from(first: Int) -> Notice {
 // A trip on the evening of March 10.
 pub fn trip_from(
   beds: [Place],
-  days_left: Int,
   pace: Pace = 100,
   limits: Limits = Limits {},
   notices: List<Notice> = [],
 ) -> Trip {
-  flight = days_after(march(11), days_left)
-  Trip { today: march(10), flight, beds, pace, limits, news: News { notices } }
+  Trip { today: march(10), beds, pace, limits, news: News { notices } }
 }
+
+// The flight that leaves such a trip this many days.
+pub fn flight_after(days_left: Int) -> Date { days_after(march(11), days_left) }
 
 // The answers of someone who feels well on March 10, and whose last bed is that night's.
 pub fn answers_of(beds: [Place], flight: Date?) -> Answers {

@@ -15,9 +15,13 @@ pub type Kind = walking | rest | wait | in_hand | spare
 
 pub data Day { date: Date, kind: Kind, walk: Walk, minutes: Int }
 
-pub type Itinerary { pub readonly trip: Trip, pub readonly days: List<Day> }
+pub type Itinerary {
+  pub readonly trip: Trip,
+  pub readonly flight: Date,
+  pub readonly days: List<Day>,
+}
   // Every date between today and the flight has exactly one day, in order.
-  claim @trip.today.day_number() + @days.size + 1 == @trip.flight.day_number()
+  claim @trip.today.day_number() + @days.size + 1 == @flight.day_number()
   claim every i, day in @days { day.date.day_number() == @trip.today.day_number() + i + 1 }
   // The last of them, and no other, is the spare day, which is spent at the airstrip.
   claim @days.size >= 1
@@ -71,13 +75,13 @@ spec fn is_rightly_named(trip: Trip, beds: [Place], day: Day) -> Bool {
 
 // Lays out these walks from tomorrow on, and then stays at the airstrip for the flight. There is no
 // itinerary if they break a limit, go against the news, end somewhere else or leave no spare day.
-pub fn Itinerary.of(trip: Trip, route: [Walk]) -> Itinerary? {
-  claim if result is some(itinerary) { itinerary.trip == trip }
+pub fn Itinerary.of(trip: Trip, flight: Date, route: [Walk]) -> Itinerary? {
+  claim if result is some(itinerary) { itinerary.trip == trip and itinerary.flight == flight }
   claim if result is some(itinerary) {
     every i, walk in route { itinerary.days[i].walk == walk }
   }
 
-  days_left = trip.days_left()
+  days_left = trip.days_before(flight)
   if route.size >= days_left { return none }
 
   var days = List<Day>(), beds = trip.beds
@@ -99,7 +103,7 @@ pub fn Itinerary.of(trip: Trip, route: [Walk]) -> Itinerary? {
     beds.push(walk.to)
   }
 
-  Itinerary { trip, days }
+  Itinerary { trip, flight, days }
 }
 
 table kind_of(is_last: Bool, is_stay: Bool, is_at_airstrip: Bool, needs_rest: Bool) -> Kind {
@@ -112,6 +116,8 @@ table kind_of(is_last: Bool, is_stay: Bool, is_at_airstrip: Bool, needs_rest: Bo
 
 pub fn Itinerary.tomorrow(self) -> Day { @days[0] }
 
+pub fn Itinerary.days_left(self) -> Int { @trip.days_before(@flight) }
+
 pub fn Itinerary.count(self, kind: Kind) -> Int { @days.count(day => day.kind == kind) }
 
 // The sum that the page shows comes to the days that are left.
@@ -119,7 +125,7 @@ pub proof fn days_add_up(itinerary: Itinerary) {
   claim itinerary.count(:spare) == 1
 
   spec on_trail = itinerary.count(:walking) + itinerary.count(:rest) + itinerary.count(:wait)
-  claim on_trail + itinerary.count(:in_hand) + 1 == itinerary.trip.days_left()
+  claim on_trail + itinerary.count(:in_hand) + 1 == itinerary.days_left()
 }
 
 // Whoever is due a rest tonight neither sleeps higher tomorrow nor crosses the pass.

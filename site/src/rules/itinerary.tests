@@ -1,22 +1,22 @@
-import ./fixtures { closed, closed_from, due_a_rest, full, march, trip_from }
+import ./fixtures { closed, closed_from, due_a_rest, flight_after, full, march, trip_from }
 import ./limits { Limits }
 
-fn through(trip: Trip, stops: [Place]) -> Itinerary? {
+fn through(trip: Trip, days_left: Int, stops: [Place]) -> Itinerary? {
   var route = List<Walk>(), bed = trip.tonight()
   for stop in stops {
     route.push(walks.between(bed, stop) else Walk.staying_at(stop))
     bed = stop
   }
 
-  Itinerary.of(trip, route)
+  Itinerary.of(trip, flight_after(days_left), route)
 }
 
 const rested: List<Place> = [:phedi, :phedi]
 const crossing: List<Place> = [:chiso_pani, :syaubari, :hawa_tar]
 
 test "the days run from tomorrow to the spare day before the flight" {
-  itinerary = through(trip_from(rested, 6), [:phedi] + crossing) else panic("refused")
-  expect itinerary.trip.flight == march(17)
+  itinerary = through(trip_from(rested), 6, [:phedi] + crossing) else panic("refused")
+  expect itinerary.flight == march(17)
   expect itinerary.days.map(day => (Int(day.date.day), day.kind, day.minutes)) == [
     (11, :wait, 0), (12, :walking, 480), (13, :walking, 360), (14, :walking, 150),
     (15, :in_hand, 0), (16, :spare, 0),
@@ -24,47 +24,47 @@ test "the days run from tomorrow to the spare day before the flight" {
 }
 
 test "the spare day can't be walked on" {
-  expect through(trip_from(rested, 4), crossing) is not none
-  expect through(trip_from(rested, 3), crossing) is none
-  expect through(trip_from(rested, -5), crossing) is none
+  expect through(trip_from(rested), 4, crossing) is not none
+  expect through(trip_from(rested), 3, crossing) is none
+  expect through(trip_from(rested), -5, crossing) is none
 }
 
 test "a route has to start from tonight's bed, and end at the airstrip" {
-  expect through(trip_from(rested, 9), [:chiso_pani, :syaubari]) is none
+  expect through(trip_from(rested), 9, [:chiso_pani, :syaubari]) is none
   from_marpo = walks.between(:marpo, :hawa_tar) else panic("no walk")
-  expect Itinerary.of(trip_from(rested, 9), [from_marpo]) is none
+  expect Itinerary.of(trip_from(rested), flight_after(9), [from_marpo]) is none
 }
 
 test "the nightly gain may be reached but not passed" {
   for (nightly_gain, fits) in [(460, true), (459, false)] {
-    trip = trip_from([:nilo_tal, :nilo_tal], 9, limits: Limits { nightly_gain })
-    expect (through(trip, [:phedi] + crossing) is not none) == fits
+    trip = trip_from([:nilo_tal, :nilo_tal], limits: Limits { nightly_gain })
+    expect (through(trip, 9, [:phedi] + crossing) is not none) == fits
   }
 }
 
 test "the pass isn't crossed while a rest is due, though the next bed is lower" {
-  trip = trip_from([:nak_kharka, :nak_kharka, :dhunga_odar, :high_camp], 9)
-  expect through(trip, crossing) is none
-  expect through(trip, [:high_camp] + crossing) is not none
+  trip = trip_from([:nak_kharka, :nak_kharka, :dhunga_odar, :high_camp])
+  expect through(trip, 9, crossing) is none
+  expect through(trip, 9, [:high_camp] + crossing) is not none
 }
 
 test "someone who is due a rest may go down instead" {
-  trip = trip_from(due_a_rest, 9)
-  expect through(trip, [:dobhan, :mahabhir, :hawa_tar]) is not none
+  trip = trip_from(due_a_rest)
+  expect through(trip, 9, [:dobhan, :mahabhir, :hawa_tar]) is not none
 }
 
 test "the pass day may take two hours more than the others, at the guest's own pace" {
-  expect through(trip_from(rested, 9, pace: 112), crossing) is not none
-  expect through(trip_from(rested, 9, pace: 113), crossing) is none
+  expect through(trip_from(rested, pace: 112), 9, crossing) is not none
+  expect through(trip_from(rested, pace: 113), 9, crossing) is none
 }
 
 test "even a fast walker doesn't cross from below Phedi" {
-  trip = trip_from([:dhunga_odar, :dhunga_odar], 9, pace: 80)
-  expect through(trip, crossing) is none
+  trip = trip_from([:dhunga_odar, :dhunga_odar], pace: 80)
+  expect through(trip, 9, crossing) is none
 }
 
 fn fits_with(notice: Notice, beds: [Place], stops: [Place]) -> Bool {
-  through(trip_from(beds, 9, notices: [notice]), stops) is not none
+  through(trip_from(beds, notices: [notice]), 9, stops) is not none
 }
 
 test "the pass isn't crossed on a closed date" {
@@ -102,17 +102,17 @@ test "nobody arrives at a full lodge, but they may walk through it or keep their
 
 test "a night in the same bed is a wait unless a rest is due, and always is beyond the pass" {
   stops: List<Place> = [:phedi, :phedi, :chiso_pani] + crossing + [:hawa_tar]
-  itinerary = through(trip_from([:phedi], 8), stops) else panic("refused")
+  itinerary = through(trip_from([:phedi]), 8, stops) else panic("refused")
   expect itinerary.days.map(day => day.kind)
     == [:rest, :wait, :walking, :wait, :walking, :walking, :in_hand, :spare]
 
-  beyond = through(trip_from([:chiso_pani], 4), crossing) else panic("refused")
+  beyond = through(trip_from([:chiso_pani]), 4, crossing) else panic("refused")
   expect beyond.tomorrow().kind == :wait
 }
 
 test "a wait starts the count toward a rest again" {
-  trip = trip_from([:dobhan, :seto_gompa, :bhojpatra], 9)
+  trip = trip_from([:dobhan, :seto_gompa, :bhojpatra])
   onward: List<Place> = [:nilo_tal, :dhunga_odar, :phedi, :phedi] + crossing
-  expect through(trip, onward) is none
-  expect through(trip, [:bhojpatra] + onward)?.tomorrow().kind == :wait
+  expect through(trip, 9, onward) is none
+  expect through(trip, 9, [:bhojpatra] + onward)?.tomorrow().kind == :wait
 }

@@ -1,4 +1,5 @@
 // What each way to the airstrip holds for a guest, and the verdict that follows from the two.
+import time { Date }
 import ./rest { is_rest_due }
 import ./search { Prospect }
 import ./trail { Way }
@@ -6,26 +7,28 @@ import ./trip { Trip }
 
 pub type Outlook {
   pub readonly trip: Trip,
+  pub readonly flight: Date,
   pub readonly pass: Prospect,
   pub readonly lower: Prospect,
 }
   claim @trip.tonight() != trail.airstrip
-  claim if @pass is :fits(itinerary, _) { itinerary.trip == @trip }
-  claim if @lower is :fits(itinerary, _) { itinerary.trip == @trip }
+  claim if @pass is :fits(itinerary, _) { itinerary.trip == @trip and itinerary.flight == @flight }
+  claim if @lower is :fits(itinerary, _) { itinerary.trip == @trip and itinerary.flight == @flight }
   // A way that is called too long needs more days than are left.
-  claim if @pass is :too_long(needed) { needed > @trip.days_left() }
-  claim if @lower is :too_long(needed) { needed > @trip.days_left() }
+  claim if @pass is :too_long(needed) { needed > @trip.days_before(@flight) }
+  claim if @lower is :too_long(needed) { needed > @trip.days_before(@flight) }
   // Only the pass is called closed, and only if a notice says so until further notice.
   claim if @pass is :closed(from) { @trip.news.closed_from() == from }
   claim @lower is not :closed(_)
 
-pub fn Outlook.of(trip: Trip) -> Outlook {
+pub fn Outlook.of(trip: Trip, flight: Date) -> Outlook {
   proved require trip.tonight() != trail.airstrip
 
   Outlook {
     trip,
-    pass: search.prospect(trip, :over_pass),
-    lower: search.prospect(trip, :lower_loop),
+    flight,
+    pass: search.prospect(trip, flight, :over_pass),
+    lower: search.prospect(trip, flight, :lower_loop),
   }
 }
 

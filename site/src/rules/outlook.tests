@@ -1,5 +1,5 @@
 import ./diary { Lodge }
-import ./fixtures { SomeDays, SomePace, full, trip_from }
+import ./fixtures { SomeDays, SomePace, flight_after, full, trip_from }
 import ./limits { Limits }
 import ./news { Notice }
 import ./trail { Place }
@@ -21,9 +21,9 @@ test "beyond the pass, no earlier nights would change the plan" (
   for tonight in Place.all.filter(place => place.stretch == :far_side and place != trail.airstrip) {
     for count in 0..=all_full.size {
       notices = all_full[..count]
-      told = Outlook.of(trip_from([tonight], days_left, pace, limits, notices))
+      told = Outlook.of(trip_from([tonight], pace, limits, notices), flight_after(days_left))
       beds: List<Place> = [earlier[0], earlier[1], earlier[2], tonight]
-      whole = Outlook.of(trip_from(beds, days_left, pace, limits, notices))
+      whole = Outlook.of(trip_from(beds, pace, limits, notices), flight_after(days_left))
       expect told.verdict() == whole.verdict()
       expect told.pass.itinerary()?.days == whole.pass.itinerary()?.days
     }
@@ -45,7 +45,7 @@ test "a walk toward the pass is called going on just when no step of it goes bac
 ) {
   set_time_limit(120s)
   for tonight in Place.all.filter(place => place.is_lodge() and place.stretch != :far_side) {
-    outlook = Outlook.of(trip_from([last_night, tonight], days_left, pace, limits))
+    outlook = Outlook.of(trip_from([last_night, tonight], pace, limits), flight_after(days_left))
     goes_on = outlook.pass.itinerary()?.tomorrow() is some(day)
       and day.kind == :walking
       and is_onward(day.walk)
@@ -59,9 +59,9 @@ test "each way's plan goes that way, sleeps in lodges, and rests only when a res
   limits: Limits,
   days_left: SomeDays,
 ) {
-  trip = trip_from(nights, days_left, pace, limits)
+  trip = trip_from(nights, pace, limits)
   if trip.tonight() == trail.airstrip { return }
-  outlook = Outlook.of(trip)
+  outlook = Outlook.of(trip, flight_after(days_left))
   is_beyond_pass = trip.tonight().stretch == :far_side
   if is_beyond_pass { expect outlook.lower == outlook.pass }
   for way in Way.all {

@@ -41,7 +41,7 @@ fn first_day(outlook: Outlook) -> Advised? {
 // other answers a moment ago, and then the advice isn't for them.
 pub fn keep_advice(edit diary: Diary, flight: Date?, outlook: Outlook) {
   spec is_theirs =
-    (old diary).beds(outlook.trip.today) == outlook.trip.beds and flight == outlook.trip.flight
+    (old diary).beds(outlook.trip.today) == outlook.trip.beds and flight == outlook.flight
 
   claim if is_theirs {
     diary.advised_after(outlook.trip.today) == first_day(outlook)
@@ -56,7 +56,7 @@ pub fn keep_advice(edit diary: Diary, flight: Date?, outlook: Outlook) {
   claim diary.has_answers_of(old diary)
 
   trip = outlook.trip
-  if diary.beds(trip.today) != trip.beds or flight != trip.flight { return }
+  if diary.beds(trip.today) != trip.beds or flight != outlook.flight { return }
   diary.set_advised(trip.today, first_day(outlook))
 }
 
@@ -143,21 +143,17 @@ pub fn snag_in(day: Day, diary: Diary, limits: Limits?, news: News?) -> Snag? {
   }
 
   if day.walk.is_stay() { return none }
-  trip = trip_on_eve(day.date, diary, limits, news) else return some(:unchecked)
+
+  // The walk is judged as it would have been last evening, had we known what we know now.
+  eve = days_after(day.date, -1)
+  (some(chosen), some(heard)) = (limits, news) else return some(:unchecked)
+  if not goes_back_far_enough(diary.beds(eve)) { return some(:unchecked) }
+
+  trip = Trip.of(diary, eve, chosen, heard)
   if not trip.is_open(day.walk, day.date, false) { return some(:news) }
   if not trip.allows(day.walk, trip.strain()) { return some(:limits) }
   if day.walk.to == last_before_pass and would_sit_out_closure(trip) { return some(:news) }
   none
-}
-
-// The trip as it stood the evening before, by what we know now. No rule for a single day looks at
-// the flight, so any date will do for that.
-fn trip_on_eve(date: Date, diary: Diary, limits: Limits?, news: News?) -> Trip? {
-  eve = days_after(date, -1)
-  beds = diary.beds(eve)
-  if not goes_back_far_enough(beds) { return none }
-  pace = pace_of(diary.timings(eve))
-  Trip { today: eve, flight: date, beds, pace, limits: try limits, news: try news }
 }
 
 // Whether a rest or a full lodge would keep someone who goes up to High Camp tomorrow there until

@@ -23,9 +23,9 @@ pub fn Prospect.itinerary(self) -> Itinerary? {
 
 // Chooses the gentlest of the routes that are short enough. If the one that it would choose without
 // the news keeps to the news as well, that's the one.
-pub fn prospect(trip: Trip, way: Way) -> Prospect {
-  claim if result is :fits(itinerary, _) { itinerary.trip == trip }
-  claim if result is :too_long(needed) { needed > trip.days_left() }
+pub fn prospect(trip: Trip, flight: Date, way: Way) -> Prospect {
+  claim if result is :fits(itinerary, _) { itinerary.trip == trip and itinerary.flight == flight }
+  claim if result is :too_long(needed) { needed > trip.days_before(flight) }
   claim if result is :closed(from) { way == :over_pass and trip.news.closed_from() == from }
 
   usual_routes = arrivals(trip.without_news(), way)
@@ -35,13 +35,15 @@ pub fn prospect(trip: Trip, way: Way) -> Prospect {
   quickest = routes.first()
     else return :closed(closed_from(trip, way) else panic("any other notice can be waited out"))
 
-  days_needed = quickest.days_needed()
-  chosen = gentlest(trip, routes) else return :too_long(days_needed)
-  if gentlest(trip, usual_routes) is some(usual) and Itinerary.of(trip, usual.days) is some(kept) {
+  (days_needed, days_left) = (quickest.days_needed(), trip.days_before(flight))
+  chosen = gentlest(routes, days_left) else return :too_long(days_needed)
+  if gentlest(usual_routes, days_left) is some(usual)
+      and Itinerary.of(trip, flight, usual.days) is some(kept) {
     return :fits(kept, days_needed)
   }
 
-  itinerary = Itinerary.of(trip, chosen.days) else panic("the search broke one of the rules")
+  itinerary =
+    Itinerary.of(trip, flight, chosen.days) else panic("the search broke one of the rules")
   :fits(itinerary, days_needed)
 }
 
@@ -65,8 +67,8 @@ data Route { days: List<Walk> = [], cost: Cost = Cost {} }
 
 fn Route.days_needed(self) -> Int { @days.size + 1 }
 
-fn gentlest(trip: Trip, routes: [Route]) -> Route? {
-  routes.filter(route => route.days_needed() <= trip.days_left()).min_by(route => route.cost)
+fn gentlest(routes: [Route], days_left: Int) -> Route? {
+  routes.filter(route => route.days_needed() <= days_left).min_by(route => route.cost)
 }
 
 // The gentlest route to the airstrip for each number of days that it can be done in, quickest

@@ -1,34 +1,36 @@
 import ./diary { Lodge }
-import ./fixtures { SomeDays, SomePace, due_a_rest, full, trip_from }
+import ./fixtures { SomeDays, SomePace, due_a_rest, flight_after, full, trip_from }
 import ./limits { Limits }
 import ./news { Notice }
 import ./trail { Place }
 
-fn stops(trip: Trip, way: Way) -> List<Place> {
-  itinerary = prospect(trip, way).itinerary() else return []
+fn stops(trip: Trip, flight: Date, way: Way) -> List<Place> {
+  itinerary = prospect(trip, flight, way).itinerary() else return []
   itinerary.days.filter(day => day.kind is :walking | :rest | :wait).map(day => day.walk.to)
 }
 
 test "the pass fits with exactly the days it needs, and not with one fewer" {
   // Climbs of 280 m and 460 m by Nilo Tal are more even than 490 m and 250 m by Dhunga Odar.
-  expect stops(trip_from(due_a_rest, 7), :over_pass)
+  expect stops(trip_from(due_a_rest), flight_after(7), :over_pass)
     == [:nak_kharka, :nilo_tal, :phedi, :chiso_pani, :marpo, :hawa_tar]
-  expect prospect(trip_from(due_a_rest, 6), :over_pass) == :too_long(7)
+  expect prospect(trip_from(due_a_rest), flight_after(6), :over_pass) == :too_long(7)
 }
 
 test "more days are spent on smaller climbs" {
-  expect stops(trip_from(due_a_rest, 20), :over_pass)
+  expect stops(trip_from(due_a_rest), flight_after(20), :over_pass)
     == [:nak_kharka, :nilo_tal, :dhunga_odar, :phedi, :chiso_pani, :marpo, :hawa_tar]
 }
 
 test "the lower loop goes straight down, though a rest is due" {
-  expect stops(trip_from(due_a_rest, 4), :lower_loop) == [:dobhan, :mahabhir, :hawa_tar]
+  expect stops(trip_from(due_a_rest), flight_after(4), :lower_loop)
+    == [:dobhan, :mahabhir, :hawa_tar]
 }
 
 test "someone who is too slow for the pass day is told which walk that is" {
-  :too_hard(stage) = prospect(trip_from(due_a_rest, 30, pace: 139), :over_pass) else panic("fits")
+  :too_hard(stage) =
+    prospect(trip_from(due_a_rest, pace: 139), flight_after(30), :over_pass) else panic("fits")
   expect (stage.from, stage.to) == (:high_camp, :chiso_pani)
-  expect stops(trip_from(due_a_rest, 30, pace: 138), :over_pass).has(:high_camp)
+  expect stops(trip_from(due_a_rest, pace: 138), flight_after(30), :over_pass).has(:high_camp)
 }
 
 // The page explains a barred way by its hours, so no other limit may ever bar one.
@@ -36,7 +38,7 @@ test "the strictest limits allow the climb from each lodge to the next" {
   strictest = Limits { nightly_gain: 300, day_hours: 9 }
   for from in Place.all.filter(place => place.is_lodge() and place != airstrip) {
     for way in Way.all {
-      expect trip_from([from], 1, limits: strictest).objection_to(walks.ahead(from, way)[0]) is none
+      expect trip_from([from], limits: strictest).objection_to(walks.ahead(from, way)[0]) is none
     }
   }
 }
@@ -92,10 +94,10 @@ test "the search needs as few days as trying every route does" (
   way: Way,
 ) {
   set_time_limit(120s)
-  trip = trip_from(nights, days_left, pace, limits)
-  match prospect(trip, way) {
+  (trip, flight) = (trip_from(nights, pace, limits), flight_after(days_left))
+  match prospect(trip, flight, way) {
     :fits(_, needed) | :too_long(needed) => {
-      expect (prospect(trip, way) is :fits(_, _)) == (needed <= days_left)
+      expect (prospect(trip, flight, way) is :fits(_, _)) == (needed <= days_left)
       expect model_arrives(trip, way, trip.beds, needed - 1)
       expect not model_arrives(trip, way, trip.beds, needed - 2)
     }
@@ -111,15 +113,16 @@ test "a plan that fits tonight still fits on each evening that it's followed" (
   days_left: SomeDays,
   way: Way,
 ) {
-  var trip = trip_from(nights, days_left, pace, limits)
-  if prospect(trip, way) is not :fits(_, _) { return }
+  var trip = trip_from(nights, pace, limits)
+  flight = flight_after(days_left)
+  if prospect(trip, flight, way) is not :fits(_, _) { return }
   while trip.tonight() != airstrip {
-    tomorrow = prospect(trip, way).itinerary()?.tomorrow() else panic("it no longer fits")
+    tomorrow = prospect(trip, flight, way).itinerary()?.tomorrow() else panic("it no longer fits")
     expect model_allows(trip, trip.beds, tomorrow.walk)
     trip = Trip { ..trip, today: tomorrow.date, beds: trip.beds + [tomorrow.walk.to] }
   }
 
-  expect trip.days_left() >= 1
+  expect trip.days_before(flight) >= 1
 }
 
 // The model goes on to the news and to waits, which are rules 9 and 10 in README.md. Its days count
@@ -199,6 +202,7 @@ fn notices_against(usual: [Place], upsets: [Upset]) -> List<Notice> {
   })
 }
 
+// A trip with such notices, and a flight that would leave it this slack if there were none.
 fn upset_trip(
   beds: [Place],
   pace: SomePace,
@@ -206,11 +210,12 @@ fn upset_trip(
   way: Way,
   upsets: [Upset],
   slack: Int,
-) -> Trip? {
-  least = try days_without_news(trip_from(beds, 0, pace, limits), way)
-  usual = stops(trip_from(beds, least + slack, pace, limits), way)
+) -> (Trip, Date)? {
+  least = try days_without_news(trip_from(beds, pace, limits), way)
+  flight = flight_after(least + slack)
+  usual = stops(trip_from(beds, pace, limits), flight, way)
   if usual.is_empty() { return none }
-  trip_from(beds, least + slack, pace, limits, notices_against(usual, upsets))
+  (trip_from(beds, pace, limits, notices_against(usual, upsets)), flight)
 }
 
 test "with news, the plan is the one that trying every route and every wait would pick" (
@@ -222,15 +227,15 @@ test "with news, the plan is the one that trying every route and every wait woul
   slack: FewDays,
 ) {
   set_time_limit(120s)
-  trip = upset_trip(nights, pace, limits, way, upsets, slack) else return
-  plans = model_plans(trip, way, ModelPlan {}, trip.days_left() - 1)
-  :fits(_, needed) = prospect(trip, way) else {
+  (trip, flight) = upset_trip(nights, pace, limits, way, upsets, slack) else return
+  plans = model_plans(trip, way, ModelPlan {}, trip.days_before(flight) - 1)
+  :fits(_, needed) = prospect(trip, flight, way) else {
     expect plans.is_empty()
     return
   }
 
   expect plans.map(plan => plan.stops.size + 1).min() == needed
-  (chosen, usual) = (stops(trip, way), stops(trip.without_news(), way))
+  (chosen, usual) = (stops(trip, flight, way), stops(trip.without_news(), flight, way))
   if plans.any(plan => plan.stops == usual) { expect chosen == usual }
   expect plans.first_where(plan => plan.stops == chosen)?.rank()
     == plans.map(plan => plan.rank()).min()
@@ -244,12 +249,12 @@ test "with news, the least days are the model's, and a pass that's called closed
   upsets: Upsets,
 ) {
   set_time_limit(120s)
-  trip = upset_trip(nights, pace, limits, way, upsets, 0) else return
-  match prospect(trip, way) {
+  (trip, flight) = upset_trip(nights, pace, limits, way, upsets, 0) else return
+  match prospect(trip, flight, way) {
     :fits(_, needed) | :too_long(needed) => {
       expect model_plans(trip, way, ModelPlan {}, needed - 2).is_empty()
-      later = Trip { ..trip, flight: days_after(trip.today, needed + 1) }
-      expect prospect(later, way) is :fits(_, least) and least == needed
+      later = days_after(trip.today, needed + 1)
+      expect prospect(trip, later, way) is :fits(_, least) and least == needed
     }
     :closed(from) => expect not model_crosses(trip, trip.beds, from)
     :too_hard(_) => panic("news made the way too hard")
@@ -278,15 +283,16 @@ test "a plan that the news has bent still fits on each evening that it's followe
   upsets: Upsets,
   slack: SomeDays,
 ) {
-  var trip = upset_trip(nights, pace, limits, way, upsets, slack) else return
-  if prospect(trip, way) is not :fits(_, _) { return }
+  (start, flight) = upset_trip(nights, pace, limits, way, upsets, slack) else return
+  var trip = start
+  if prospect(trip, flight, way) is not :fits(_, _) { return }
   while trip.tonight() != airstrip {
-    tomorrow = prospect(trip, way).itinerary()?.tomorrow() else panic("it no longer fits")
+    tomorrow = prospect(trip, flight, way).itinerary()?.tomorrow() else panic("it no longer fits")
     expect model_allows(trip, trip.beds, tomorrow.walk)
     expect tomorrow.walk.is_stay() or model_heeds(trip, tomorrow.walk, 1)
     (today, beds) = (tomorrow.date, trip.beds + [tomorrow.walk.to])
     trip = Trip { ..trip, today, beds, news: trip.news.as_of(today) }
   }
 
-  expect trip.days_left() >= 1
+  expect trip.days_before(flight) >= 1
 }

@@ -1,22 +1,24 @@
-// What we know of a guest's trek, and which walks the family would let them make.
+// What we know of a guest's trek on one evening, and which walks the family would let them make.
+// The flight isn't part of it, since that has no bearing on any one day's walk.
 import time { Date }
 import ./dates { days_after }
+import ./diary { Diary }
 import ./limits { Limits, day_climb, early_start_hours }
 import ./news { News }
-import ./pace { Pace, minutes_at }
+import ./pace { Pace, minutes_at, pace_of }
 import ./rest { Strain }
 import ./trail { Place }
 import ./walks { Walk }
 
 // The beds are those of consecutive nights, and the last is tonight's.
-pub data Trip {
-  today: Date,
-  flight: Date,
-  beds: List<Place>,
-  pace: Pace,
-  limits: Limits,
-  news: News,
-} where not @beds.is_empty()
+pub data Trip { today: Date, beds: List<Place>, pace: Pace, limits: Limits, news: News }
+  where not @beds.is_empty()
+
+pub fn Trip.of(diary: Diary, today: Date, limits: Limits, news: News) -> Trip {
+  proved require diary.lodge_on(today) is not none
+
+  Trip { today, beds: diary.beds(today), pace: pace_of(diary.timings(today)), limits, news }
+}
 
 pub fn Trip.tonight(self) -> Place { @beds[@beds.size - 1] }
 
@@ -27,7 +29,7 @@ pub fn Trip.without_news(self) -> Trip { Trip { ..self, news: News() } }
 pub fn Trip.strain(self) -> Strain { rest.strain_of(@beds, @limits) }
 
 // Today is over, and the plane leaves at dawn, so neither of those days counts.
-pub fn Trip.days_left(self) -> Int { @flight.day_number() - @today.day_number() - 1 }
+pub fn Trip.days_before(self, flight: Date) -> Int { flight.day_number() - @today.day_number() - 1 }
 
 pub fn Trip.minutes_for(self, walk: Walk) -> Int { minutes_at(@pace, walk.family_minutes) }
 

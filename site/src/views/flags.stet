@@ -18,7 +18,7 @@ pub view Flags(itinerary: Itinerary) {
     for day in itinerary.days key day.date {
       <li class="flag {day.kind.name}">"{day.date.day}"</li>
     }
-    <li class="flight"><Icon name={icons.plane_takeoff}/>"{itinerary.trip.flight.day}"</li>
+    <li class="flight"><Icon name={icons.plane_takeoff}/>"{itinerary.flight.day}"</li>
   </ol>
   <p class="sum">
     for i, kind in kinds key kind {
@@ -26,6 +26,6 @@ pub view Flags(itinerary: Itinerary) {
       <span class="term {kind.name}">"{itinerary.count(kind)} {kind_name(kind)}"</span>
     }
     " = "
-    <strong>"{days(itinerary.trip.days_left())} before your flight"</strong>
+    <strong>"{days(itinerary.days_left())} before your flight"</strong>
   </p>
 }

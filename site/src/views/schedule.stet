@@ -30,7 +30,7 @@ fn lines_of(itinerary: Itinerary) -> List<Line> {
   var lines = itinerary.days.filter(day => day.kind != :in_hand).map(line_for)
   in_hand = itinerary.days.filter(day => day.kind == :in_hand)
   if not in_hand.is_empty() { lines.insert(lines.size - 1, shared_line_for(in_hand)) }
-  lines + [Line { date: day_name(itinerary.trip.flight), plan: "Fly out at dawn" }]
+  lines + [Line { date: day_name(itinerary.flight), plan: "Fly out at dawn" }]
 }
 
 fn shared_line_for(run: [Day]) -> Line {

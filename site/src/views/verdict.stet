@@ -131,8 +131,8 @@ fn reason_to_rest(trip: Trip) -> Text {
 fn describe_prospect(subject: Str, outlook: Outlook, way: Way) -> Text {
   trip = outlook.trip
   match outlook.prospect(way) {
-    :fits(_, needed) | :too_long(needed) =>
-      "{subject} needs {least_days(trip, way, needed)}, and you have {trip.days_left()}."
+    :fits(_, needed) | :too_long(needed) => "{subject} needs {least_days(trip, way, needed)}, "
+      + "and you have {trip.days_before(outlook.flight)}."
     :too_hard(stage) => {
       words = "{subject} is too much at your pace: {stage.from.title} to {stage.to.title} would "
         + "take you {duration(trip.minutes_for(stage))}, and we allow "
