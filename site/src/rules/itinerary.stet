@@ -6,7 +6,7 @@ import ./limits { day_climb, early_start_hours }
 import ./news { News, Notice, is_barred }
 import ./rest { is_rest_due }
 import ./trail { Place, airstrip }
-import ./trip { Trip }
+import ./trip { Progress, Trip }
 import ./walks { Walk }
 
 // A wait is a night in the same bed that isn't needed for rest. A day in hand is one that the plan
@@ -91,8 +91,8 @@ pub fn Itinerary.of(trip: Trip, flight: Date, route: [Walk]) -> Itinerary? {
 
     walk = if i < route.size { route[i] } else { Walk.staying_at(airstrip) }
     (strain, date) = (rest.strain_of(beds, trip.limits), days_after(trip.today, i + 1))
-    has_set_off = days.any(day => not day.walk.is_stay())
-    if not trip.allows(walk, strain) or not trip.is_open(walk, date, has_set_off) { return none }
+    progress: Progress = if days.all(day => day.walk.is_stay()) { :not_set_off } else { :set_off }
+    if not trip.allows(walk, strain) or not trip.is_open(walk, date, progress) { return none }
     is_last = i == days_left - 1
     kind = kind_of(is_last, walk.is_stay(), walk.to == airstrip, trip.calls_for_rest(strain))
     next = Day { date, kind, walk, minutes: trip.minutes_for(walk) }

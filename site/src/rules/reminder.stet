@@ -150,7 +150,7 @@ pub fn snag_in(day: Day, diary: Diary, limits: Limits?, news: News?) -> Snag? {
   if not goes_back_far_enough(diary.beds(eve)) { return some(:unchecked) }
 
   trip = Trip.of(diary, eve, chosen, heard)
-  if not trip.is_open(day.walk, day.date, false) { return some(:news) }
+  if not trip.is_open(day.walk, day.date, :not_set_off) { return some(:news) }
   if not trip.allows(day.walk, trip.strain()) { return some(:limits) }
   if day.walk.to == last_before_pass and would_sit_out_closure(trip) { return some(:news) }
   none
@@ -166,7 +166,7 @@ fn would_sit_out_closure(trip: Trip) -> Bool {
   loop {
     (strain, date) = (strain.after(last_before_pass, trip.limits), days_after(date, 1))
     if trip.news.bars(trail.pass, date) { return true }
-    if onward.any(walk => trip.allows(walk, strain) and trip.is_open(walk, date, true)) {
+    if onward.any(walk => trip.allows(walk, strain) and trip.is_open(walk, date, :set_off)) {
       return false
     }
   }

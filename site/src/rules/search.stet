@@ -5,7 +5,7 @@ import ./itinerary { Itinerary }
 import ./limits { thin_air }
 import ./rest { Strain }
 import ./trail { Way, airstrip }
-import ./trip { Trip }
+import ./trip { Progress, Trip }
 import ./walks { Walk }
 
 // What one way to the airstrip holds for a guest. The days that it needs include the spare day.
@@ -108,7 +108,8 @@ fn choices(trip: Trip, way: Way, strain: Strain, date: Date) -> List<Walk> {
   if may_wait or strain.needs_rest(trip.limits) { allowed.push(Walk.staying_at(strain.bed)) }
 
   // No route comes back to a lodge that it has left.
-  allowed.filter(walk => trip.is_open(walk, date, strain.bed != trip.tonight()))
+  progress: Progress = if strain.bed == trip.tonight() { :not_set_off } else { :set_off }
+  allowed.filter(walk => trip.is_open(walk, date, progress))
 }
 
 // The date from which this way is closed until further notice.

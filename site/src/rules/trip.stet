@@ -53,11 +53,14 @@ pub fn Trip.allows(self, walk: Walk, strain: Strain) -> Bool {
   not strain.needs_rest(@limits) or walk.stays_within(walk.from.height)
 }
 
+// How far a plan has got by some morning: whether they've left tonight's bed on an earlier day.
+pub type Progress = not_set_off | set_off
+
 // Whether the news lets them make this walk on that date. Whoever stays keeps their bed, but only
 // someone who hasn't left tonight's may be at High Camp on the eve of a closed date.
-pub fn Trip.is_open(self, walk: Walk, date: Date, has_set_off: Bool) -> Bool {
+pub fn Trip.is_open(self, walk: Walk, date: Date, progress: Progress) -> Bool {
   if walk.crosses_pass() and @news.bars(trail.pass, date) { return false }
-  if walk.is_stay() and not has_set_off { return true }
+  if walk.is_stay() and progress == :not_set_off { return true }
   if walk.to == trail.last_before_pass and @news.bars(trail.pass, days_after(date, 1)) {
     return false
   }
