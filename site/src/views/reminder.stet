@@ -4,7 +4,7 @@ import ../guest
 import ../rules/itinerary { Day }
 import ../rules/reminder { Snag }
 import ./notices { Notices }
-import ./words { duration, metres }
+import ./walk_words { describe_walk }
 
 pub view Reminder(day: Day, snag: Snag?) {
   // On a phone the advice now goes back below the questions, so the focus follows it.
@@ -22,7 +22,7 @@ pub view Reminder(day: Day, snag: Snag?) {
     } else {
       <p class="eyebrow">"Last evening's advice"</p>
       <h2 id="reminder-title">"Today you {deed(day)}."</h2>
-      if day.kind == :walking { <p class="detail">{describe_walk(day)}</p> }
+      if day.kind == :walking { <p class="detail">{describe_walk(day, :on_the_day)}</p> }
       <button class="primary" on.click={arrive()}>"We're at {day.walk.to.title}"</button>
     }
   </section>
@@ -35,14 +35,6 @@ fn deed(day: Day) -> Text {
     :wait => "wait at {lodge}"
     else => "rest at {lodge}"
   }
-}
-
-fn describe_walk(day: Day) -> Text {
-  walk = day.walk
-  crossing = if walk.crosses_pass() { "Start before dawn to cross the pass. " } else { "" }
-  direction = if walk.gain() > 0 { "higher" } else { "lower" }
-  "{crossing}It takes {duration(day.minutes)} from {walk.from.title}, and you sleep "
-    + "{metres(walk.gain().abs())} {direction} than last night."
 }
 
 table explain(snag: Snag) -> Str {

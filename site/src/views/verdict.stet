@@ -7,6 +7,7 @@ import ../rules/outlook { Outlook, Verdict }
 import ../rules/search
 import ../rules/trail { Way, fork }
 import ../rules/trip { Trip }
+import ./walk_words { describe_walk }
 import ./words { day_name, days, duration, metres }
 
 table request(question: Question) -> (Text, Text) {
@@ -85,30 +86,36 @@ table headline_for(verdict: Verdict, next_lodge: Str) -> Text {
 }
 
 // After midnight, a guest may give the bed that they're in as tonight's, and take "tomorrow" for
-// the coming morning. That would skip a rest, so the dates are spelled out, unless they're going
-// down to a lodge that has room today. A wait has a date of its own, and mustn't be called a rest.
+// the coming morning. Wherever that would do harm, the dates are spelled out. Advice to wait has a
+// date of its own.
 fn describe_today(trip: Trip, tomorrow: Day) -> Text? {
   if not trip.is_resting_today() or tomorrow.kind == :wait { return none }
 
+  goes_down = not tomorrow.walk.is_stay() and tomorrow.walk.stays_within(trip.tonight().height)
+  if goes_down { warn_of_full_lodge(trip, tomorrow) } else { warn_of_rest_day(trip, tomorrow) }
+}
+
+// Resting or climbing a day early would skip a rest.
+fn warn_of_rest_day(trip: Trip, tomorrow: Day) -> Text {
   today = "Today, {day_name(trip.today)}, counts as a rest day"
   if tomorrow.walk.is_stay() { return "{today}, and {day_name(tomorrow.date)} is another." }
-
-  warning = "so don't set off before {day_name(tomorrow.date)}."
-  if not tomorrow.walk.stays_within(trip.tonight().height) { return "{today}, {warning}" }
-  if not trip.news.bars(tomorrow.walk.to, trip.today) { return none }
-  "{tomorrow.walk.to.title} is full tonight, {day_name(trip.today)}, {warning}"
+  "{today}, {not_before(tomorrow)}."
 }
+
+// Going down a day early only does harm if there's no bed there yet.
+fn warn_of_full_lodge(trip: Trip, tomorrow: Day) -> Text? {
+  lodge = tomorrow.walk.to
+  if not trip.news.bars(lodge, trip.today) { return none }
+  "{lodge.title} is full tonight, {day_name(trip.today)}, {not_before(tomorrow)}."
+}
+
+fn not_before(day: Day) -> Text { "so don't set off before {day_name(day.date)}" }
 
 fn describe_tomorrow(itinerary: Itinerary) -> Text {
   day = itinerary.tomorrow()
-  walk = day.walk
   if day.kind == :wait { return reason_to_wait(itinerary) }
-  if walk.is_stay() { return reason_to_rest(itinerary.trip) }
-
-  crossing = if walk.crosses_pass() { "start before dawn to cross the pass. You " } else { "" }
-  direction = if walk.gain() > 0 { "higher" } else { "lower" }
-  "Tomorrow you {crossing}walk for {duration(day.minutes)} and sleep at {walk.to.title}, "
-    + "{metres(walk.gain().abs())} {direction} than tonight."
+  if day.walk.is_stay() { return reason_to_rest(itinerary.trip) }
+  describe_walk(day, :the_evening_before)
 }
 
 fn reason_to_wait(itinerary: Itinerary) -> Text {
