@@ -23,7 +23,8 @@ pub view DoubtChoices(doubt: Doubt) {
   var elsewhere: Place? = none
 
   fn settle(click: PointerEvent, lodge: Place) {
-    if double_click.begins(click) { guest.set_lodge(doubt.date, lodge) }
+    double_click.cover_spot(click)
+    if double_click.is_first_click(click) { guest.set_lodge(doubt.date, lodge) }
   }
 
   <div class="row">

@@ -15,6 +15,11 @@ pub view TrailNews() {
   live is_lost = family.news is none
   var is_open = false
 
+  fn remove(click: PointerEvent, notice: Notice) {
+    double_click.cover_spot(click)
+    if double_click.is_first_click(click) { family.remove_notice(notice) }
+  }
+
   // Lost news is shown unasked, and mustn't fold away once the first notice is back.
   <details class="news" open={@is_open or @is_lost}>
     <summary on.click.prevent={@is_open = not @is_open}>
@@ -47,7 +52,7 @@ pub view TrailNews() {
                 key={(notice, family.notices.size)}
                 class="icon"
                 aria-label="Remove: {describe(notice)}"
-                on.click={if double_click.begins(event) { family.remove_notice(notice) }}
+                on.click={remove(event, notice)}
               >
                 <Icon name={icons.trash_2}/>
               </button>
