@@ -3,21 +3,20 @@ import time { Date }
 import ./answers { Answers }
 import ./dates { days_after }
 import ./diary { Doubt }
-import ./health
+import ./health { WayToHelp }
 import ./limits { Limits }
 import ./news { News }
 import ./outlook { Outlook }
 import ./pace { pace_of }
 import ./trail
 import ./trip { Trip }
-import ./walks { Walk }
 
 // A flight that is further off than this is more likely a slip in the month or the year.
 pub const furthest_flight = 90
 
 // There's no way down to give until we know where they are.
 pub type Advice =
-  | get_help(way_down: Walk?)
+  | get_help(way_down: WayToHelp?)
   | ask(Question)
   | settle(Doubt)
   | arrived
@@ -38,14 +37,14 @@ pub fn advise(answers: Answers, limits: Limits?, news: News?, today: Date) -> Ad
   // Whoever is ill is sent to help and gets no plan, whatever else they have said.
   claim (result is :get_help(_)) == answers.health.is_ill()
   claim if result is :get_help(none) { answers.diary.place_on(today) is none }
-  claim if result is :get_help(some(walk)) {
+  claim if result is :get_help(some(WayToHelp { walk, .. })) {
     answers.diary.place_on(today) == walk.from
       and walk.to.has_health_post
       and every i in 1..walk.path.size { walk.path[i].height < walk.path[i - 1].height }
   }
 
   // Nobody in an emergency is left above 3,000 m without a way to somewhere lower.
-  claim if result is :get_help(some(walk)) and answers.health.is_emergency() {
+  claim if result is :get_help(some(WayToHelp { walk, .. })) and answers.health.is_emergency() {
     walk.from.height <= 3000 or walk.to.height < walk.from.height
   }
 
@@ -94,7 +93,7 @@ pub fn advise(answers: Answers, limits: Limits?, news: News?, today: Date) -> Ad
 
   here = answers.diary.place_on(today)
   if answers.health.is_ill() {
-    return :get_help(here.map(place => health.way_to_help(place, answers.health.is_emergency())))
+    return :get_help(here.map(place => answers.health.way_to_help(place)))
   }
 
   if not answers.health.is_well_on(today) { return :ask(:health) }

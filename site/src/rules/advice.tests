@@ -74,7 +74,7 @@ test "news that can't be read stops a plan, but not the way to help or the end o
 
   answers.health.report_ill()
   for heard in [none, some(News { notices: [full(:seto_gompa, 10, 12)] })] {
-    expect advise(answers, Limits {}, heard, march(10)) is :get_help(some(walk))
-      and walk.path == [:nak_kharka, :bhojpatra, :seto_gompa]
+    expect advise(answers, Limits {}, heard, march(10)) is :get_help(some(way))
+      and way.walk.path == [:nak_kharka, :bhojpatra, :seto_gompa]
   }
 }

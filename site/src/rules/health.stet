@@ -88,26 +88,49 @@ pub fn Health.include(edit self, other: Health) {
   @report = :ill(felt + other.symptoms().filter(symptom => not felt.has(symptom)))
 }
 
-// The walk down to a health post. It goes nowhere if there is a post at this lodge, unless it's
-// an emergency and the lodge is too high to stay at.
-pub fn way_to_help(from: Place, is_emergency: Bool = false) -> Walk {
-  claim result.from == from and result.to.has_health_post
-  claim every i in 1..result.path.size { result.path[i].height < result.path[i - 1].height }
+// Where the first health post is, from the lodge that someone is at.
+pub type Post = here | below | here_but_too_high
 
-  spec has_to_leave = is_emergency and from.height > 3000
-  claim if has_to_leave { result.to.height < from.height }
+// The walk ends at the post that they should go to. It goes nowhere if that's here.
+pub data WayToHelp { post: Post, walk: Walk }
+
+// In an emergency nobody stays in thin air, even at a lodge that has a post.
+pub fn Health.way_to_help(self, from: Place) -> WayToHelp {
+  spec walk = result.walk
+  claim walk.from == from and walk.to.has_health_post
+  claim every i in 1..walk.path.size { walk.path[i].height < walk.path[i - 1].height }
+
+  spec has_to_leave = @is_emergency() and from.height > 3000
+  claim if has_to_leave { walk.to.height < from.height }
 
   // Nobody is sent past one post to another, except from one that they have to leave.
-  claim every i in 0..result.path.size - 1 {
-    not result.path[i].has_health_post or (i == 0 and has_to_leave)
+  claim every i in 0..walk.path.size - 1 {
+    not walk.path[i].has_health_post or (i == 0 and has_to_leave)
   }
+
+  // What they're told of the post agrees with the lodge, and with the walk.
+  claim (result.post == :below) == not from.has_health_post
+  claim (result.post == :here_but_too_high) == (from.has_health_post and has_to_leave)
+  claim (result.post == :here) == (walk.to == from)
 
   claim terminates
   claim never panics
 
+  if not from.has_health_post {
+    return WayToHelp { post: :below, walk: walk_to_post_below(from) }
+  }
+
+  if @is_emergency() and from.height > thin_air {
+    return WayToHelp { post: :here_but_too_high, walk: walk_to_post_below(from) }
+  }
+
+  WayToHelp { post: :here, walk: Walk.staying_at(from) }
+}
+
+// The walk to the first health post below a place. It goes nowhere if no step leads down.
+pub fn walk_to_post_below(from: Place) -> Walk {
   var walk = Walk.staying_at(from)
-  if is_emergency and from.height > thin_air and step_down(from) is some(step) { walk.extend(step) }
-  while not walk.to.has_health_post {
+  while walk.is_stay() or not walk.to.has_health_post {
     decreases walk.to.height
 
     walk.extend(step_down(walk.to) else break)
@@ -127,14 +150,17 @@ fn step_down(from: Place) -> Step? {
 }
 
 test "there is a health post at or below every lodge" {
-  for place in Place.all { expect way_to_help(place).to.has_health_post }
+  for place in Place.all {
+    expect Health.ill().way_to_help(place).walk.to.has_health_post
+  }
 }
 
 test "help is never over the pass or up the valley, even where that is nearer" {
-  expect way_to_help(:high_camp).path == [:high_camp, :phedi, :dhunga_odar, :nilo_tal]
-  expect way_to_help(:nak_kharka).to == :seto_gompa
-  expect way_to_help(:chiso_pani).to == :marpo
-  expect way_to_help(:mahabhir).to == :hawa_tar
+  expect Health.ill().way_to_help(:high_camp).walk.path
+    == [:high_camp, :phedi, :dhunga_odar, :nilo_tal]
+  expect Health.ill().way_to_help(:nak_kharka).walk.to == :seto_gompa
+  expect Health.ill().way_to_help(:chiso_pani).walk.to == :marpo
+  expect Health.ill().way_to_help(:mahabhir).walk.to == :hawa_tar
 }
 
 test "unticking the last symptom doesn't withdraw the report" {

@@ -3,13 +3,12 @@ import icons { Icon }
 import widgets/dialog
 import ../guest
 import ../illness
-import ../rules/health { Symptom }
+import ../rules/health { Symptom, WayToHelp, walk_to_post_below }
 import ../rules/trail { Place, last_before_pass, lodges_beyond_pass }
-import ../rules/walks { Walk }
 import ./lodge_options { LodgeOptions }
 import ./words { duration, metres }
 
-pub view Help(way_down: Walk?) {
+pub view Help(way_down: WayToHelp?) {
   live is_emergency = guest.answers.health.is_emergency()
 
   // On a phone the symptoms are a screen below the headline, and they may be ticked in another tab.
@@ -57,13 +56,13 @@ pub view Help(way_down: Walk?) {
   </section>
 }
 
-view HealthPost(way_down: Walk?) {
+view HealthPost(way_down: WayToHelp?) {
   <div class="health-post">
     <label>
       "Where are you now?"
       <select
         aria-label="Where are you now?"
-        value={way_down?.from}
+        value={way_down?.walk.from}
         on.change={if value is some(place) { guest.set_place(place) }}
       >
         <LodgeOptions/>
@@ -75,25 +74,27 @@ view HealthPost(way_down: Walk?) {
       </small>
     </label>
     <div class="directions" role="status">
-      if way_down is some(walk) { <Warnings lodge={walk.from}/> }
+      if way_down is some(way) { <Warnings lodge={way.walk.from}/> }
       <p>
         match way_down {
           none => "Say where you are, and we'll show the way down to a health post."
-          some(walk) if walk.is_stay() => "There is a health post here in {walk.to.title}."
-          some(walk) => {
-            if walk.from.has_health_post {
-              "There is a health post here in {walk.from.title}, but you must still go down. "
-              "The next one is "
-            } else {
-              "From {walk.from.title}, there is a health post "
-            }
-            "at {walk.to.title}, {metres(-walk.gain())} lower. "
-            "It's downhill all the way, and takes a fit walker {duration(walk.family_minutes)}."
-          }
+          some(way) => "{describe_way(way)}"
         }
       </p>
     </div>
   </div>
+}
+
+fn describe_way(way: WayToHelp) -> Text {
+  (walk, lodge) = (way.walk, way.walk.from.title)
+  way_there = "at {walk.to.title}, {metres(-walk.gain())} lower. "
+    + "It's downhill all the way, and takes a fit walker {duration(walk.family_minutes)}."
+  match way.post {
+    :here => "There is a health post here in {lodge}."
+    :below => "From {lodge}, there is a health post {way_there}"
+    :here_but_too_high => "There is a health post here in {lodge}, but you must still go down. "
+      + "The next one is {way_there}"
+  }
 }
 
 // The lodge may have been given as tonight's before setting off, so there may still be a climb on
@@ -116,7 +117,7 @@ view Warnings(lodge: Place) {
 }
 
 view TurnRound() {
-  way_back = health.way_to_help(last_before_pass)
+  way_back = walk_to_post_below(last_before_pass)
 
   <p>
     "These directions are only for someone who is past the top of the pass. Anyone short of it "

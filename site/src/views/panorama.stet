@@ -32,7 +32,7 @@ pub view Panorama() {
       if day.kind == :walking { <polyline class="route" points={points(day.walk.path)}/> }
     }
     if adviser.advice is :get_help(some(way_down)) {
-      <polyline class="route way-down" points={points(way_down.path)}/>
+      <polyline class="route way-down" points={points(way_down.walk.path)}/>
     }
     for place in Place.all {
       <Spot place={place} beds={@beds} stays={@days_on_trail.filter(day => day.walk.to == place)}/>
@@ -47,7 +47,7 @@ fn is_on_trail(day: Day) -> Bool { day.kind is :walking | :rest | :wait }
 // someone who is ill is now.
 view Spot(place: Place, beds: [Place], stays: [Day]) {
   is_ill = adviser.advice is :get_help(_)
-  here = if adviser.advice is :get_help(way_down) { way_down?.from } else { beds.last() }
+  here = if adviser.advice is :get_help(way_down) { way_down?.walk.from } else { beds.last() }
   is_here = here == place
   can_choose = (is_ill or beds.is_empty()) and place.is_lodge()
   (label, spots) = (label_spot(place.stretch), mark_spots(place))
@@ -69,7 +69,9 @@ view Spot(place: Place, beds: [Place], stays: [Day]) {
       <circle class="glow" r="16"/>
       if place.is_lodge() { <path class="hut" d="M-5 4V-1.5H-7L0-7 7-1.5H5V4Z"/> }
       // Only the posts that the directions name are marked, since a nearer one may be uphill.
-      if place.has_health_post and adviser.advice is :get_help(some(way)) and way.path.has(place) {
+      if place.has_health_post
+          and adviser.advice is :get_help(some(way))
+          and way.walk.path.has(place) {
         <path class="health-post" d="M10-2h5v5h5v5h-5v5h-5V8H5V3h5Z"/>
       }
       <Dates stays={stays} first_row={if is_here { 1 } else { 0 }} spots={spots}/>
