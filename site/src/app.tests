@@ -1,10 +1,26 @@
 import test_tabs { css, open_tab }
 import ./views/evening {
-  answer, close_pass, due_a_rest, fill_lodge, headline, next_morning, reminded, shown, up_to_phedi,
-  watch_midnight,
+  answer, close_pass, due_a_rest, fill_lodge, headline, next_morning, reminded, said, shown,
+  up_to_phedi, watch_midnight,
 }
 
 with test_tabs
+
+test "the example in README.md runs as shown" {
+  tab = open_tab("/")
+  tab.click("All well")
+  tab.type("Tonight", "nak_kharka")
+  tab.type("Last night", "seto_gompa")
+  tab.type("2 nights ago", "dobhan")
+  for _ in 0..8 { tab.click("Fly a day later") }
+  expect said(tab)[1..] == [
+    "Rest here at Nak Kharka.",
+    "You've gained 900 m above 3,000 m without a rest day, and we call for one at 800 m.",
+    "The pass needs at least 7 days with the spare one, and you have 7.",
+  ]
+  tab.click("Fly a day earlier")
+  expect headline(tab) == "Take the lower loop."
+}
 
 test "nothing is cut off, on a phone or on a small laptop" {
   set_time_limit(120s)
