@@ -125,7 +125,7 @@ test "a plan that fits tonight still fits on each evening that it's followed" (
   expect trip.days_before(flight) >= 1
 }
 
-// The model goes on to the news and to waits, which are rules 9 and 10 in README.md. Its days count
+// The model goes on to the news and to waits, which are rules 2 and 9 in README.md. Its days count
 // from tonight, which is day 0.
 fn model_is_barred(trip: Trip, place: Place, day: Int) -> Bool {
   date = trip.today.day_number() + day
